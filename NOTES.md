@@ -1,0 +1,17 @@
+# Notes
+
+## Open questions about the spec
+- **Does rain spoil supplies too?** Here it spoils only houses. The office's store is taken to be dry.
+- **Is anything kept back for a household that is passed over?** If not, a large repair can wait for
+  ever behind small ones. If so, supplies lie idle. The planner's policy chooses, each week.
+- **What counts as stranded?** Here it is everything still in the store after each house has had its
+  turn, whether it waits for another item, waits for a builder or is wanted by nobody.
+
+## Rules that must always hold
+1. Work on my house never starts before the earlier stages are finished, or without every material.
+2. Nothing is promised both to me and to a neighbour, and nothing that was shipped goes missing.
+3. If I am passed over, the report says what my repair lacked, and it really was lacking.
+4. No builder is sent to two houses in one week.
+5. Rain never harms a house that is covered, and never makes a job smaller.
+6. I am listed as displaced until my house is fit to live in.
+7. No missing item holds up more homes than the one that the report blames.

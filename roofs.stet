@@ -1,0 +1,1 @@
+// Follows an island's damaged houses, week by week, as they are repaired.
