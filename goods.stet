@@ -1,0 +1,55 @@
+// Counts of things by name: materials in the store, a job's bill, or builders by trade.
+
+// A name that is absent has a count of 0.
+pub type Goods = Map<Text, Size>
+
+// One line of a shipment.
+pub data Lot { item: Text, quantity: u32 }
+
+pub fn count(goods: Goods, item: Str) -> Size { goods.get(item) else 0 }
+
+pub fn add(edit goods: Goods, item: Str, quantity: Size) {
+  claim every name: Text {
+    count(goods, name) == count(old goods, name) + if name == item { quantity } else { 0 }
+  }
+
+  if quantity > 0 { goods.get_or_insert(item, 0) += quantity }
+}
+
+pub spec fn total(lots: [Lot], item: Str) -> Int {
+  lots.sum(lot => if lot.item == item { Int(lot.quantity) } else { 0 })
+}
+
+pub fn add_lots(edit goods: Goods, lots: [Lot]) {
+  claim every item: Text {
+    count(goods, item) == count(old goods, item) + total(lots, item)
+  }
+
+  for lot in lots { add(edit goods, lot.item, lot.quantity) }
+}
+
+// Returns what the stock lacks to fill the bill. It names only items that are short.
+pub fn shortfall(stock: Goods, bill: Goods) -> Goods {
+  claim every item: Text {
+    count(result, item) == max(count(bill, item) - count(stock, item), 0)
+  }
+
+  claim every _, quantity in result { quantity > 0 }
+
+  var short = Goods()
+  for item, wanted in bill {
+    on_hand = count(stock, item)
+    if on_hand < wanted { short[item] = wanted - on_hand }
+  }
+
+  short
+}
+
+pub fn remove(edit stock: Goods, bill: Goods) {
+  proved require every item: Text { count(bill, item) <= count(stock, item) }
+  claim every item: Text {
+    count(stock, item) == count(old stock, item) - count(bill, item)
+  }
+
+  for item, wanted in bill { stock[item] = count(stock, item) - wanted }
+}
