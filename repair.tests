@@ -1,0 +1,53 @@
+import ./samples { framing, goods_of, painting, sheeting }
+
+fn full_depot() -> Depot {
+  Depot {
+    stock: goods_of([("timber", 10), ("sheets", 20), ("screws", 200), ("paint", 4)]),
+    builders: goods_of([("carpenter", 2), ("roofer", 1), ("painter", 1)]),
+  }
+}
+
+test "stages are done in order, and each takes its materials once" {
+  var repair = Repair.new(House { stages: [framing(), sheeting()] }), depot = full_depot()
+  expect repair.take_turn(edit depot) == :started(goods_of([("timber", 10)]))
+  expect repair.stage == 0 and repair.weeks_left == 1
+  expect repair.take_turn(edit depot) == :continued
+  expect repair.take_turn(edit depot) == :started(goods_of([("sheets", 20), ("screws", 200)]))
+  expect repair.is_finished()
+  expect depot.stock == goods_of([("timber", 0), ("sheets", 0), ("screws", 0), ("paint", 4)])
+  expect depot.builders == goods_of([("carpenter", 0), ("roofer", 0), ("painter", 1)])
+}
+
+test "a stage that is one screw short takes nothing" {
+  var repair = Repair.new(House { stages: [sheeting()] }), depot = full_depot()
+  depot.stock["screws"] = 199
+  before = depot
+  expect repair.take_turn(edit depot)
+    == :waited(Lack { materials: goods_of([("screws", 1)]), builder: none })
+  expect depot == before and repair.stage == 0 and repair.weeks_left == 0
+}
+
+test "a later stage doesn't start just because its materials are there" {
+  var repair = Repair.new(House { stages: [framing(), sheeting()] }), depot = full_depot()
+  depot.stock["timber"] = 0
+  depot.builders["carpenter"] = 0
+  expect repair.take_turn(edit depot)
+    == :waited(Lack { materials: goods_of([("timber", 10)]), builder: "carpenter" })
+}
+
+test "a stage under way pauses without a builder, and lacks no materials" {
+  var repair = Repair.new(House { stages: [framing()] }), depot = full_depot()
+  depot.builders["carpenter"] = 1
+  _ = repair.take_turn(edit depot)
+  expect repair.take_turn(edit depot) == :waited(Lack { materials: Goods(), builder: "carpenter" })
+  expect repair.weeks_left == 1
+}
+
+test "a household goes home when only livable stages remain" {
+  var repair = Repair.new(House { stages: [painting(), sheeting(), painting()] })
+  var depot = full_depot()
+  _ = repair.take_turn(edit depot)
+  expect repair.is_displaced()
+  _ = repair.take_turn(edit depot)
+  expect not repair.is_displaced() and not repair.is_finished()
+}
