@@ -1,1 +1,92 @@
-// Follows an island's damaged houses, week by week, as they are repaired.
+// Follows an island's damaged houses, week by week, as they are repaired. Houses and stages are
+// known by their positions in the lists that the planner gave, counting from 0.
+
+import ./goods { Goods, Lot, count }
+import ./plan { House }
+import ./repair { Depot, Repair }
+import ./report { Report, Turn }
+
+pub data Policy {
+  // One score for each house. A higher score is served first, and a tie goes to the earlier house.
+  scores: List<Int>,
+}
+
+pub data Week {
+  // These arrive before any work starts.
+  shipments: List<Lot>,
+  // How many builders of each trade there are, in this week only.
+  builders: List<Lot>,
+  policy: Policy,
+}
+
+pub data WrongScoreCount { houses: Size, scores: Size }
+
+// Where a house stands between two weeks.
+pub data Status {
+  stages_finished: Size,
+  // The work that remains on the stage under way, or 0 if none is.
+  weeks_left: Size,
+  is_displaced: Bool,
+}
+
+pub type Recovery { repairs: List<Repair>, stock: Goods = Goods() }
+
+export fn Recovery.new(houses: [House]) -> Recovery {
+  Recovery { repairs: houses.map(house => Repair.new(house)) }
+}
+
+export fn Recovery.statuses(self) -> List<Status> {
+  @repairs.map(repair => Status {
+    stages_finished: repair.stage,
+    weeks_left: repair.weeks_left,
+    is_displaced: repair.is_displaced(),
+  })
+}
+
+// Runs one week. A week that is refused changes nothing.
+export fn Recovery.advance(edit self, week: Week) -> Report fails WrongScoreCount {
+  scores = week.policy.scores
+  if scores.size != @repairs.size {
+    fail WrongScoreCount { houses: @repairs.size, scores: scores.size }
+  }
+
+  var depot = Depot { stock: @stock, builders: Goods() }
+  goods.add_lots(edit depot.stock, week.shipments)
+  goods.add_lots(edit depot.builders, week.builders)
+  turns = serve(edit @repairs, queue_for(@repairs, scores), edit depot)
+  @stock = depot.stock
+  Report { turns, passed_over: report.passed_over(turns), displaced: displaced(@repairs) }
+}
+
+// The houses that still need work, in the order that they are served.
+fn queue_for(repairs: [Repair], scores: [Int]) -> List<Size> {
+  require scores.size == repairs.size
+
+  var queue = List<Size>()
+  for house, repair in repairs {
+    if not repair.is_finished() { queue.push(house) }
+  }
+
+  queue.sort_with((a, b) => scores[a] > scores[b])
+  queue
+}
+
+fn serve(edit repairs: [Repair], queue: [Size], edit depot: Depot) -> List<Turn> {
+  var turns = List<Turn>()
+  for house in queue {
+    stage = repairs[house].stage
+    work = repairs[house].take_turn(edit depot)
+    turns.push(Turn { house, stage, work, finishes_stage: repairs[house].stage > stage })
+  }
+
+  turns
+}
+
+fn displaced(repairs: [Repair]) -> List<Size> {
+  var houses = List<Size>()
+  for house, repair in repairs {
+    if repair.is_displaced() { houses.push(house) }
+  }
+
+  houses
+}

@@ -1,0 +1,73 @@
+import ./plan { Stage }
+import ./repair { Lack }
+import ./samples { framing, goods_of, lots, painting, sheeting }
+
+fn house_with(take stages: List<Stage>) -> House { House { stages } }
+
+// A week with builders to spare.
+fn week_with(shipments: [(Str, u32)], take scores: List<Int>) -> Week {
+  Week {
+    shipments: lots(shipments),
+    builders: lots([("carpenter", 9), ("roofer", 9), ("painter", 9)]),
+    policy: Policy { scores },
+  }
+}
+
+test "the only roof goes to the highest score, and a tie to the earlier house" {
+  var recovery = Recovery.new(List.filled(3, house_with([sheeting()])))
+  outcome = recovery.advance(week_with([("sheets", 30), ("screws", 200)], [-1, 5, 5]))
+  expect outcome.turns.map(turn => turn.house) == [1, 2, 0]
+  expect outcome.turns[0].finishes_stage and outcome.displaced == [0, 2]
+  expect outcome.turns[1].work
+    == :waited(Lack { materials: goods_of([("sheets", 10), ("screws", 200)]), builder: none })
+  expect outcome.passed_over == []
+}
+
+test "a household that is passed over is told what it lacked" {
+  var recovery = Recovery.new([house_with([sheeting()]), house_with([framing()])])
+  outcome = recovery.advance(week_with([("sheets", 20), ("timber", 10)], [2, 1]))
+  expect outcome.passed_over == [0]
+  expect outcome.turns[0].work
+    == :waited(Lack { materials: goods_of([("screws", 200)]), builder: none })
+}
+
+test "supplies keep from week to week, but builders don't" {
+  var recovery = Recovery.new([house_with([sheeting()])])
+  _ = recovery.advance(week_with([("sheets", 20)], [0]))
+  idle = recovery.advance(Week { ..week_with([("screws", 200)], [0]), builders: [] })
+  expect idle.turns[0].work == :waited(Lack { materials: Goods(), builder: "roofer" })
+  expect recovery.advance(week_with([], [0])).displaced == []
+  expect recovery.advance(week_with([], [0])).turns == []
+}
+
+test "a new priority takes the builder, and the paused stage keeps its materials" {
+  var recovery = Recovery.new(List.filled(2, house_with([framing()])))
+  builders = lots([("carpenter", 1)])
+  _ = recovery.advance(Week { ..week_with([("timber", 20)], [1, 0]), builders })
+  second = recovery.advance(Week { ..week_with([], [0, 1]), builders })
+  expect second.turns[1].work == :waited(Lack { materials: Goods(), builder: "carpenter" })
+  expect recovery.statuses().map(status => status.weeks_left) == [1, 1]
+  expect recovery.advance(Week { ..week_with([], [1, 0]), builders }).displaced == [1]
+}
+
+test "the most extreme scores are put in order" {
+  var recovery = Recovery.new(List.filled(2, house_with([painting()])))
+  outcome = recovery.advance(week_with([], [Int.min_value(), Int.max_value()]))
+  expect outcome.turns.map(turn => turn.house) == [1, 0]
+}
+
+test "a house with nothing to repair has no turn and isn't displaced" {
+  var recovery = Recovery.new([house_with([])])
+  outcome = recovery.advance(week_with([], [0]))
+  expect outcome.turns == [] and outcome.displaced == []
+}
+
+test "a week with the wrong number of scores is refused, shipments and all" {
+  var recovery = Recovery.new([house_with([painting()])])
+  expect recovery.advance(week_with([("paint", 4)], [])) fails WrongScoreCount {
+    houses: 1,
+    scores: 0,
+  }
+
+  expect recovery.stock.is_empty()
+}
