@@ -1,0 +1,2 @@
+#include "lib/roofs_rt.c"
+#include "lib/roofs_try.c"

@@ -1,0 +1,302 @@
+package roofs
+
+// All use of C is in this file, since cgo can't match the header's unnamed structs across files.
+
+// #cgo LDFLAGS: ${SRCDIR}/lib/libroofs.a
+// #include <stdlib.h>
+// #include "lib/roofs.h"
+import "C"
+
+import (
+	_ "embed"
+	"errors"
+	"fmt"
+	"math"
+	"runtime"
+	"sync"
+	"unicode/utf8"
+	"unsafe"
+)
+
+// Go's build cache ignores an archive in LDFLAGS. Embedding it makes a new build count as a change.
+//
+//go:embed lib/libroofs.a
+var _ string
+
+// ErrClosed is returned after Close, or after the library has stopped, as it does without memory.
+var ErrClosed = errors.New("roofs: the recovery is closed")
+
+// Recovery is one scenario in progress. Goroutines may share it. Close frees its memory.
+type Recovery struct {
+	mutex sync.Mutex
+	heap  *C.roofs_Heap // In C's memory, since the library keeps pointers to it. Nil once closed.
+	state *C.roofs_Recovery
+}
+
+// New starts a recovery with an empty store.
+func New(houses []House) (*Recovery, error) {
+	var in encoder
+	defer in.free()
+	list := in.houses(houses)
+	if in.err != nil {
+		return nil, fmt.Errorf("roofs: %w", in.err)
+	}
+
+	r := &Recovery{
+		heap:  (*C.roofs_Heap)(C.calloc(1, C.sizeof_roofs_Heap)),
+		state: new(C.roofs_Recovery),
+	}
+	err := r.call(func() C.roofs_TryStatus { return C.roofs_try_Recovery_new(r.heap, list, r.state) })
+	if err != nil {
+		return nil, err
+	}
+	return r, nil
+}
+
+// Advance runs one week. A week that is refused changes nothing.
+func (r *Recovery) Advance(week Week) (Report, error) {
+	var in encoder
+	defer in.free()
+	input := in.week(week)
+	if in.err != nil {
+		return Report{}, fmt.Errorf("roofs: %w", in.err)
+	}
+
+	r.mutex.Lock()
+	defer r.mutex.Unlock()
+	var result C.roofs_ReportOrWrongScoreCount
+	err := r.call(func() C.roofs_TryStatus {
+		return C.roofs_try_Recovery_advance(r.heap, r.state, &input, &result)
+	})
+	if err != nil {
+		return Report{}, err
+	}
+	if result.kind != C.roofs_ReportOrWrongScoreCount_ok {
+		wrong := (*C.roofs_WrongScoreCount)(unsafe.Pointer(&result.anon0))
+		return Report{}, fmt.Errorf("roofs: %d scores for %d houses", wrong.scores, wrong.houses)
+	}
+
+	output := (*C.roofs_Report)(unsafe.Pointer(&result.anon0))
+	report := decodeReport(output)
+	return report, r.call(func() C.roofs_TryStatus { return C.roofs_try_drop_Report(r.heap, output) })
+}
+
+// Statuses returns where each house stands, for a map or for next week's scores.
+func (r *Recovery) Statuses() ([]Status, error) {
+	r.mutex.Lock()
+	defer r.mutex.Unlock()
+	var list C.roofs_StatusList
+	err := r.call(func() C.roofs_TryStatus {
+		return C.roofs_try_Recovery_statuses(r.heap, r.state, &list)
+	})
+	if err != nil {
+		return nil, err
+	}
+
+	statuses := decodeList(list.data, list.size, decodeStatus)
+	return statuses, r.call(func() C.roofs_TryStatus {
+		return C.roofs_try_drop_StatusList(r.heap, &list)
+	})
+}
+
+// Close frees the recovery. It may be called more than once, and earlier reports stay valid.
+func (r *Recovery) Close() {
+	r.mutex.Lock()
+	defer r.mutex.Unlock()
+	r.free()
+}
+
+func (r *Recovery) free() {
+	if r.heap != nil {
+		C.roofs_free_heap(r.heap)
+		C.free(unsafe.Pointer(r.heap))
+		r.heap = nil
+	}
+}
+
+// call makes one call of the library. One that stops loses the heap, so it closes the recovery.
+func (r *Recovery) call(export func() C.roofs_TryStatus) error {
+	if r.heap == nil {
+		return ErrClosed
+	}
+
+	// The reason for a stop belongs to the thread.
+	runtime.LockOSThread()
+	defer runtime.UnlockOSThread()
+	if export() == C.roofs_RETURNED {
+		return nil
+	}
+	defer r.free()
+	return fmt.Errorf("%w: %s", ErrClosed, C.GoString(C.roofs_stopped()))
+}
+
+// encoder copies a call's arguments into C's memory. The library would stop on a value outside its
+// types, and lose the recovery, so each is checked here. The first problem is kept in err.
+type encoder struct {
+	blocks []unsafe.Pointer
+	err    error
+}
+
+func (e *encoder) free() {
+	for _, block := range e.blocks {
+		C.free(block)
+	}
+}
+
+func (e *encoder) refuse(format string, args ...any) {
+	if e.err == nil {
+		e.err = fmt.Errorf(format, args...)
+	}
+}
+
+// allocate returns zeroed memory, so each list in it has the capacity of 0 that marks it as ours.
+func allocate[T any](e *encoder, count int) []T {
+	var item T
+	block := C.calloc(C.size_t(max(count, 1)), C.size_t(unsafe.Sizeof(item)))
+	e.blocks = append(e.blocks, block)
+	return unsafe.Slice((*T)(block), count)
+}
+
+func (e *encoder) number(what string, n, low int, high int64) int {
+	if n < low || int64(n) > high {
+		e.refuse("%s is %d, and has to be from %d to %d", what, n, low, high)
+	}
+	return n
+}
+
+func (e *encoder) name(what, name string) C.roofs_Text {
+	if name == "" || !utf8.ValidString(name) {
+		e.refuse("%s has the name %q, which is empty or isn't UTF-8", what, name)
+	}
+	bytes := allocate[byte](e, len(name))
+	copy(bytes, name)
+	return C.roofs_Text{data: (*C.char)(unsafe.Pointer(unsafe.SliceData(bytes))), size: C.size_t(len(name))}
+}
+
+func (e *encoder) lots(what string, goods Goods) C.roofs_LotList {
+	lots := allocate[C.roofs_Lot](e, len(goods))[:0]
+	for item, quantity := range goods {
+		lots = append(lots, C.roofs_Lot{
+			item:     e.name(what, item),
+			quantity: C.uint32_t(e.number(what+" of "+item, quantity, 0, math.MaxUint32)),
+		})
+	}
+	return C.roofs_LotList{data: unsafe.SliceData(lots), size: C.size_t(len(lots))}
+}
+
+func (e *encoder) stage(stage Stage) C.roofs_Stage {
+	return C.roofs_Stage{
+		materials:  e.lots("a bill", stage.Materials),
+		trade:      e.name("Trade", stage.Trade),
+		weeks:      C.uint16_t(e.number("Weeks", stage.Weeks, 1, math.MaxUint16)),
+		is_livable: C.bool(stage.Livable),
+	}
+}
+
+func (e *encoder) house(house House) C.roofs_House {
+	stages := allocate[C.roofs_Stage](e, len(house.Stages))
+	for i, stage := range house.Stages {
+		if stages[i] = e.stage(stage); e.err != nil {
+			e.err = fmt.Errorf("stage %d: %w", i, e.err)
+			break
+		}
+	}
+	return C.roofs_House{
+		stages: C.roofs_StageList{data: unsafe.SliceData(stages), size: C.size_t(len(stages))},
+	}
+}
+
+func (e *encoder) houses(houses []House) C.roofs_HouseSlice {
+	list := allocate[C.roofs_House](e, len(houses))
+	for i, house := range houses {
+		if list[i] = e.house(house); e.err != nil {
+			e.err = fmt.Errorf("house %d: %w", i, e.err)
+			break
+		}
+	}
+	return C.roofs_HouseSlice{data: unsafe.SliceData(list), size: C.size_t(len(list))}
+}
+
+func (e *encoder) week(week Week) C.roofs_Week {
+	scores := allocate[C.int64_t](e, len(week.Policy.Scores))
+	for i, score := range week.Policy.Scores {
+		scores[i] = C.int64_t(score)
+	}
+	return C.roofs_Week{
+		shipments: e.lots("a shipment", week.Shipments),
+		builders:  e.lots("a crew", week.Builders),
+		policy: C.roofs_Policy{
+			scores: C.roofs_IntList{data: unsafe.SliceData(scores), size: C.size_t(len(scores))},
+		},
+	}
+}
+
+// The functions below copy the library's results into Go's memory.
+
+func decodeList[In, Out any](data *In, size C.size_t, decode func(*In) Out) []Out {
+	items := unsafe.Slice(data, size)
+	list := make([]Out, len(items))
+	for i := range items {
+		list[i] = decode(&items[i])
+	}
+	return list
+}
+
+func decodeText(text C.roofs_Text) string {
+	return string(unsafe.Slice((*byte)(unsafe.Pointer(text.data)), text.size))
+}
+
+func decodeGoods(goods *C.roofs_MapTextSize) Goods {
+	if goods.size == 0 {
+		return nil
+	}
+	decoded := make(Goods, goods.size)
+	for _, entry := range unsafe.Slice(goods.data, goods.size) {
+		decoded[decodeText(entry.key)] = int(entry.value)
+	}
+	return decoded
+}
+
+func decodeStatus(status *C.roofs_Status) Status {
+	return Status{
+		StagesFinished: int(status.stages_finished),
+		WeeksLeft:      int(status.weeks_left),
+		Displaced:      bool(status.is_displaced),
+	}
+}
+
+func decodeLack(lack *C.roofs_Lack) *Lack {
+	decoded := &Lack{Materials: decodeGoods(&lack.materials)}
+	if lack.builder.is_some {
+		decoded.Builder = decodeText(lack.builder.value)
+	}
+	return decoded
+}
+
+func decodeTurn(turn *C.roofs_Turn) Turn {
+	decoded := Turn{
+		House:         int(turn.house),
+		Stage:         int(turn.stage),
+		FinishesStage: bool(turn.finishes_stage),
+	}
+	switch held := unsafe.Pointer(&turn.work.anon0); turn.work.kind {
+	case C.roofs_Work_started:
+		decoded.Work, decoded.Taken = Started, decodeGoods((*C.roofs_MapTextSize)(held))
+	case C.roofs_Work_continued:
+		decoded.Work = Continued
+	case C.roofs_Work_waited:
+		decoded.Work, decoded.Lack = Waited, decodeLack((*C.roofs_Lack)(held))
+	}
+	return decoded
+}
+
+func decodeReport(report *C.roofs_Report) Report {
+	turns := decodeList(report.turns.data, report.turns.size, decodeTurn)
+	return Report{
+		Turns: turns,
+		PassedOver: decodeList(report.passed_over.data, report.passed_over.size,
+			func(at *C.int64_t) Turn { return turns[*at] }),
+		Displaced: decodeList(report.displaced.data, report.displaced.size,
+			func(house *C.int64_t) int { return int(*house) }),
+	}
+}

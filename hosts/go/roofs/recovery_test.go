@@ -1,0 +1,125 @@
+package roofs
+
+import (
+	"errors"
+	"math"
+	"reflect"
+	"slices"
+	"strings"
+	"sync"
+	"testing"
+)
+
+var (
+	framing  = Stage{Materials: Goods{"timber": 10}, Trade: "carpenter", Weeks: 2}
+	sheeting = Stage{Materials: Goods{"tôles": 20, "screws": 200}, Trade: "roofer", Weeks: 1}
+)
+
+func houseWith(stages ...Stage) House { return House{Stages: stages} }
+
+func must[T any](value T, err error) T {
+	if err != nil {
+		panic(err)
+	}
+	return value
+}
+
+func start(t *testing.T, houses ...House) *Recovery {
+	recovery := must(New(houses))
+	t.Cleanup(recovery.Close)
+	return recovery
+}
+
+func expect[T any](t *testing.T, got, want T) {
+	t.Helper()
+	if !reflect.DeepEqual(got, want) {
+		t.Errorf("got  %+v\nwant %+v", got, want)
+	}
+}
+
+func expectError(t *testing.T, err error, words string) {
+	t.Helper()
+	if err == nil || !strings.Contains(err.Error(), words) {
+		t.Errorf("got the error %v, want one with %q", err, words)
+	}
+}
+
+func TestAReportCrossesIntoGo(t *testing.T) {
+	painting := Stage{Trade: "painter", Weeks: 1, Livable: true}
+	recovery := start(t, houseWith(framing, painting), houseWith(sheeting))
+	week := Week{
+		Shipments: Goods{"timber": 10, "screws": 250},
+		Builders:  Goods{"carpenter": 1},
+		Policy:    Policy{Scores: []int{math.MinInt, math.MaxInt}},
+	}
+	report := must(recovery.Advance(week))
+	waiting := Turn{House: 1, Work: Waited, Lack: &Lack{Materials: Goods{"tôles": 20}, Builder: "roofer"}}
+	expect(t, report.Turns, []Turn{waiting, {House: 0, Work: Started, Taken: Goods{"timber": 10}}})
+	expect(t, report.PassedOver, []Turn{waiting})
+	expect(t, must(recovery.Statuses())[0], Status{WeeksLeft: 1, Displaced: true})
+
+	report = must(recovery.Advance(week))
+	expect(t, report.Turns[1], Turn{House: 0, Work: Continued, FinishesStage: true})
+	expect(t, report.Displaced, []int{1})
+	expect(t, must(recovery.Statuses())[0], Status{StagesFinished: 1})
+	expect(t, must(recovery.Advance(week)).Turns[1].Stage, 1)
+}
+
+func TestAnIslandWithNoHouses(t *testing.T) {
+	expect(t, must(start(t).Advance(Week{})).Turns, []Turn{})
+}
+
+func TestABadHouseIsNamed(t *testing.T) {
+	_, err := New([]House{houseWith(), houseWith(framing, Stage{Trade: "mason"})})
+	expectError(t, err, "house 1: stage 1: Weeks is 0")
+	_, err = New([]House{houseWith(Stage{Weeks: 1})})
+	expectError(t, err, `Trade has the name ""`)
+}
+
+func TestARefusedWeekChangesNothing(t *testing.T) {
+	recovery := start(t, houseWith(framing))
+	policy := Policy{Scores: []int{0}}
+	for words, week := range map[string]Week{
+		"0 scores for 1 houses": {Shipments: Goods{"timber": 10}},
+		"nails is -1":           {Shipments: Goods{"timber": 10, "nails": -1}, Policy: policy},
+		"timber is 4294967296":  {Shipments: Goods{"timber": 1 << 32}, Policy: policy},
+		"isn't UTF-8":           {Builders: Goods{"\xff": 1}, Policy: policy},
+	} {
+		_, err := recovery.Advance(week)
+		expectError(t, err, words)
+	}
+	expect(t, must(recovery.Advance(Week{Policy: policy})).Turns[0].Lack.Materials, Goods{"timber": 10})
+}
+
+func TestAClosedRecoverySaysSo(t *testing.T) {
+	recovery := start(t)
+	recovery.Close()
+	_, err := recovery.Advance(Week{})
+	expect(t, errors.Is(err, ErrClosed), true)
+	_, err = recovery.Statuses()
+	expect(t, errors.Is(err, ErrClosed), true)
+}
+
+func TestGoroutinesShareARecovery(t *testing.T) {
+	const callers = 64
+	recovery := start(t, slices.Repeat([]House{houseWith(sheeting)}, callers)...)
+	roofed, each := make([]int, callers), make([]int, callers)
+	var group sync.WaitGroup
+	for i := range callers {
+		each[i] = i
+		group.Add(1)
+		go func() {
+			defer group.Done()
+			must(recovery.Statuses())
+			report := must(recovery.Advance(Week{
+				Shipments: sheeting.Materials,
+				Builders:  Goods{"roofer": 2},
+				Policy:    Policy{Scores: make([]int, callers)},
+			}))
+			roofed[i] = report.Turns[0].House
+		}()
+	}
+	group.Wait()
+	slices.Sort(roofed)
+	expect(t, roofed, each)
+}

@@ -1,0 +1,73 @@
+// Package roofs follows an island's damaged houses, week by week, as they are repaired.
+//
+// Houses and stages are known by their positions in the lists given to New, counting from 0.
+// A quantity may be up to 4,294,967,295, and a number of weeks up to 65,535.
+package roofs
+
+// Goods counts materials by item, or builders by trade. Names have to match exactly.
+type Goods map[string]int
+
+// House is a damaged house.
+type House struct {
+	Name   string  // For the planner's own use.
+	Stages []Stage // The stages still to do, in the order that they have to be done.
+}
+
+// Stage is one step of a repair.
+type Stage struct {
+	Name      string // For the planner's own use.
+	Materials Goods  // All handed over on the day that the stage starts.
+	Trade     string // The stage takes one builder of this trade...
+	Weeks     int    // ...for this many weeks, at least 1.
+	Livable   bool   // The household can live at home while this stage is unfinished.
+}
+
+// Week is what the planner supplies each week.
+type Week struct {
+	Shipments Goods // These arrive before any work starts.
+	Builders  Goods // By trade, in this week only.
+	Policy    Policy
+}
+
+// Policy says who is served first.
+type Policy struct {
+	Scores []int // One for each house. The highest goes first, and a tie to the earlier house.
+}
+
+// Status is where a house stands between two weeks.
+type Status struct {
+	StagesFinished int
+	WeeksLeft      int // Of the stage under way, or 0 if none is.
+	Displaced      bool
+}
+
+// Work is what a house got in one week.
+type Work string
+
+const (
+	Started   Work = "started"
+	Continued Work = "continued"
+	Waited    Work = "waited"
+)
+
+// Turn is what happened when a house's turn came.
+type Turn struct {
+	House, Stage  int
+	Work          Work
+	Taken         Goods // If it started, the materials that it took.
+	Lack          *Lack // If it waited, why.
+	FinishesStage bool
+}
+
+// Lack is why a repair couldn't go ahead.
+type Lack struct {
+	Materials Goods  // How many more of each item the stage needed.
+	Builder   string // The stage's trade, if none of its builders was free.
+}
+
+// Report describes one week.
+type Report struct {
+	Turns      []Turn // One for each house that was unfinished, highest priority first.
+	PassedOver []Turn // The turns that waited while one behind them was worked on.
+	Displaced  []int  // The houses that are still unfit to live in.
+}
