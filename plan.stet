@@ -1,8 +1,9 @@
-// A damaged house as the planner describes it.
+// A damaged house as the planner describes it, and how its jobs grow as rain gets in.
 
 import ./goods { Goods, Lot, count }
 
 pub type Weeks = u16 where it >= 1
+pub type RuinDepth = u16 where it >= 1
 
 pub data Stage {
   // All of these are handed over on the day that the stage starts.
@@ -12,15 +13,47 @@ pub data Stage {
   weeks: Weeks,
   // True if the household can live at home while this stage is unfinished, as with painting.
   is_livable: Bool = false,
+  // True if the house is open to the rain until this stage is finished.
+  is_roof: Bool = false,
+  // What the stage needs on top of the above, if rain has ruined the house before it starts.
+  extra_materials: List<Lot> = [],
+  extra_weeks: u16 = 0,
 }
 
-// The stages are those still to do, in the order that they have to be done.
-pub data House { stages: List<Stage> }
+pub data House {
+  // The stages still to do, in the order that they have to be done.
+  stages: List<Stage>,
+  // When this much rain has got in, all that can spoil has spoiled.
+  ruin_mm: RuinDepth,
+}
 
-pub fn Stage.bill(self) -> Goods {
-  claim every item: Text { count(result, item) == goods.total(@materials, item) }
+// The part of an extra that is due after some rain. It rounds down, so that a drizzle doesn't ask
+// for one more of everything.
+pub fn spoiled(extra: u32, water_mm: Size, ruin_mm: RuinDepth) -> u32 {
+  claim result == Int(extra) * min(water_mm, ruin_mm) / ruin_mm
+
+  u32(Int(extra) * min(water_mm, Int(ruin_mm)) / ruin_mm)
+}
+
+// How many of an item a stage needs, if it starts after this much rain has got in.
+pub spec fn needed(stage: Stage, water_mm: Size, ruin_mm: RuinDepth, item: Str) -> Int {
+  goods.total(stage.materials, item) + stage.extra_materials.sum(lot => {
+    if lot.item == item { Int(spoiled(lot.quantity, water_mm, ruin_mm)) } else { 0 }
+  })
+}
+
+pub fn Stage.bill(self, water_mm: Size, ruin_mm: RuinDepth) -> Goods {
+  claim every item: Text { count(result, item) == needed(self, water_mm, ruin_mm, item) }
 
   var bill = Goods()
   goods.add_lots(edit bill, @materials)
+  for lot in @extra_materials {
+    goods.add(edit bill, lot.item, spoiled(lot.quantity, water_mm, ruin_mm))
+  }
+
   bill
+}
+
+pub fn Stage.duration(self, water_mm: Size, ruin_mm: RuinDepth) -> Size {
+  Int(@weeks) + spoiled(@extra_weeks, water_mm, ruin_mm)
 }

@@ -23,6 +23,8 @@ pub type Repair {
   pub readonly stage: Size = 0,
   // The work that remains on that stage, or 0 if it hasn't started.
   pub readonly weeks_left: Size = 0,
+  // All the rain that has got in.
+  pub readonly water_mm: Size = 0,
 } where stage <= house.stages.size
 
 pub fn Repair.new(take house: House) -> Repair { Repair { house } }
@@ -33,11 +35,13 @@ pub fn Repair.is_displaced(self) -> Bool {
   @house.stages[@stage..].any(stage => not stage.is_livable)
 }
 
+pub fn Repair.is_open(self) -> Bool { @house.stages[@stage..].any(stage => stage.is_roof) }
+
 // The materials that the repair needs before work can go on. A stage under way already has its own.
 pub fn Repair.bill(self) -> Goods {
   require not @is_finished()
 
-  if @weeks_left > 0 { Goods() } else { @house.stages[@stage].bill() }
+  if @weeks_left > 0 { Goods() } else { @house.stages[@stage].bill(@water_mm, @house.ruin_mm) }
 }
 
 // Does a week's work on the earliest unfinished stage, if the depot has all that it needs.
@@ -55,8 +59,13 @@ pub fn Repair.take_turn(edit self, edit depot: Depot) -> Work {
   depot.builders[stage.trade] = count(depot.builders, stage.trade) - 1
   goods.remove(edit depot.stock, bill)
   is_starting = @weeks_left == 0
-  if is_starting { @weeks_left = stage.weeks }
+  if is_starting { @weeks_left = stage.duration(@water_mm, @house.ruin_mm) }
   @weeks_left -= 1
   if @weeks_left == 0 { @stage += 1 }
   if is_starting { :started(bill) } else { :continued }
+}
+
+// Lets a week's rain fall on the house.
+pub fn Repair.weather(edit self, rain_mm: u16) {
+  if @is_open() { @water_mm += rain_mm }
 }

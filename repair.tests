@@ -1,4 +1,4 @@
-import ./samples { framing, goods_of, painting, sheeting }
+import ./samples { flooring, framing, goods_of, house_with, painting, sheeting }
 
 fn full_depot() -> Depot {
   Depot {
@@ -8,7 +8,7 @@ fn full_depot() -> Depot {
 }
 
 test "stages are done in order, and each takes its materials once" {
-  var repair = Repair.new(House { stages: [framing(), sheeting()] }), depot = full_depot()
+  var repair = Repair.new(house_with([framing(), sheeting()])), depot = full_depot()
   expect repair.take_turn(edit depot) == :started(goods_of([("timber", 10)]))
   expect repair.stage == 0 and repair.weeks_left == 1
   expect repair.take_turn(edit depot) == :continued
@@ -19,7 +19,7 @@ test "stages are done in order, and each takes its materials once" {
 }
 
 test "a stage that is one screw short takes nothing" {
-  var repair = Repair.new(House { stages: [sheeting()] }), depot = full_depot()
+  var repair = Repair.new(house_with([sheeting()])), depot = full_depot()
   depot.stock["screws"] = 199
   before = depot
   expect repair.take_turn(edit depot)
@@ -28,7 +28,7 @@ test "a stage that is one screw short takes nothing" {
 }
 
 test "a later stage doesn't start just because its materials are there" {
-  var repair = Repair.new(House { stages: [framing(), sheeting()] }), depot = full_depot()
+  var repair = Repair.new(house_with([framing(), sheeting()])), depot = full_depot()
   depot.stock["timber"] = 0
   depot.builders["carpenter"] = 0
   expect repair.take_turn(edit depot)
@@ -36,7 +36,7 @@ test "a later stage doesn't start just because its materials are there" {
 }
 
 test "a stage under way pauses without a builder, and lacks no materials" {
-  var repair = Repair.new(House { stages: [framing()] }), depot = full_depot()
+  var repair = Repair.new(house_with([framing()])), depot = full_depot()
   depot.builders["carpenter"] = 1
   _ = repair.take_turn(edit depot)
   expect repair.take_turn(edit depot) == :waited(Lack { materials: Goods(), builder: "carpenter" })
@@ -44,10 +44,30 @@ test "a stage under way pauses without a builder, and lacks no materials" {
 }
 
 test "a household goes home when only livable stages remain" {
-  var repair = Repair.new(House { stages: [painting(), sheeting(), painting()] })
+  var repair = Repair.new(house_with([painting(), sheeting(), painting()]))
   var depot = full_depot()
   _ = repair.take_turn(edit depot)
   expect repair.is_displaced()
   _ = repair.take_turn(edit depot)
   expect not repair.is_displaced() and not repair.is_finished()
+}
+
+test "rain gets in until the last roof stage is finished" {
+  var repair = Repair.new(house_with([framing(), sheeting(), flooring()])), depot = full_depot()
+  for _ in 0..3 {
+    _ = repair.take_turn(edit depot)
+    repair.weather(250)
+  }
+
+  expect repair.water_mm == 500
+  expect repair.bill() == goods_of([("boards", 30), ("joists", 3)])
+}
+
+test "a stage's size is settled when it starts" {
+  var repair = Repair.new(house_with([flooring(), sheeting()])), depot = full_depot()
+  depot.stock = goods_of([("boards", 30), ("joists", 3)])
+  repair.weather(500)
+  expect repair.take_turn(edit depot) is :started(_) and repair.weeks_left == 1
+  repair.weather(500)
+  expect repair.take_turn(edit depot) == :continued and repair.stage == 1
 }

@@ -17,6 +17,8 @@ pub data Week {
   // How many builders of each trade there are, in this week only.
   builders: List<Lot>,
   policy: Policy,
+  // This falls after the week's work.
+  rain_mm: u16 = 0,
 }
 
 pub data WrongScoreCount { houses: Size, scores: Size }
@@ -27,6 +29,10 @@ pub data Status {
   // The work that remains on the stage under way, or 0 if none is.
   weeks_left: Size,
   is_displaced: Bool,
+  // True while a roof stage is unfinished.
+  is_open: Bool,
+  // All the rain that has got in.
+  water_mm: Size,
 }
 
 pub type Recovery { repairs: List<Repair>, stock: Goods = Goods() }
@@ -40,6 +46,8 @@ export fn Recovery.statuses(self) -> List<Status> {
     stages_finished: repair.stage,
     weeks_left: repair.weeks_left,
     is_displaced: repair.is_displaced(),
+    is_open: repair.is_open(),
+    water_mm: repair.water_mm,
   })
 }
 
@@ -55,6 +63,7 @@ export fn Recovery.advance(edit self, week: Week) -> Report fails WrongScoreCoun
   goods.add_lots(edit depot.builders, week.builders)
   turns = serve(edit @repairs, queue_for(@repairs, scores), edit depot)
   @stock = depot.stock
+  for edit repair in @repairs { repair.weather(week.rain_mm) }
   Report { turns, passed_over: report.passed_over(turns), displaced: displaced(@repairs) }
 }
 

@@ -1,8 +1,5 @@
-import ./plan { Stage }
 import ./repair { Lack }
-import ./samples { framing, goods_of, lots, painting, sheeting }
-
-fn house_with(take stages: List<Stage>) -> House { House { stages } }
+import ./samples { flooring, framing, goods_of, house_with, lots, painting, sheeting }
 
 // A week with builders to spare.
 fn week_with(shipments: [(Str, u32)], take scores: List<Int>) -> Week {
@@ -70,4 +67,11 @@ test "a week with the wrong number of scores is refused, shipments and all" {
   }
 
   expect recovery.stock.is_empty()
+}
+
+test "a roof that is finished this week keeps out this week's rain" {
+  var recovery = Recovery.new(List.filled(2, house_with([sheeting(), flooring()])))
+  _ = recovery.advance(Week { ..week_with([("sheets", 20), ("screws", 200)], [1, 0]), rain_mm: 90 })
+  expect recovery.statuses().map(status => (status.is_open, status.water_mm))
+    == [(false, 0), (true, 90)]
 }

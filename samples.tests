@@ -1,7 +1,7 @@
 // Shorthand for the tests' houses and supplies.
 
 import ./goods { Goods, Lot }
-import ./plan { Stage }
+import ./plan { House, Stage }
 
 pub fn lots(pairs: [(Str, u32)]) -> List<Lot> {
   pairs.map(((item, quantity)) => Lot { item, quantity })
@@ -18,9 +18,26 @@ pub fn framing() -> Stage {
 }
 
 pub fn sheeting() -> Stage {
-  Stage { materials: lots([("sheets", 20), ("screws", 200)]), trade: "roofer", weeks: 1 }
+  Stage {
+    materials: lots([("sheets", 20), ("screws", 200)]),
+    trade: "roofer",
+    weeks: 1,
+    is_roof: true,
+  }
 }
 
 pub fn painting() -> Stage {
   Stage { materials: lots([("paint", 4)]), trade: "painter", weeks: 1, is_livable: true }
 }
+
+pub fn flooring() -> Stage {
+  Stage {
+    materials: lots([("boards", 10)]),
+    trade: "carpenter",
+    weeks: 1,
+    extra_materials: lots([("boards", 40), ("joists", 6)]),
+    extra_weeks: 2,
+  }
+}
+
+pub fn house_with(take stages: List<Stage>) -> House { House { stages, ruin_mm: 1000 } }

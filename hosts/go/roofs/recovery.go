@@ -164,6 +164,10 @@ func (e *encoder) number(what string, n, low int, high int64) int {
 	return n
 }
 
+func (e *encoder) short(what string, n, low int) C.uint16_t {
+	return C.uint16_t(e.number(what, n, low, math.MaxUint16))
+}
+
 func (e *encoder) name(what, name string) C.roofs_Text {
 	if name == "" || !utf8.ValidString(name) {
 		e.refuse("%s has the name %q, which is empty or isn't UTF-8", what, name)
@@ -186,10 +190,13 @@ func (e *encoder) lots(what string, goods Goods) C.roofs_LotList {
 
 func (e *encoder) stage(stage Stage) C.roofs_Stage {
 	return C.roofs_Stage{
-		materials:  e.lots("a bill", stage.Materials),
-		trade:      e.name("Trade", stage.Trade),
-		weeks:      C.uint16_t(e.number("Weeks", stage.Weeks, 1, math.MaxUint16)),
-		is_livable: C.bool(stage.Livable),
+		materials:       e.lots("a bill", stage.Materials),
+		trade:           e.name("Trade", stage.Trade),
+		weeks:           e.short("Weeks", stage.Weeks, 1),
+		is_livable:      C.bool(stage.Livable),
+		is_roof:         C.bool(stage.Roof),
+		extra_materials: e.lots("an extra", stage.ExtraMaterials),
+		extra_weeks:     e.short("ExtraWeeks", stage.ExtraWeeks, 0),
 	}
 }
 
@@ -202,7 +209,8 @@ func (e *encoder) house(house House) C.roofs_House {
 		}
 	}
 	return C.roofs_House{
-		stages: C.roofs_StageList{data: unsafe.SliceData(stages), size: C.size_t(len(stages))},
+		stages:  C.roofs_StageList{data: unsafe.SliceData(stages), size: C.size_t(len(stages))},
+		ruin_mm: e.short("RuinMM", house.RuinMM, 1),
 	}
 }
 
@@ -225,6 +233,7 @@ func (e *encoder) week(week Week) C.roofs_Week {
 	return C.roofs_Week{
 		shipments: e.lots("a shipment", week.Shipments),
 		builders:  e.lots("a crew", week.Builders),
+		rain_mm:   e.short("RainMM", week.RainMM, 0),
 		policy: C.roofs_Policy{
 			scores: C.roofs_IntList{data: unsafe.SliceData(scores), size: C.size_t(len(scores))},
 		},
@@ -262,6 +271,8 @@ func decodeStatus(status *C.roofs_Status) Status {
 		StagesFinished: int(status.stages_finished),
 		WeeksLeft:      int(status.weeks_left),
 		Displaced:      bool(status.is_displaced),
+		Open:           bool(status.is_open),
+		WaterMM:        int(status.water_mm),
 	}
 }
 

@@ -12,10 +12,10 @@ import (
 
 var (
 	framing  = Stage{Materials: Goods{"timber": 10}, Trade: "carpenter", Weeks: 2}
-	sheeting = Stage{Materials: Goods{"tôles": 20, "screws": 200}, Trade: "roofer", Weeks: 1}
+	sheeting = Stage{Materials: Goods{"tôles": 20, "screws": 200}, Trade: "roofer", Weeks: 1, Roof: true}
 )
 
-func houseWith(stages ...Stage) House { return House{Stages: stages} }
+func houseWith(stages ...Stage) House { return House{Stages: stages, RuinMM: 1000} }
 
 func must[T any](value T, err error) T {
 	if err != nil {
@@ -65,6 +65,19 @@ func TestAReportCrossesIntoGo(t *testing.T) {
 	expect(t, must(recovery.Advance(week)).Turns[1].Stage, 1)
 }
 
+func TestRainEnlargesALaterJob(t *testing.T) {
+	flooring := Stage{Trade: "mason", Weeks: 1, ExtraMaterials: Goods{"cement": 8}, ExtraWeeks: 4}
+	recovery := start(t, houseWith(sheeting, flooring))
+	policy := Policy{Scores: []int{0}}
+	must(recovery.Advance(Week{RainMM: 500, Policy: policy}))
+	expect(t, must(recovery.Statuses())[0], Status{Displaced: true, Open: true, WaterMM: 500})
+
+	must(recovery.Advance(Week{Shipments: sheeting.Materials, Builders: Goods{"roofer": 1}, Policy: policy}))
+	report := must(recovery.Advance(Week{Shipments: Goods{"cement": 9}, Builders: Goods{"mason": 1}, Policy: policy}))
+	expect(t, report.Turns[0].Taken, Goods{"cement": 4})
+	expect(t, must(recovery.Statuses())[0].WeeksLeft, 2)
+}
+
 func TestAnIslandWithNoHouses(t *testing.T) {
 	expect(t, must(start(t).Advance(Week{})).Turns, []Turn{})
 }
@@ -74,6 +87,8 @@ func TestABadHouseIsNamed(t *testing.T) {
 	expectError(t, err, "house 1: stage 1: Weeks is 0")
 	_, err = New([]House{houseWith(Stage{Weeks: 1})})
 	expectError(t, err, `Trade has the name ""`)
+	_, err = New([]House{{}})
+	expectError(t, err, "house 0: RuinMM is 0")
 }
 
 func TestARefusedWeekChangesNothing(t *testing.T) {
@@ -83,6 +98,7 @@ func TestARefusedWeekChangesNothing(t *testing.T) {
 		"0 scores for 1 houses": {Shipments: Goods{"timber": 10}},
 		"nails is -1":           {Shipments: Goods{"timber": 10, "nails": -1}, Policy: policy},
 		"timber is 4294967296":  {Shipments: Goods{"timber": 1 << 32}, Policy: policy},
+		"RainMM is 65536":       {RainMM: 65536, Policy: policy},
 		"isn't UTF-8":           {Builders: Goods{"\xff": 1}, Policy: policy},
 	} {
 		_, err := recovery.Advance(week)

@@ -1,7 +1,7 @@
 // Package roofs follows an island's damaged houses, week by week, as they are repaired.
 //
 // Houses and stages are known by their positions in the lists given to New, counting from 0.
-// A quantity may be up to 4,294,967,295, and a number of weeks up to 65,535.
+// A quantity may be up to 4,294,967,295, and a number of weeks or millimetres up to 65,535.
 package roofs
 
 // Goods counts materials by item, or builders by trade. Names have to match exactly.
@@ -11,6 +11,7 @@ type Goods map[string]int
 type House struct {
 	Name   string  // For the planner's own use.
 	Stages []Stage // The stages still to do, in the order that they have to be done.
+	RuinMM int     // When this much rain has got in, all that can spoil has. At least 1.
 }
 
 // Stage is one step of a repair.
@@ -20,6 +21,12 @@ type Stage struct {
 	Trade     string // The stage takes one builder of this trade...
 	Weeks     int    // ...for this many weeks, at least 1.
 	Livable   bool   // The household can live at home while this stage is unfinished.
+	Roof      bool   // The house is open to the rain until this stage is finished.
+
+	// What the stage needs on top, if rain has ruined the house before it starts. Half as much
+	// rain adds half as much, rounded down.
+	ExtraMaterials Goods
+	ExtraWeeks     int
 }
 
 // Week is what the planner supplies each week.
@@ -27,6 +34,7 @@ type Week struct {
 	Shipments Goods // These arrive before any work starts.
 	Builders  Goods // By trade, in this week only.
 	Policy    Policy
+	RainMM    int // This falls after the week's work.
 }
 
 // Policy says who is served first.
@@ -39,6 +47,8 @@ type Status struct {
 	StagesFinished int
 	WeeksLeft      int // Of the stage under way, or 0 if none is.
 	Displaced      bool
+	Open           bool // A roof stage is unfinished.
+	WaterMM        int  // All the rain that has got in.
 }
 
 // Work is what a house got in one week.
