@@ -25,6 +25,10 @@ pub data House {
   stages: List<Stage>,
   // When this much rain has got in, all that can spoil has spoiled.
   ruin_mm: RuinDepth,
+  // How many tarpaulins it takes to cover the house. With 0, it is never given any.
+  tarpaulins: u32 = 0,
+  // The age in weeks of those that it has at the start, if any.
+  tarpaulin_age: u16? = none,
 }
 
 // The part of an extra that is due after some rain. It rounds down, so that a drizzle doesn't ask

@@ -1,7 +1,8 @@
 // One house's repair, and what happens to it when its turn comes.
 
 import ./goods { Goods, count }
-import ./plan { House, Stage }
+import ./plan { House }
+import ./tarpaulin { Tarpaulin }
 
 // What is left for the houses that haven't had their turn this week.
 pub data Depot { stock: Goods, builders: Goods }
@@ -17,6 +18,9 @@ pub data Lack {
 // What a house got in one week. A stage that starts holds the materials that it took.
 pub type Work = started(Goods) | continued | waited(Lack)
 
+// How many tarpaulins a house took in one week, or how many more it needed to take any.
+pub data Cover { taken: Size = 0, lacked: Size = 0 }
+
 pub type Repair {
   pub readonly house: House,
   // The stages before this position are finished, and those after it haven't started.
@@ -25,9 +29,13 @@ pub type Repair {
   pub readonly weeks_left: Size = 0,
   // All the rain that has got in.
   pub readonly water_mm: Size = 0,
+  pub readonly tarpaulin_age: Size?,
 } where stage <= house.stages.size
 
-pub fn Repair.new(take house: House) -> Repair { Repair { house } }
+pub fn Repair.new(take house: House) -> Repair {
+  tarpaulin_age: Size? = if house.tarpaulin_age is some(age) { age } else { none }
+  Repair { house, tarpaulin_age }
+}
 
 pub fn Repair.is_finished(self) -> Bool { @stage == @house.stages.size }
 
@@ -65,7 +73,30 @@ pub fn Repair.take_turn(edit self, edit depot: Depot) -> Work {
   if is_starting { :started(bill) } else { :continued }
 }
 
-// Lets a week's rain fall on the house.
-pub fn Repair.weather(edit self, rain_mm: u16) {
-  if @is_open() { @water_mm += rain_mm }
+// A tarpaulin that only leaks isn't replaced, since another house may have none.
+pub fn Repair.wants_cover(self, kind: Tarpaulin) -> Bool {
+  has_cover = @tarpaulin_age is some(age) and not kind.is_worn_out(age)
+  @is_open() and @house.tarpaulins > 0 and not has_cover
+}
+
+// Gives new tarpaulins to a house that wants them, if there are enough to cover all of it. The
+// household puts them up without a builder.
+pub fn Repair.cover(edit self, kind: Tarpaulin, edit stock: Goods) -> Cover {
+  if not @wants_cover(kind) { return Cover {} }
+  on_hand = count(stock, kind.item)
+  if on_hand < @house.tarpaulins { return Cover { lacked: @house.tarpaulins - on_hand } }
+  stock[kind.item] = on_hand - @house.tarpaulins
+  @tarpaulin_age = 0
+  Cover { taken: @house.tarpaulins }
+}
+
+// Lets a week's rain fall on the house, and ages its tarpaulins.
+pub fn Repair.weather(edit self, kind: Tarpaulin, rain_mm: u16) {
+  if not @is_open() {
+    @tarpaulin_age = none
+    return
+  }
+
+  @water_mm += kind.leak(@tarpaulin_age, rain_mm)
+  if @tarpaulin_age is some(age) { @tarpaulin_age = age + 1 }
 }

@@ -1,4 +1,4 @@
-import ./samples { flooring, framing, goods_of, house_with, painting, sheeting }
+import ./samples { flooring, framing, goods_of, house_with, painting, sheeting, tarps }
 
 fn full_depot() -> Depot {
   Depot {
@@ -56,7 +56,7 @@ test "rain gets in until the last roof stage is finished" {
   var repair = Repair.new(house_with([framing(), sheeting(), flooring()])), depot = full_depot()
   for _ in 0..3 {
     _ = repair.take_turn(edit depot)
-    repair.weather(250)
+    repair.weather(tarps(), 250)
   }
 
   expect repair.water_mm == 500
@@ -66,8 +66,8 @@ test "rain gets in until the last roof stage is finished" {
 test "a stage's size is settled when it starts" {
   var repair = Repair.new(house_with([flooring(), sheeting()])), depot = full_depot()
   depot.stock = goods_of([("boards", 30), ("joists", 3)])
-  repair.weather(500)
+  repair.weather(tarps(), 500)
   expect repair.take_turn(edit depot) is :started(_) and repair.weeks_left == 1
-  repair.weather(500)
+  repair.weather(tarps(), 500)
   expect repair.take_turn(edit depot) == :continued and repair.stage == 1
 }

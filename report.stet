@@ -1,9 +1,9 @@
 // What the planner is told about a week.
 
-import ./repair { Work }
+import ./repair { Cover, Work }
 
 // What happened when a house's turn came.
-pub data Turn { house: Size, stage: Size, work: Work, finishes_stage: Bool }
+pub data Turn { house: Size, stage: Size, work: Work, finishes_stage: Bool, tarpaulins: Cover }
 
 pub data Report {
   // One turn for each house that was unfinished when the week began, highest priority first.

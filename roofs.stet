@@ -5,6 +5,7 @@ import ./goods { Goods, Lot, count }
 import ./plan { House }
 import ./repair { Depot, Repair }
 import ./report { Report, Turn }
+import ./tarpaulin { Tarpaulin }
 
 pub data Policy {
   // One score for each house. A higher score is served first, and a tie goes to the earlier house.
@@ -33,12 +34,14 @@ pub data Status {
   is_open: Bool,
   // All the rain that has got in.
   water_mm: Size,
+  // In weeks, if it has tarpaulins up, however worn.
+  tarpaulin_age: Size?,
 }
 
-pub type Recovery { repairs: List<Repair>, stock: Goods = Goods() }
+pub type Recovery { repairs: List<Repair>, tarpaulin: Tarpaulin, stock: Goods = Goods() }
 
-export fn Recovery.new(houses: [House]) -> Recovery {
-  Recovery { repairs: houses.map(house => Repair.new(house)) }
+export fn Recovery.new(houses: [House], tarpaulin: Tarpaulin) -> Recovery {
+  Recovery { repairs: houses.map(house => Repair.new(house)), tarpaulin }
 }
 
 export fn Recovery.statuses(self) -> List<Status> {
@@ -48,6 +51,7 @@ export fn Recovery.statuses(self) -> List<Status> {
     is_displaced: repair.is_displaced(),
     is_open: repair.is_open(),
     water_mm: repair.water_mm,
+    tarpaulin_age: repair.tarpaulin_age,
   })
 }
 
@@ -61,9 +65,9 @@ export fn Recovery.advance(edit self, week: Week) -> Report fails WrongScoreCoun
   var depot = Depot { stock: @stock, builders: Goods() }
   goods.add_lots(edit depot.stock, week.shipments)
   goods.add_lots(edit depot.builders, week.builders)
-  turns = serve(edit @repairs, queue_for(@repairs, scores), edit depot)
+  turns = serve(edit @repairs, queue_for(@repairs, scores), @tarpaulin, edit depot)
   @stock = depot.stock
-  for edit repair in @repairs { repair.weather(week.rain_mm) }
+  for edit repair in @repairs { repair.weather(@tarpaulin, week.rain_mm) }
   Report { turns, passed_over: report.passed_over(turns), displaced: displaced(@repairs) }
 }
 
@@ -80,12 +84,19 @@ fn queue_for(repairs: [Repair], scores: [Int]) -> List<Size> {
   queue
 }
 
-fn serve(edit repairs: [Repair], queue: [Size], edit depot: Depot) -> List<Turn> {
+fn serve(
+  edit repairs: [Repair],
+  queue: [Size],
+  tarpaulin: Tarpaulin,
+  edit depot: Depot,
+) -> List<Turn> {
   var turns = List<Turn>()
   for house in queue {
     stage = repairs[house].stage
     work = repairs[house].take_turn(edit depot)
-    turns.push(Turn { house, stage, work, finishes_stage: repairs[house].stage > stage })
+    tarpaulins = repairs[house].cover(tarpaulin, edit depot.stock)
+    finishes_stage = repairs[house].stage > stage
+    turns.push(Turn { house, stage, work, finishes_stage, tarpaulins })
   }
 
   turns

@@ -1,5 +1,7 @@
-import ./repair { Lack }
-import ./samples { flooring, framing, goods_of, house_with, lots, painting, sheeting }
+import ./repair { Cover, Lack }
+import ./samples { flooring, framing, goods_of, house_with, lots, painting, sheeting, tarps }
+
+fn recovery_of(houses: [House]) -> Recovery { Recovery.new(houses, tarps()) }
 
 // A week with builders to spare.
 fn week_with(shipments: [(Str, u32)], take scores: List<Int>) -> Week {
@@ -11,7 +13,7 @@ fn week_with(shipments: [(Str, u32)], take scores: List<Int>) -> Week {
 }
 
 test "the only roof goes to the highest score, and a tie to the earlier house" {
-  var recovery = Recovery.new(List.filled(3, house_with([sheeting()])))
+  var recovery = recovery_of(List.filled(3, house_with([sheeting()])))
   outcome = recovery.advance(week_with([("sheets", 30), ("screws", 200)], [-1, 5, 5]))
   expect outcome.turns.map(turn => turn.house) == [1, 2, 0]
   expect outcome.turns[0].finishes_stage and outcome.displaced == [0, 2]
@@ -21,7 +23,7 @@ test "the only roof goes to the highest score, and a tie to the earlier house" {
 }
 
 test "a household that is passed over is told what it lacked" {
-  var recovery = Recovery.new([house_with([sheeting()]), house_with([framing()])])
+  var recovery = recovery_of([house_with([sheeting()]), house_with([framing()])])
   outcome = recovery.advance(week_with([("sheets", 20), ("timber", 10)], [2, 1]))
   expect outcome.passed_over == [0]
   expect outcome.turns[0].work
@@ -29,7 +31,7 @@ test "a household that is passed over is told what it lacked" {
 }
 
 test "supplies keep from week to week, but builders don't" {
-  var recovery = Recovery.new([house_with([sheeting()])])
+  var recovery = recovery_of([house_with([sheeting()])])
   _ = recovery.advance(week_with([("sheets", 20)], [0]))
   idle = recovery.advance(Week { ..week_with([("screws", 200)], [0]), builders: [] })
   expect idle.turns[0].work == :waited(Lack { materials: Goods(), builder: "roofer" })
@@ -38,7 +40,7 @@ test "supplies keep from week to week, but builders don't" {
 }
 
 test "a new priority takes the builder, and the paused stage keeps its materials" {
-  var recovery = Recovery.new(List.filled(2, house_with([framing()])))
+  var recovery = recovery_of(List.filled(2, house_with([framing()])))
   builders = lots([("carpenter", 1)])
   _ = recovery.advance(Week { ..week_with([("timber", 20)], [1, 0]), builders })
   second = recovery.advance(Week { ..week_with([], [0, 1]), builders })
@@ -48,19 +50,19 @@ test "a new priority takes the builder, and the paused stage keeps its materials
 }
 
 test "the most extreme scores are put in order" {
-  var recovery = Recovery.new(List.filled(2, house_with([painting()])))
+  var recovery = recovery_of(List.filled(2, house_with([painting()])))
   outcome = recovery.advance(week_with([], [Int.min_value(), Int.max_value()]))
   expect outcome.turns.map(turn => turn.house) == [1, 0]
 }
 
 test "a house with nothing to repair has no turn and isn't displaced" {
-  var recovery = Recovery.new([house_with([])])
+  var recovery = recovery_of([house_with([])])
   outcome = recovery.advance(week_with([], [0]))
   expect outcome.turns == [] and outcome.displaced == []
 }
 
 test "a week with the wrong number of scores is refused, shipments and all" {
-  var recovery = Recovery.new([house_with([painting()])])
+  var recovery = recovery_of([house_with([painting()])])
   expect recovery.advance(week_with([("paint", 4)], [])) fails WrongScoreCount {
     houses: 1,
     scores: 0,
@@ -70,8 +72,34 @@ test "a week with the wrong number of scores is refused, shipments and all" {
 }
 
 test "a roof that is finished this week keeps out this week's rain" {
-  var recovery = Recovery.new(List.filled(2, house_with([sheeting(), flooring()])))
+  var recovery = recovery_of(List.filled(2, house_with([sheeting(), flooring()])))
   _ = recovery.advance(Week { ..week_with([("sheets", 20), ("screws", 200)], [1, 0]), rain_mm: 90 })
   expect recovery.statuses().map(status => (status.is_open, status.water_mm))
     == [(false, 0), (true, 90)]
+}
+
+test "tarpaulins age, and are replaced only when they are worn out" {
+  var recovery =
+    recovery_of([House { ..house_with([sheeting()]), tarpaulins: 2, tarpaulin_age: 1 }])
+  var taken = List<Size>(), water = List<Size>()
+  for _ in 0..4 {
+    outcome = recovery.advance(Week { ..week_with([("tarps", 2)], [0]), rain_mm: 100 })
+    taken.push(outcome.turns[0].tarpaulins.taken)
+    water.push(recovery.statuses()[0].water_mm)
+  }
+
+  expect taken == [0, 0, 2, 0] and water == [0, 50, 50, 50]
+}
+
+test "tarpaulins go by priority to open houses that they can wholly cover" {
+  houses = [1, 3, 2, 1].map(tarpaulins => House {
+    ..house_with([sheeting()]),
+    tarpaulins: u32(tarpaulins),
+  })
+
+  var recovery = recovery_of(houses)
+  outcome =
+    recovery.advance(week_with([("tarps", 2), ("sheets", 20), ("screws", 200)], [0, 0, 0, 0]))
+  expect outcome.turns.map(turn => turn.tarpaulins)
+    == [Cover {}, Cover { lacked: 1 }, Cover { taken: 2 }, Cover { lacked: 1 }]
 }

@@ -2,6 +2,7 @@
 
 import ./goods { Goods, Lot }
 import ./plan { House, Stage }
+import ./tarpaulin { Tarpaulin }
 
 pub fn lots(pairs: [(Str, u32)]) -> List<Lot> {
   pairs.map(((item, quantity)) => Lot { item, quantity })
@@ -41,3 +42,7 @@ pub fn flooring() -> Stage {
 }
 
 pub fn house_with(take stages: List<Stage>) -> House { House { stages, ruin_mm: 1000 } }
+
+pub fn tarps() -> Tarpaulin {
+  Tarpaulin { item: "tarps", sound_weeks: 2, failing_weeks: 1 }
+}

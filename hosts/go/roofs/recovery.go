@@ -34,10 +34,10 @@ type Recovery struct {
 }
 
 // New starts a recovery with an empty store.
-func New(houses []House) (*Recovery, error) {
+func New(houses []House, tarpaulin Tarpaulin) (*Recovery, error) {
 	var in encoder
 	defer in.free()
-	list := in.houses(houses)
+	list, kind := in.houses(houses), in.tarpaulin(tarpaulin)
 	if in.err != nil {
 		return nil, fmt.Errorf("roofs: %w", in.err)
 	}
@@ -46,7 +46,9 @@ func New(houses []House) (*Recovery, error) {
 		heap:  (*C.roofs_Heap)(C.calloc(1, C.sizeof_roofs_Heap)),
 		state: new(C.roofs_Recovery),
 	}
-	err := r.call(func() C.roofs_TryStatus { return C.roofs_try_Recovery_new(r.heap, list, r.state) })
+	err := r.call(func() C.roofs_TryStatus {
+		return C.roofs_try_Recovery_new(r.heap, list, &kind, r.state)
+	})
 	if err != nil {
 		return nil, err
 	}
@@ -208,9 +210,17 @@ func (e *encoder) house(house House) C.roofs_House {
 			break
 		}
 	}
+	if !house.Tarped && house.TarpaulinAge != 0 {
+		e.refuse("it has a TarpaulinAge, but isn't Tarped")
+	}
 	return C.roofs_House{
-		stages:  C.roofs_StageList{data: unsafe.SliceData(stages), size: C.size_t(len(stages))},
-		ruin_mm: e.short("RuinMM", house.RuinMM, 1),
+		stages:     C.roofs_StageList{data: unsafe.SliceData(stages), size: C.size_t(len(stages))},
+		ruin_mm:    e.short("RuinMM", house.RuinMM, 1),
+		tarpaulins: C.uint32_t(e.number("Tarpaulins", house.Tarpaulins, 0, math.MaxUint32)),
+		tarpaulin_age: C.roofs_U16OrNone{
+			is_some: C.bool(house.Tarped),
+			value:   e.short("TarpaulinAge", house.TarpaulinAge, 0),
+		},
 	}
 }
 
@@ -223,6 +233,14 @@ func (e *encoder) houses(houses []House) C.roofs_HouseSlice {
 		}
 	}
 	return C.roofs_HouseSlice{data: unsafe.SliceData(list), size: C.size_t(len(list))}
+}
+
+func (e *encoder) tarpaulin(kind Tarpaulin) C.roofs_Tarpaulin {
+	return C.roofs_Tarpaulin{
+		item:          e.name("the tarpaulin", kind.Item),
+		sound_weeks:   e.short("SoundWeeks", kind.SoundWeeks, 1),
+		failing_weeks: e.short("FailingWeeks", kind.FailingWeeks, 0),
+	}
 }
 
 func (e *encoder) week(week Week) C.roofs_Week {
@@ -267,13 +285,17 @@ func decodeGoods(goods *C.roofs_MapTextSize) Goods {
 }
 
 func decodeStatus(status *C.roofs_Status) Status {
-	return Status{
+	decoded := Status{
 		StagesFinished: int(status.stages_finished),
 		WeeksLeft:      int(status.weeks_left),
 		Displaced:      bool(status.is_displaced),
 		Open:           bool(status.is_open),
 		WaterMM:        int(status.water_mm),
 	}
+	if status.tarpaulin_age.is_some {
+		decoded.Tarped, decoded.TarpaulinAge = true, int(status.tarpaulin_age.value)
+	}
+	return decoded
 }
 
 func decodeLack(lack *C.roofs_Lack) *Lack {
@@ -286,9 +308,11 @@ func decodeLack(lack *C.roofs_Lack) *Lack {
 
 func decodeTurn(turn *C.roofs_Turn) Turn {
 	decoded := Turn{
-		House:         int(turn.house),
-		Stage:         int(turn.stage),
-		FinishesStage: bool(turn.finishes_stage),
+		House:            int(turn.house),
+		Stage:            int(turn.stage),
+		FinishesStage:    bool(turn.finishes_stage),
+		TarpaulinsTaken:  int(turn.tarpaulins.taken),
+		TarpaulinsLacked: int(turn.tarpaulins.lacked),
 	}
 	switch held := unsafe.Pointer(&turn.work.anon0); turn.work.kind {
 	case C.roofs_Work_started:

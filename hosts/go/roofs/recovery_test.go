@@ -13,6 +13,7 @@ import (
 var (
 	framing  = Stage{Materials: Goods{"timber": 10}, Trade: "carpenter", Weeks: 2}
 	sheeting = Stage{Materials: Goods{"tôles": 20, "screws": 200}, Trade: "roofer", Weeks: 1, Roof: true}
+	tarps    = Tarpaulin{Item: "tarps", SoundWeeks: 2, FailingWeeks: 3}
 )
 
 func houseWith(stages ...Stage) House { return House{Stages: stages, RuinMM: 1000} }
@@ -25,7 +26,7 @@ func must[T any](value T, err error) T {
 }
 
 func start(t *testing.T, houses ...House) *Recovery {
-	recovery := must(New(houses))
+	recovery := must(New(houses, tarps))
 	t.Cleanup(recovery.Close)
 	return recovery
 }
@@ -78,17 +79,34 @@ func TestRainEnlargesALaterJob(t *testing.T) {
 	expect(t, must(recovery.Statuses())[0].WeeksLeft, 2)
 }
 
+func TestTarpaulinsLeakAndAreHandedOut(t *testing.T) {
+	bare := House{Stages: []Stage{sheeting}, RuinMM: 1000, Tarpaulins: 2}
+	leaking := bare
+	leaking.Tarped, leaking.TarpaulinAge = true, 2
+	recovery := start(t, leaking, bare, bare)
+	week := Week{Shipments: Goods{"tarps": 3}, RainMM: 100, Policy: Policy{Scores: []int{0, 0, 0}}}
+	turns := must(recovery.Advance(week)).Turns
+	expect(t, []int{turns[1].TarpaulinsTaken, turns[2].TarpaulinsLacked}, []int{2, 1})
+	expect(t, must(recovery.Statuses()), []Status{
+		{Displaced: true, Open: true, WaterMM: 25, Tarped: true, TarpaulinAge: 3},
+		{Displaced: true, Open: true, Tarped: true, TarpaulinAge: 1},
+		{Displaced: true, Open: true, WaterMM: 100},
+	})
+}
+
 func TestAnIslandWithNoHouses(t *testing.T) {
 	expect(t, must(start(t).Advance(Week{})).Turns, []Turn{})
 }
 
 func TestABadHouseIsNamed(t *testing.T) {
-	_, err := New([]House{houseWith(), houseWith(framing, Stage{Trade: "mason"})})
+	_, err := New([]House{houseWith(), houseWith(framing, Stage{Trade: "mason"})}, tarps)
 	expectError(t, err, "house 1: stage 1: Weeks is 0")
-	_, err = New([]House{houseWith(Stage{Weeks: 1})})
+	_, err = New([]House{houseWith(Stage{Weeks: 1})}, tarps)
 	expectError(t, err, `Trade has the name ""`)
-	_, err = New([]House{{}})
+	_, err = New([]House{{}}, tarps)
 	expectError(t, err, "house 0: RuinMM is 0")
+	_, err = New([]House{{RuinMM: 1, TarpaulinAge: 3}}, tarps)
+	expectError(t, err, "isn't Tarped")
 }
 
 func TestARefusedWeekChangesNothing(t *testing.T) {

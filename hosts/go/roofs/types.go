@@ -12,6 +12,17 @@ type House struct {
 	Name   string  // For the planner's own use.
 	Stages []Stage // The stages still to do, in the order that they have to be done.
 	RuinMM int     // When this much rain has got in, all that can spoil has. At least 1.
+
+	Tarpaulins   int  // How many it takes to cover the house. With 0, it is never given any.
+	Tarped       bool // It has tarpaulins up at the start...
+	TarpaulinAge int  // ...and they have been up for this many weeks.
+}
+
+// Tarpaulin is the kind of tarpaulin that the island uses.
+type Tarpaulin struct {
+	Item         string // Its name in shipments.
+	SoundWeeks   int    // It keeps out all rain for this long. At least 1.
+	FailingWeeks int    // Then it lets in more each week for this long, and then is worn out.
 }
 
 // Stage is one step of a repair.
@@ -49,6 +60,8 @@ type Status struct {
 	Displaced      bool
 	Open           bool // A roof stage is unfinished.
 	WaterMM        int  // All the rain that has got in.
+	Tarped         bool // It has tarpaulins up, however worn...
+	TarpaulinAge   int  // ...and they have been up for this many weeks.
 }
 
 // Work is what a house got in one week.
@@ -67,6 +80,9 @@ type Turn struct {
 	Taken         Goods // If it started, the materials that it took.
 	Lack          *Lack // If it waited, why.
 	FinishesStage bool
+
+	TarpaulinsTaken  int
+	TarpaulinsLacked int // How many more it needed, if there were too few to cover it.
 }
 
 // Lack is why a repair couldn't go ahead.
