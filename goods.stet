@@ -53,3 +53,12 @@ pub fn remove(edit stock: Goods, bill: Goods) {
 
   for item, wanted in bill { stock[item] = count(stock, item) - wanted }
 }
+
+// Leaves out the items that have run out.
+pub fn on_hand(stock: Goods) -> Goods {
+  claim every item: Text { count(result, item) == count(stock, item) }
+
+  var left = copy stock
+  left.retain((_, quantity) => quantity > 0)
+  left
+}

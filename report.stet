@@ -1,9 +1,12 @@
 // What the planner is told about a week.
 
+import ./goods { Goods, count }
 import ./repair { Cover, Work }
 
 // What happened when a house's turn came.
 pub data Turn { house: Size, stage: Size, work: Work, finishes_stage: Bool, tarpaulins: Cover }
+
+pub data Bottleneck { item: Text, homes: Size }
 
 pub data Report {
   // One turn for each house that was unfinished when the week began, highest priority first.
@@ -12,6 +15,10 @@ pub data Report {
   passed_over: List<Size>,
   // The houses that are still unfit to live in, in the planner's order.
   displaced: List<Size>,
+  // What is still in the store, because no house could use it this week.
+  stranded: Goods,
+  // The item that the most repairs lacked, if any did. A tie goes to the first name in byte order.
+  bottleneck: Bottleneck?,
 }
 
 pub fn passed_over(turns: [Turn]) -> List<Size> {
@@ -22,4 +29,26 @@ pub fn passed_over(turns: [Turn]) -> List<Size> {
   }
 
   positions
+}
+
+pub fn bottleneck(turns: [Turn]) -> Bottleneck? {
+  var held_up = Goods()
+  for turn in turns {
+    :waited(lack) = turn.work else continue
+    for item, quantity in lack.materials {
+      if quantity > 0 { goods.add(edit held_up, item, 1) }
+    }
+  }
+
+  var worst: Bottleneck? = none
+  for item, homes in held_up {
+    if worst is some(other)
+        and (homes < other.homes or (homes == other.homes and item > other.item)) {
+      continue
+    }
+
+    worst = Bottleneck { item, homes }
+  }
+
+  worst
 }

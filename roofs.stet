@@ -66,9 +66,15 @@ export fn Recovery.advance(edit self, week: Week) -> Report fails WrongScoreCoun
   goods.add_lots(edit depot.stock, week.shipments)
   goods.add_lots(edit depot.builders, week.builders)
   turns = serve(edit @repairs, queue_for(@repairs, scores), @tarpaulin, edit depot)
-  @stock = depot.stock
+  @stock = goods.on_hand(depot.stock)
   for edit repair in @repairs { repair.weather(@tarpaulin, week.rain_mm) }
-  Report { turns, passed_over: report.passed_over(turns), displaced: displaced(@repairs) }
+  Report {
+    turns,
+    passed_over: report.passed_over(turns),
+    displaced: displaced(@repairs),
+    stranded: @stock,
+    bottleneck: report.bottleneck(turns),
+  }
 }
 
 // The houses that still need work, in the order that they are served.

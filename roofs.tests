@@ -1,4 +1,5 @@
 import ./repair { Cover, Lack }
+import ./report { Bottleneck }
 import ./samples { flooring, framing, goods_of, house_with, lots, painting, sheeting, tarps }
 
 fn recovery_of(houses: [House]) -> Recovery { Recovery.new(houses, tarps()) }
@@ -102,4 +103,32 @@ test "tarpaulins go by priority to open houses that they can wholly cover" {
     recovery.advance(week_with([("tarps", 2), ("sheets", 20), ("screws", 200)], [0, 0, 0, 0]))
   expect outcome.turns.map(turn => turn.tarpaulins)
     == [Cover {}, Cover { lacked: 1 }, Cover { taken: 2 }, Cover { lacked: 1 }]
+}
+
+test "plenty of sheets and no screws" {
+  var recovery = recovery_of(List.filled(5, house_with([sheeting()])))
+  outcome = recovery.advance(week_with([("sheets", 500), ("screws", 200)], [0, 0, 0, 0, 0]))
+  expect outcome.stranded == goods_of([("sheets", 480)])
+  expect outcome.bottleneck == Bottleneck { item: "screws", homes: 4 }
+}
+
+test "the bottleneck counts homes and not quantities, and only each house's next stage" {
+  timber_first = house_with([framing(), sheeting()])
+  var recovery = recovery_of([house_with([sheeting()]), timber_first, timber_first])
+  expect recovery.advance(week_with([], [0, 0, 0])).bottleneck
+    == Bottleneck { item: "timber", homes: 2 }
+}
+
+test "a tie for the bottleneck goes to the first name, whatever the priorities" {
+  var recovery = recovery_of([house_with([framing()]), house_with([painting()])])
+  expect recovery.advance(week_with([], [each(-1, 1), 0])).bottleneck
+    == Bottleneck { item: "paint", homes: 1 }
+}
+
+test "no item is blamed when only builders and tarpaulins are short" {
+  var recovery = recovery_of([House { ..house_with([sheeting()]), tarpaulins: 1 }])
+  outcome =
+    recovery.advance(Week { ..week_with([("sheets", 20), ("screws", 200)], [0]), builders: [] })
+  expect outcome.bottleneck is none
+  expect outcome.stranded == goods_of([("sheets", 20), ("screws", 200)])
 }

@@ -325,6 +325,13 @@ func decodeTurn(turn *C.roofs_Turn) Turn {
 	return decoded
 }
 
+func decodeBottleneck(worst *C.roofs_BottleneckOrNone) *Bottleneck {
+	if !worst.is_some {
+		return nil
+	}
+	return &Bottleneck{Item: decodeText(worst.value.item), Homes: int(worst.value.homes)}
+}
+
 func decodeReport(report *C.roofs_Report) Report {
 	turns := decodeList(report.turns.data, report.turns.size, decodeTurn)
 	return Report{
@@ -333,5 +340,7 @@ func decodeReport(report *C.roofs_Report) Report {
 			func(at *C.int64_t) Turn { return turns[*at] }),
 		Displaced: decodeList(report.displaced.data, report.displaced.size,
 			func(house *C.int64_t) int { return int(*house) }),
+		Stranded:   decodeGoods(&report.stranded),
+		Bottleneck: decodeBottleneck(&report.bottleneck),
 	}
 }

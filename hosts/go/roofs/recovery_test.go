@@ -57,6 +57,8 @@ func TestAReportCrossesIntoGo(t *testing.T) {
 	waiting := Turn{House: 1, Work: Waited, Lack: &Lack{Materials: Goods{"tôles": 20}, Builder: "roofer"}}
 	expect(t, report.Turns, []Turn{waiting, {House: 0, Work: Started, Taken: Goods{"timber": 10}}})
 	expect(t, report.PassedOver, []Turn{waiting})
+	expect(t, report.Stranded, Goods{"screws": 250})
+	expect(t, report.Bottleneck, &Bottleneck{Item: "tôles", Homes: 1})
 	expect(t, must(recovery.Statuses())[0], Status{WeeksLeft: 1, Displaced: true})
 
 	report = must(recovery.Advance(week))
@@ -95,7 +97,7 @@ func TestTarpaulinsLeakAndAreHandedOut(t *testing.T) {
 }
 
 func TestAnIslandWithNoHouses(t *testing.T) {
-	expect(t, must(start(t).Advance(Week{})).Turns, []Turn{})
+	expect(t, must(start(t).Advance(Week{})), Report{Turns: []Turn{}, PassedOver: []Turn{}, Displaced: []int{}})
 }
 
 func TestABadHouseIsNamed(t *testing.T) {

@@ -93,7 +93,15 @@ type Lack struct {
 
 // Report describes one week.
 type Report struct {
-	Turns      []Turn // One for each house that was unfinished, highest priority first.
-	PassedOver []Turn // The turns that waited while one behind them was worked on.
-	Displaced  []int  // The houses that are still unfit to live in.
+	Turns      []Turn      // One for each house that was unfinished, highest priority first.
+	PassedOver []Turn      // The turns that waited while one behind them was worked on.
+	Displaced  []int       // The houses that are still unfit to live in.
+	Stranded   Goods       // What is still in the store, because no house could use it this week.
+	Bottleneck *Bottleneck // Nil if no repair lacked any item.
+}
+
+// Bottleneck is the item that the most repairs lacked. A tie goes to the first name in byte order.
+type Bottleneck struct {
+	Item  string
+	Homes int
 }
