@@ -62,3 +62,26 @@ pub fn on_hand(stock: Goods) -> Goods {
   left.retain((_, quantity) => quantity > 0)
   left
 }
+
+// Returns as much of the bill as the stock can fill.
+pub fn overlap(stock: Goods, bill: Goods) -> Goods {
+  claim every item: Text {
+    count(result, item) == min(count(bill, item), count(stock, item))
+  }
+
+  var found = Goods()
+  for item, wanted in bill {
+    quantity = min(wanted, count(stock, item))
+    if quantity > 0 { found[item] = quantity }
+  }
+
+  found
+}
+
+pub fn add_all(edit stock: Goods, more: Goods) {
+  claim every item: Text {
+    count(stock, item) == count(old stock, item) + count(more, item)
+  }
+
+  for item, quantity in more { add(edit stock, item, quantity) }
+}

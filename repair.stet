@@ -4,8 +4,13 @@ import ./goods { Goods, count }
 import ./plan { House }
 import ./tarpaulin { Tarpaulin }
 
-// What is left for the houses that haven't had their turn this week.
-pub data Depot { stock: Goods, builders: Goods }
+pub data Depot {
+  // What is left for the houses that haven't had their turn this week.
+  stock: Goods,
+  builders: Goods,
+  // What is being kept for houses that waited. It all goes back into stock when the week ends.
+  set_aside: Goods = Goods(),
+}
 
 // Why a repair couldn't go ahead.
 pub data Lack {
@@ -13,6 +18,8 @@ pub data Lack {
   materials: Goods,
   // The stage's trade, if none of its builders was free.
   builder: Text?,
+  // What was kept for this house, and so from those behind it, this week.
+  set_aside: Goods = Goods(),
 }
 
 // What a house got in one week. A stage that starts holds the materials that it took.
@@ -53,7 +60,7 @@ pub fn Repair.bill(self) -> Goods {
 }
 
 // Does a week's work on the earliest unfinished stage, if the depot has all that it needs.
-pub fn Repair.take_turn(edit self, edit depot: Depot) -> Work {
+pub fn Repair.take_turn(edit self, edit depot: Depot, sets_aside: Bool = false) -> Work {
   require not @is_finished()
 
   stage = @house.stages[@stage]
@@ -61,7 +68,11 @@ pub fn Repair.take_turn(edit self, edit depot: Depot) -> Work {
   short = goods.shortfall(depot.stock, bill)
   has_builder = count(depot.builders, stage.trade) > 0
   if not short.is_empty() or not has_builder {
-    return :waited(Lack { materials: short, builder: if has_builder { none } else { stage.trade } })
+    set_aside = if sets_aside { goods.overlap(depot.stock, bill) } else { Goods() }
+    goods.remove(edit depot.stock, set_aside)
+    goods.add_all(edit depot.set_aside, set_aside)
+    builder: Text? = if has_builder { none } else { stage.trade }
+    return :waited(Lack { materials: short, builder, set_aside })
   }
 
   depot.builders[stage.trade] = count(depot.builders, stage.trade) - 1

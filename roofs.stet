@@ -10,6 +10,9 @@ import ./tarpaulin { Tarpaulin }
 pub data Policy {
   // One score for each house. A higher score is served first, and a tie goes to the earlier house.
   scores: List<Int>,
+  // If true, a house that waits keeps what there is of its next stage's materials from those behind
+  // it, so that a large repair can save up. If false, they may use it.
+  sets_aside: Bool = false,
 }
 
 pub data Week {
@@ -65,7 +68,14 @@ export fn Recovery.advance(edit self, week: Week) -> Report fails WrongScoreCoun
   var depot = Depot { stock: @stock, builders: Goods() }
   goods.add_lots(edit depot.stock, week.shipments)
   goods.add_lots(edit depot.builders, week.builders)
-  turns = serve(edit @repairs, queue_for(@repairs, scores), @tarpaulin, edit depot)
+  turns = serve(
+    edit @repairs,
+    queue_for(@repairs, scores),
+    week.policy.sets_aside,
+    @tarpaulin,
+    edit depot,
+  )
+  goods.add_all(edit depot.stock, depot.set_aside)
   @stock = goods.on_hand(depot.stock)
   for edit repair in @repairs { repair.weather(@tarpaulin, week.rain_mm) }
   Report {
@@ -93,13 +103,14 @@ fn queue_for(repairs: [Repair], scores: [Int]) -> List<Size> {
 fn serve(
   edit repairs: [Repair],
   queue: [Size],
+  sets_aside: Bool,
   tarpaulin: Tarpaulin,
   edit depot: Depot,
 ) -> List<Turn> {
   var turns = List<Turn>()
   for house in queue {
     stage = repairs[house].stage
-    work = repairs[house].take_turn(edit depot)
+    work = repairs[house].take_turn(edit depot, sets_aside)
     tarpaulins = repairs[house].cover(tarpaulin, edit depot.stock)
     finishes_stage = repairs[house].stage > stage
     turns.push(Turn { house, stage, work, finishes_stage, tarpaulins })

@@ -1,3 +1,4 @@
+import ./plan { Stage }
 import ./repair { Cover, Lack }
 import ./report { Bottleneck }
 import ./samples { flooring, framing, goods_of, house_with, lots, painting, sheeting, tarps }
@@ -131,4 +132,33 @@ test "no item is blamed when only builders and tarpaulins are short" {
     recovery.advance(Week { ..week_with([("sheets", 20), ("screws", 200)], [0]), builders: [] })
   expect outcome.bottleneck is none
   expect outcome.stranded == goods_of([("sheets", 20), ("screws", 200)])
+}
+
+test "a large repair can save up only if the policy sets materials aside" {
+  sets_aside = each(false, true)
+  large = house_with([Stage { ..framing(), materials: lots([("timber", 25)]) }])
+  var recovery = recovery_of([large] + List.filled(3, house_with([framing()])))
+  week = Week {
+    ..week_with([("timber", 10)], []),
+    policy: Policy { scores: [9, 0, 0, 0], sets_aside },
+  }
+
+  _ = recovery.advance(week)
+  _ = recovery.advance(week)
+  expect (recovery.advance(week).turns[0].work is :started(_)) == sets_aside
+}
+
+test "what is set aside is kept for one house only, and is freed when priorities change" {
+  var recovery = recovery_of(List.filled(2, house_with([sheeting()])))
+  policy = Policy { scores: [1, 0], sets_aside: true }
+  first = recovery.advance(Week { ..week_with([("sheets", 25)], []), policy })
+  expect first.turns[1].work == :waited(Lack {
+    materials: goods_of([("sheets", 15), ("screws", 200)]),
+    builder: none,
+    set_aside: goods_of([("sheets", 5)]),
+  })
+
+  expect first.stranded == goods_of([("sheets", 25)])
+  second = Week { ..week_with([("screws", 200)], []), policy: Policy { ..policy, scores: [0, 1] } }
+  expect recovery.advance(second).displaced == [0]
 }

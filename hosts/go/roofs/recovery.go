@@ -253,7 +253,8 @@ func (e *encoder) week(week Week) C.roofs_Week {
 		builders:  e.lots("a crew", week.Builders),
 		rain_mm:   e.short("RainMM", week.RainMM, 0),
 		policy: C.roofs_Policy{
-			scores: C.roofs_IntList{data: unsafe.SliceData(scores), size: C.size_t(len(scores))},
+			scores:     C.roofs_IntList{data: unsafe.SliceData(scores), size: C.size_t(len(scores))},
+			sets_aside: C.bool(week.Policy.SetAside),
 		},
 	}
 }
@@ -299,7 +300,7 @@ func decodeStatus(status *C.roofs_Status) Status {
 }
 
 func decodeLack(lack *C.roofs_Lack) *Lack {
-	decoded := &Lack{Materials: decodeGoods(&lack.materials)}
+	decoded := &Lack{Materials: decodeGoods(&lack.materials), SetAside: decodeGoods(&lack.set_aside)}
 	if lack.builder.is_some {
 		decoded.Builder = decodeText(lack.builder.value)
 	}

@@ -96,6 +96,14 @@ func TestTarpaulinsLeakAndAreHandedOut(t *testing.T) {
 	})
 }
 
+func TestMaterialsAreSetAside(t *testing.T) {
+	report := must(start(t, houseWith(framing), houseWith(framing)).Advance(Week{
+		Shipments: Goods{"timber": 12},
+		Policy:    Policy{Scores: []int{0, 0}, SetAside: true},
+	}))
+	expect(t, report.Turns[1].Lack, &Lack{Materials: Goods{"timber": 8}, Builder: "carpenter", SetAside: Goods{"timber": 2}})
+}
+
 func TestAnIslandWithNoHouses(t *testing.T) {
 	expect(t, must(start(t).Advance(Week{})), Report{Turns: []Turn{}, PassedOver: []Turn{}, Displaced: []int{}})
 }

@@ -51,6 +51,10 @@ type Week struct {
 // Policy says who is served first.
 type Policy struct {
 	Scores []int // One for each house. The highest goes first, and a tie to the earlier house.
+
+	// SetAside makes a house that waits keep what there is of its next stage's materials from
+	// those behind it, so that a large repair can save up. Otherwise they may use it.
+	SetAside bool
 }
 
 // Status is where a house stands between two weeks.
@@ -89,6 +93,7 @@ type Turn struct {
 type Lack struct {
 	Materials Goods  // How many more of each item the stage needed.
 	Builder   string // The stage's trade, if none of its builders was free.
+	SetAside  Goods  // What was kept for this house this week. It still counts as stranded.
 }
 
 // Report describes one week.
