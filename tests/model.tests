@@ -1,0 +1,195 @@
+// Compares the library with a slow, plain model of README.md's week, which calls none of its code.
+// There are few names and small numbers, so that houses often compete.
+
+import /goods { Goods, Lot }
+import /plan { House, Stage }
+import /report { Report }
+import /roofs { Policy, Recovery, Week }
+import /tarpaulin { Tarpaulin }
+
+// In byte order. A stage may use tarps as a material.
+type Item = screws | sheets | tarps
+type Trade = mason | roofer
+type Few = u8 where it <= 3
+
+data SmallStage {
+  base: [Few; 3],
+  extra: [Few; 3],
+  trade: Trade,
+  more_weeks: Bool,
+  extra_weeks: Few,
+  is_livable: Bool,
+  is_roof: Bool,
+}
+
+data SmallHouse { stages: List<SmallStage>, tarps: Few, tarp_age: Few? }
+data SmallWeek { shipped: [Few; 3], builders: [Few; 2], seed: u8, sets_aside: Bool, rain: Few }
+
+const ruin_mm = 100
+
+fn lots_of(counts: [Few; 3]) -> List<Lot> {
+  Item.all.map(item => Lot { item: item.name, quantity: counts[Int(item)] })
+}
+
+fn SmallStage.real(self) -> Stage {
+  Stage {
+    materials: lots_of(@base),
+    trade: @trade.name,
+    weeks: if @more_weeks { 2 } else { 1 },
+    is_livable: @is_livable,
+    is_roof: @is_roof,
+    extra_materials: lots_of(@extra),
+    extra_weeks: @extra_weeks,
+  }
+}
+
+fn SmallHouse.real(self) -> House {
+  stages = @stages.map(stage => stage.real())
+  House { stages, ruin_mm, tarpaulins: @tarps, tarpaulin_age: @tarp_age.map(age => u16(age)) }
+}
+
+fn SmallWeek.score(self, house: Int) -> Int { Int(@seed) * (house + 1) % 3 }
+
+fn SmallWeek.real(self, houses: Size) -> Week {
+  Week {
+    shipments: lots_of(@shipped) + lots_of(@shipped),
+    builders: Trade.all.map(trade => Lot { item: trade.name, quantity: @builders[Int(trade)] }),
+    policy: Policy {
+      scores: List.filled_by(houses, house => @score(house)),
+      sets_aside: @sets_aside,
+    },
+    rain_mm: 15 * u16(@rain),
+  }
+}
+
+// A week is compared as lines of text, which read well when they differ.
+fn counts(goods: Goods) -> List<Int> { Item.all.map(item => Int(goods.get(item.name) else 0)) }
+
+fn story(outcome: Report, recovery: Recovery) -> List<Text> {
+  var lines = List<Text>()
+  for turn in outcome.turns {
+    lines.push(match turn.work {
+      :started(taken) => "{turn.house} starts with {counts(taken)}"
+      :continued => "{turn.house} continues"
+      :waited(lack) => {
+        builder = lack.builder else "nobody"
+        "{turn.house} lacks {counts(lack.materials)} and {builder}, keeps {counts(lack.set_aside)}"
+      }
+    })
+
+    if turn.finishes_stage { lines.push("finishes {turn.stage}") }
+    if turn.tarpaulins.taken > 0 { lines.push("takes {turn.tarpaulins.taken} tarps") }
+    if turn.tarpaulins.lacked > 0 { lines.push("lacks {turn.tarpaulins.lacked} tarps") }
+  }
+
+  lines.push("passed over {outcome.passed_over.map(at => outcome.turns[at].house)}")
+  lines.push("displaced {outcome.displaced}, stranded {counts(outcome.stranded)}")
+  if outcome.bottleneck is some(worst) { lines.push("{worst.item} holds up {worst.homes}") }
+  lines.push("water {recovery.statuses().map(status => status.water_mm)}")
+  lines
+}
+
+// A house with no tarps is treated as having very old ones.
+data Home {
+  todo: List<SmallStage>,
+  done: Int = 0,
+  work_left: Int = 0,
+  water: Int = 0,
+  tarps: Int,
+  age: Int,
+}
+
+data Island { homes: List<Home>, store: List<Int> = [0, 0, 0] }
+
+fn Home.grown(self, extra: Int) -> Int { extra * min(@water, ruin_mm) / ruin_mm }
+
+fn Island.live(edit self, week: SmallWeek) -> List<Text> {
+  for i in 0..3 { @store[i] += 2 * Int(week.shipped[i]) }
+  var lines = List<Text>(), kept = [0, 0, 0], held_up = [0, 0, 0], busy = [0, 0]
+  var waiting = List<Int>(), passed_over = List<Int>()
+  for score in reverse 0..3 {
+    for house in 0..@homes.size {
+      edit home = @homes[house]
+      if week.score(house) != score or home.todo.is_empty() { continue }
+      stage = home.todo[0]
+      var need = List<Int>(), lack = List<Int>()
+      for i in 0..3 {
+        need.push(if home.work_left > 0 { 0 } else { stage.base[i] + home.grown(stage.extra[i]) })
+        lack.push(max(need[i] + kept[i] - @store[i], 0))
+        if lack[i] > 0 { held_up[i] += 1 }
+      }
+
+      has_builder = busy[Int(stage.trade)] < week.builders[Int(stage.trade)]
+      if has_builder and lack.sum() == 0 {
+        lines.push(
+          if home.work_left > 0 { "{house} continues" } else { "{house} starts with {need}" }
+        )
+        if home.work_left == 0 {
+          home.work_left = 1 + Int(stage.more_weeks) + home.grown(stage.extra_weeks)
+        }
+
+        for i in 0..3 { @store[i] -= need[i] }
+        busy[Int(stage.trade)] += 1
+        passed_over = waiting
+        home.work_left -= 1
+        if home.work_left == 0 {
+          lines.push("finishes {home.done}")
+          _ = home.todo.remove(0)
+          home.done += 1
+        }
+      } else {
+        keeps = List.filled_by(3, i => if week.sets_aside { need[i] - lack[i] } else { 0 })
+        for i in 0..3 { kept[i] += keeps[i] }
+        builder = if has_builder { "nobody" } else { stage.trade.name }
+        lines.push("{house} lacks {lack} and {builder}, keeps {keeps}")
+        waiting.push(house)
+      }
+
+      if home.todo.any(later => later.is_roof) and home.age >= 3 and home.tarps > 0 {
+        if @store[2] - kept[2] >= home.tarps {
+          @store[2] -= home.tarps
+          home.age = 0
+          lines.push("takes {home.tarps} tarps")
+        } else {
+          lines.push("lacks {home.tarps + kept[2] - @store[2]} tarps")
+        }
+      }
+    }
+  }
+
+  var displaced = List<Int>()
+  for house in 0..@homes.size {
+    edit home = @homes[house]
+    if not home.todo.all(stage => stage.is_livable) { displaced.push(house) }
+    if home.todo.any(stage => stage.is_roof) { home.water += 5 * Int(week.rain) * min(home.age, 3) }
+    home.age += 1
+  }
+
+  lines.push("passed over {passed_over}")
+  lines.push("displaced {displaced}, stranded {@store}")
+  if Item.all.first_where(item => held_up[Int(item)] == held_up.max()) is some(item)
+      and held_up[Int(item)] > 0 {
+    lines.push("{item.name} holds up {held_up[Int(item)]}")
+  }
+
+  lines.push("water {@homes.map(home => home.water)}")
+  lines
+}
+
+test "every week agrees with the model" (houses: List<SmallHouse>, weeks: List<SmallWeek>) {
+  kind = Tarpaulin { item: "tarps", sound_weeks: 1, failing_weeks: 2 }
+  var recovery = Recovery.new(houses.map(house => house.real()), kind)
+  var island = Island {
+    homes: houses.map(house => Home {
+      todo: house.stages,
+      tarps: house.tarps,
+      age: house.tarp_age else 99,
+    }),
+  }
+
+  // Going round the weeks again lets long repairs finish.
+  for week in weeks + weeks {
+    outcome = recovery.advance(week.real(houses.size))
+    expect story(outcome, recovery) == island.live(week)
+  }
+}
