@@ -1,0 +1,81 @@
+// Planner runs an invented island's recovery, and prints a line for each week.
+package main
+
+import (
+	"flag"
+	"fmt"
+	"io"
+	"maps"
+	"os"
+	"slices"
+	"strings"
+
+	"recovery/roofs"
+)
+
+func main() {
+	houses := flag.Uint("houses", 200, "how many damaged houses to invent")
+	weeks := flag.Uint("weeks", 30, "how many weeks to run")
+	setAside := flag.Bool("set-aside", false, "keep materials for households that wait")
+	flag.Parse()
+
+	island := inventIsland(int(*houses))
+	err := island.run(int(*weeks), *setAside, func(number int, week roofs.Week, report roofs.Report) {
+		island.print(os.Stdout, number, week, report)
+	})
+	if err != nil {
+		fmt.Fprintln(os.Stderr, err)
+		os.Exit(1)
+	}
+}
+
+func (i island) run(weeks int, setAside bool, show func(int, roofs.Week, roofs.Report)) error {
+	recovery, err := roofs.New(i.houses, tarpaulin)
+	if err != nil {
+		return err
+	}
+	defer recovery.Close()
+
+	for number := 1; number <= weeks; number++ {
+		statuses, err := recovery.Statuses()
+		if err != nil {
+			return err
+		}
+		week := i.week(number)
+		week.Policy = roofs.Policy{Scores: i.scores(statuses), SetAside: setAside}
+		report, err := recovery.Advance(week)
+		if err != nil {
+			return err
+		}
+		show(number, week, report)
+	}
+	return nil
+}
+
+func (i island) print(out io.Writer, number int, week roofs.Week, report roofs.Report) {
+	fmt.Fprintf(out, "Week %d: %d mm of rain, %d displaced", number, week.RainMM, len(report.Displaced))
+	if worst := report.Bottleneck; worst != nil {
+		fmt.Fprintf(out, ", %d waiting for %s", worst.Homes, worst.Item)
+	}
+	fmt.Fprintln(out)
+	if len(report.Stranded) > 0 {
+		fmt.Fprintf(out, "  stranded: %s\n", strings.Join(describe(report.Stranded), ", "))
+	}
+	if len(report.PassedOver) > 0 {
+		first := report.PassedOver[0]
+		house, lacked := i.houses[first.House], describe(first.Lack.Materials)
+		if first.Lack.Builder != "" {
+			lacked = append(lacked, "a "+first.Lack.Builder)
+		}
+		fmt.Fprintf(out, "  %d passed over, first %s, whose %s lacked %s\n", len(report.PassedOver),
+			house.Name, house.Stages[first.Stage].Name, strings.Join(lacked, ", "))
+	}
+}
+
+func describe(goods roofs.Goods) []string {
+	var parts []string
+	for _, item := range slices.Sorted(maps.Keys(goods)) {
+		parts = append(parts, fmt.Sprintf("%d %s", goods[item], item))
+	}
+	return parts
+}

@@ -1,0 +1,76 @@
+package main
+
+import (
+	"maps"
+	"strings"
+	"testing"
+
+	"recovery/roofs"
+)
+
+func TestAWeekIsPrinted(t *testing.T) {
+	lack := &roofs.Lack{Materials: roofs.Goods{"screws": 90}, Builder: "roofer"}
+	house := roofs.House{Name: "1 Bellevue", Stages: stagesFor(2, true)}
+	var out strings.Builder
+	island{houses: []roofs.House{house}}.print(&out, 3, roofs.Week{RainMM: 40}, roofs.Report{
+		PassedOver: []roofs.Turn{{Stage: 1, Work: roofs.Waited, Lack: lack}},
+		Displaced:  []int{0},
+		Stranded:   roofs.Goods{"sheets": 50, "screws": 110},
+		Bottleneck: &roofs.Bottleneck{Item: "screws", Homes: 1},
+	})
+	want := `Week 3: 40 mm of rain, 1 displaced, 1 waiting for screws
+  stranded: 110 screws, 50 sheets
+  1 passed over, first 1 Bellevue, whose sheeting lacked 90 screws, a roofer
+`
+	if out.String() != want {
+		t.Errorf("got\n%swant\n%s", out.String(), want)
+	}
+}
+
+// An auditor who has only the shipments and the reports can balance the books.
+func TestTheBooksBalanceOnALargeIsland(t *testing.T) {
+	for _, setAside := range []bool{false, true} {
+		island := inventIsland(5000)
+		store, finished, displaced := roofs.Goods{}, make([]int, len(island.houses)), 0
+		err := island.run(104, setAside, func(number int, week roofs.Week, report roofs.Report) {
+			for item, quantity := range week.Shipments {
+				store[item] += quantity
+			}
+			idle := maps.Clone(week.Builders)
+			for _, turn := range report.Turns {
+				if turn.Stage != finished[turn.House] {
+					t.Fatalf("week %d: out of order: %+v", number, turn)
+				}
+				stage := island.houses[turn.House].Stages[turn.Stage]
+				if turn.Work != roofs.Waited {
+					idle[stage.Trade]--
+				} else if len(turn.Lack.Materials) == 0 && turn.Lack.Builder == "" {
+					t.Fatalf("week %d: waited for nothing: %+v", number, turn)
+				}
+				if idle[stage.Trade] < 0 {
+					t.Fatalf("week %d: too many of %s at work", number, stage.Trade)
+				}
+				for item, quantity := range stage.Materials {
+					if turn.Work == roofs.Started && turn.Taken[item] < quantity {
+						t.Fatalf("week %d: started without its %s: %+v", number, item, turn)
+					}
+				}
+				for item, quantity := range turn.Taken {
+					store[item] -= quantity
+				}
+				store[tarpaulin.Item] -= turn.TarpaulinsTaken
+				if turn.FinishesStage {
+					finished[turn.House]++
+				}
+			}
+			maps.DeleteFunc(store, func(_ string, quantity int) bool { return quantity == 0 })
+			if !maps.Equal(store, report.Stranded) {
+				t.Fatalf("week %d: the books say %v, and the report %v", number, store, report.Stranded)
+			}
+			displaced = len(report.Displaced)
+		})
+		if err != nil || displaced != 0 {
+			t.Errorf("after two years, %d are displaced, with the error %v", displaced, err)
+		}
+	}
+}
