@@ -59,5 +59,23 @@ pub fn Stage.bill(self, water_mm: Size, ruin_mm: RuinDepth) -> Goods {
 }
 
 pub fn Stage.duration(self, water_mm: Size, ruin_mm: RuinDepth) -> Size {
+  claim result >= @weeks
+
   Int(@weeks) + spoiled(@extra_weeks, water_mm, ruin_mm)
+}
+
+pub proof fn rain_never_shrinks_a_job(
+  stage: Stage,
+  less_mm: Size,
+  more_mm: Size,
+  ruin_mm: RuinDepth,
+) {
+  require less_mm <= more_mm
+  claim every item: Text {
+    goods.total(stage.materials, item)
+      <= needed(stage, less_mm, ruin_mm, item)
+      <= needed(stage, more_mm, ruin_mm, item)
+  }
+
+  claim stage.duration(less_mm, ruin_mm) <= stage.duration(more_mm, ruin_mm)
 }

@@ -25,6 +25,18 @@ pub data Lack {
 // What a house got in one week. A stage that starts holds the materials that it took.
 pub type Work = started(Goods) | continued | waited(Lack)
 
+pub spec fn Work.taken(self, item: Str) -> Int {
+  if self is :started(materials) { count(materials, item) } else { 0 }
+}
+
+pub spec fn Work.kept(self, item: Str) -> Int {
+  if self is :waited(lack) { count(lack.set_aside, item) } else { 0 }
+}
+
+pub spec fn Work.lacked(self, item: Str) -> Int {
+  if self is :waited(lack) { count(lack.materials, item) } else { 0 }
+}
+
 // How many tarpaulins a house took in one week, or how many more it needed to take any.
 pub data Cover { taken: Size = 0, lacked: Size = 0 }
 
@@ -52,9 +64,58 @@ pub fn Repair.is_displaced(self) -> Bool {
 
 pub fn Repair.is_open(self) -> Bool { @house.stages[@stage..].any(stage => stage.is_roof) }
 
+// The trade of the earliest unfinished stage.
+pub spec fn Repair.trade(self) -> Str {
+  if @house.stages.get(@stage) is some(stage) { stage.trade } else { "" }
+}
+
+// How many of an item have to be on hand for work to go on.
+pub spec fn Repair.needs(self, item: Str) -> Int {
+  stage = @house.stages.get(@stage) else return 0
+  if @weeks_left > 0 { 0 } else { plan.needed(stage, @water_mm, @house.ruin_mm, item) }
+}
+
+// True if this work is all that happened to the stages. A stage is finished only by working all of
+// its weeks, and only then does the next one become the earliest.
+pub spec fn progresses(before: Repair, work: Work, after: Repair) -> Bool {
+  stage = before.house.stages.get(before.stage) else return false
+  weeks = if before.weeks_left > 0 {
+    before.weeks_left
+  } else {
+    stage.duration(before.water_mm, before.house.ruin_mm)
+  }
+
+  is_worked = after.weeks_left == weeks - 1 and after.stage == before.stage + Int(weeks == 1)
+  match work {
+    :started(_) => before.weeks_left == 0 and is_worked
+    :continued => before.weeks_left > 0 and is_worked
+    :waited(_) => after.stage == before.stage and after.weeks_left == before.weeks_left
+  }
+}
+
+// True if a repair that needs this many of an item, with this many free, went ahead with all of
+// them, or waited and reported exactly how many it lacked.
+pub spec fn Work.accounts_for(self, item: Str, needed: Int, free: Int, sets_aside: Bool) -> Bool {
+  if self is :waited(_) {
+    @lacked(item) == max(needed - free, 0)
+      and @kept(item) == if sets_aside { min(needed, free) } else { 0 }
+  } else {
+    @taken(item) == needed <= free
+  }
+}
+
+// True if work went ahead only with a builder, and otherwise the report names something missing,
+// which is a builder exactly when none was free.
+pub spec fn Work.is_explained(self, trade: Str, free_builders: Int) -> Bool {
+  :waited(lack) = self else return free_builders > 0
+  if free_builders <= 0 { return lack.builder is some(named) and named == trade }
+  lack.builder is none and any _, quantity in lack.materials { quantity > 0 }
+}
+
 // The materials that the repair needs before work can go on. A stage under way already has its own.
 pub fn Repair.bill(self) -> Goods {
   require not @is_finished()
+  claim every item: Text { count(result, item) == @needs(item) }
 
   if @weeks_left > 0 { Goods() } else { @house.stages[@stage].bill(@water_mm, @house.ruin_mm) }
 }
@@ -62,6 +123,24 @@ pub fn Repair.bill(self) -> Goods {
 // Does a week's work on the earliest unfinished stage, if the depot has all that it needs.
 pub fn Repair.take_turn(edit self, edit depot: Depot, sets_aside: Bool = false) -> Work {
   require not @is_finished()
+  claim progresses(old self, result, self)
+  claim identical(self, Repair { ..old self, stage: @stage, weeks_left: @weeks_left })
+  claim every item: Text {
+    result.accounts_for(item, (old self).needs(item), count(old depot.stock, item), sets_aside)
+  }
+
+  claim result.is_explained((old self).trade(), count(old depot.builders, (old self).trade()))
+  claim every item: Text {
+    count(depot.stock, item)
+        == count(old depot.stock, item) - result.taken(item) - result.kept(item)
+      and count(depot.set_aside, item) == count(old depot.set_aside, item) + result.kept(item)
+  }
+
+  claim every trade: Text {
+    count(depot.builders, trade)
+      == count(old depot.builders, trade)
+        - Int(result is not :waited(_) and trade == (old self).trade())
+  }
 
   stage = @house.stages[@stage]
   bill = @bill()
@@ -93,6 +172,12 @@ pub fn Repair.wants_cover(self, kind: Tarpaulin) -> Bool {
 // Gives new tarpaulins to a house that wants them, if there are enough to cover all of it. The
 // household puts them up without a builder.
 pub fn Repair.cover(edit self, kind: Tarpaulin, edit stock: Goods) -> Cover {
+  claim identical(self, Repair { ..old self, tarpaulin_age: @tarpaulin_age })
+  claim @tarpaulin_age == if result.taken > 0 { 0 } else { old @tarpaulin_age }
+  claim every item: Text {
+    count(stock, item) == count(old stock, item) - if item == kind.item { result.taken } else { 0 }
+  }
+
   if not @wants_cover(kind) { return Cover {} }
   on_hand = count(stock, kind.item)
   if on_hand < @house.tarpaulins { return Cover { lacked: @house.tarpaulins - on_hand } }
@@ -103,6 +188,14 @@ pub fn Repair.cover(edit self, kind: Tarpaulin, edit stock: Goods) -> Cover {
 
 // Lets a week's rain fall on the house, and ages its tarpaulins.
 pub fn Repair.weather(edit self, kind: Tarpaulin, rain_mm: u16) {
+  claim identical(self, Repair { ..old self, water_mm: @water_mm, tarpaulin_age: @tarpaulin_age })
+  claim old @water_mm <= @water_mm <= old @water_mm + rain_mm
+  claim if every stage in @house.stages[@stage..] { not stage.is_roof } {
+    @water_mm == old @water_mm
+  }
+
+  claim if old @tarpaulin_age is some(age) and age < kind.sound_weeks { @water_mm == old @water_mm }
+
   if not @is_open() {
     @tarpaulin_age = none
     return
