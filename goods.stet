@@ -57,6 +57,7 @@ pub fn remove(edit stock: Goods, bill: Goods) {
 // Leaves out the items that have run out.
 pub fn on_hand(stock: Goods) -> Goods {
   claim every item: Text { count(result, item) == count(stock, item) }
+  claim every _, quantity in result { quantity > 0 }
 
   var left = copy stock
   left.retain((_, quantity) => quantity > 0)

@@ -6,6 +6,11 @@ import ./repair { Cover, Work }
 // What happened when a house's turn came.
 pub data Turn { house: Size, stage: Size, work: Work, finishes_stage: Bool, tarpaulins: Cover }
 
+// How many of an item left the store in this turn.
+pub spec fn Turn.taken(self, item: Str, tarpaulin_item: Str) -> Int {
+  @work.taken(item) + if item == tarpaulin_item { @tarpaulins.taken } else { 0 }
+}
+
 pub data Bottleneck { item: Text, homes: Size }
 
 pub data Report {
@@ -21,7 +26,17 @@ pub data Report {
   bottleneck: Bottleneck?,
 }
 
+pub spec fn lists_passed_over(positions: [Size], turns: [Turn]) -> Bool {
+  (every at in positions { at < turns.size }) and every at, turn in turns {
+    positions.has(at)
+      == (turn.work is :waited(_)
+        and any later in at + 1..turns.size { turns[later].work is not :waited(_) })
+  }
+}
+
 pub fn passed_over(turns: [Turn]) -> List<Size> {
+  claim lists_passed_over(result, turns)
+
   last_served = turns.find_last_where(turn => turn.work is not :waited(_)) else return []
   var positions = List<Size>()
   for at in 0..last_served {
@@ -31,24 +46,37 @@ pub fn passed_over(turns: [Turn]) -> List<Size> {
   positions
 }
 
-pub fn bottleneck(turns: [Turn]) -> Bottleneck? {
+pub spec fn homes_lacking(turns: [Turn], item: Str) -> Int {
+  turns.count(turn => turn.work.lacked(item) > 0)
+}
+
+pub spec fn is_worst(blamed: Bottleneck?, turns: [Turn]) -> Bool {
+  worst = blamed else return every item: Text { homes_lacking(turns, item) == 0 }
+  0 < worst.homes == homes_lacking(turns, worst.item)
+    and every item: Text { homes_lacking(turns, item) <= worst.homes }
+}
+
+// Counts the homes that lacked each item.
+fn homes_held_up(turns: [Turn]) -> Goods {
+  claim every item: Text { count(result, item) == homes_lacking(turns, item) }
+
   var held_up = Goods()
-  for turn in turns {
+  for at, turn in turns {
+    invariant every item: Text { count(held_up, item) == homes_lacking(turns[..at], item) }
+
     :waited(lack) = turn.work else continue
     for item, quantity in lack.materials {
       if quantity > 0 { goods.add(edit held_up, item, 1) }
     }
   }
 
-  var worst: Bottleneck? = none
-  for item, homes in held_up {
-    if worst is some(other)
-        and (homes < other.homes or (homes == other.homes and item > other.item)) {
-      continue
-    }
+  held_up
+}
 
-    worst = Bottleneck { item, homes }
-  }
+pub fn bottleneck(turns: [Turn]) -> Bottleneck? {
+  claim is_worst(result, turns)
 
-  worst
+  held_up = goods.on_hand(homes_held_up(turns)).entry_list()
+  worst = try held_up.min_by(entry => (-entry.value, entry.key[..]))
+  Bottleneck { item: worst.key, homes: worst.value }
 }

@@ -87,12 +87,28 @@ export fn Recovery.advance(edit self, week: Week) -> Report fails WrongScoreCoun
   }
 }
 
+spec fn outranks(scores: [Int], a: Size, b: Size) -> Bool {
+  scores.get(a) is some(first)
+    and scores.get(b) is some(second)
+    and (first > second or (first == second and a < b))
+}
+
 // The houses that still need work, in the order that they are served.
 fn queue_for(repairs: [Repair], scores: [Int]) -> List<Size> {
   require scores.size == repairs.size
+  claim every house in result { house < repairs.size and not repairs[house].is_finished() }
+  claim every house, repair in repairs { repair.is_finished() or result.has(house) }
+  claim every i in 0..result.size {
+    every j in 0..i { outranks(scores, result[j], result[i]) }
+  }
 
   var queue = List<Size>()
   for house, repair in repairs {
+    invariant every queued in queue { queued < house }
+    invariant every i in 0..queue.size {
+      every j in 0..i { queue[j] < queue[i] }
+    }
+
     if not repair.is_finished() { queue.push(house) }
   }
 
@@ -120,6 +136,11 @@ fn serve(
 }
 
 fn displaced(repairs: [Repair]) -> List<Size> {
+  claim every house in result { house < repairs.size }
+  claim every house, repair in repairs {
+    result.has(house) == any stage in repair.house.stages[repair.stage..] { not stage.is_livable }
+  }
+
   var houses = List<Size>()
   for house, repair in repairs {
     if repair.is_displaced() { houses.push(house) }
