@@ -186,15 +186,26 @@ pub fn Repair.cover(edit self, kind: Tarpaulin, edit stock: Goods) -> Cover {
   Cover { taken: @house.tarpaulins }
 }
 
+// True of a house after a week's rain, if its water rose by no more than fell, and not at all under
+// a finished roof or under tarpaulins that were sound that week.
+pub spec fn Repair.is_rained_on(
+  self,
+  water_before_mm: Size,
+  kind: Tarpaulin,
+  rain_mm: u16,
+) -> Bool {
+  has_roof = every stage in @house.stages[@stage..] { not stage.is_roof }
+  was_sound = @tarpaulin_age is some(age) and age <= kind.sound_weeks
+  0 <= @water_mm - water_before_mm <= if has_roof or was_sound { 0 } else { rain_mm }
+}
+
 // Lets a week's rain fall on the house, and ages its tarpaulins.
 pub fn Repair.weather(edit self, kind: Tarpaulin, rain_mm: u16) {
   claim identical(self, Repair { ..old self, water_mm: @water_mm, tarpaulin_age: @tarpaulin_age })
-  claim old @water_mm <= @water_mm <= old @water_mm + rain_mm
-  claim if every stage in @house.stages[@stage..] { not stage.is_roof } {
-    @water_mm == old @water_mm
+  claim @is_rained_on(old @water_mm, kind, rain_mm)
+  claim if @is_open() and old @tarpaulin_age is some(age) {
+    @tarpaulin_age is some(now) and now == age + 1
   }
-
-  claim if old @tarpaulin_age is some(age) and age < kind.sound_weeks { @water_mm == old @water_mm }
 
   if not @is_open() {
     @tarpaulin_age = none

@@ -1,7 +1,7 @@
 // What the planner is told about a week.
 
 import ./goods { Goods, count }
-import ./repair { Cover, Work }
+import ./repair { Cover, Repair, Work, progresses }
 
 // What happened when a house's turn came.
 pub data Turn { house: Size, stage: Size, work: Work, finishes_stage: Bool, tarpaulins: Cover }
@@ -9,6 +9,14 @@ pub data Turn { house: Size, stage: Size, work: Work, finishes_stage: Bool, tarp
 // How many of an item left the store in this turn.
 pub spec fn Turn.taken(self, item: Str, tarpaulin_item: Str) -> Int {
   @work.taken(item) + if item == tarpaulin_item { @tarpaulins.taken } else { 0 }
+}
+
+// True if the turn tells the truth about a repair's stages, and nothing else happened to them.
+pub spec fn Turn.describes(self, before: Repair, after: Repair) -> Bool {
+  @stage == before.stage
+    and @finishes_stage == (after.stage > before.stage)
+    and progresses(before, @work, after)
+    and identical(after.house, before.house)
 }
 
 pub data Bottleneck { item: Text, homes: Size }

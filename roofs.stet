@@ -3,8 +3,9 @@
 
 import ./goods { Goods, Lot, count }
 import ./plan { House }
+import ./queue { at_work, is_fair, kept, outranks, queue_for, serve, taken }
 import ./repair { Depot, Repair }
-import ./report { Report, Turn }
+import ./report { Report }
 import ./tarpaulin { Tarpaulin }
 
 pub data Policy {
@@ -44,6 +45,14 @@ pub data Status {
 pub type Recovery { repairs: List<Repair>, tarpaulin: Tarpaulin, stock: Goods = Goods() }
 
 export fn Recovery.new(houses: [House], tarpaulin: Tarpaulin) -> Recovery {
+  claim result.stock.is_empty() and result.repairs.size == houses.size
+  claim every at, repair in result.repairs {
+    identical(repair.house, houses[at])
+      and repair.stage == 0
+      and repair.weeks_left == 0
+      and repair.water_mm == 0
+  }
+
   Recovery { repairs: houses.map(house => Repair.new(house)), tarpaulin }
 }
 
@@ -60,14 +69,79 @@ export fn Recovery.statuses(self) -> List<Status> {
 
 // Runs one week. A week that is refused changes nothing.
 export fn Recovery.advance(edit self, week: Week) -> Report fails WrongScoreCount {
+  spec before = old @repairs
+  claim fails == (week.policy.scores.size != before.size)
+  claim if fails { identical(self, old self) }
+  claim @repairs.size == before.size and identical(@tarpaulin, old @tarpaulin)
+
+  // Each unfinished house has one turn, in order of priority, and stages advance only as it says.
+  claim if succeeds {
+    every house, repair in before {
+      repair.is_finished() or any turn in result.turns { turn.house == house }
+    }
+  }
+
+  claim if succeeds {
+    every at, turn in result.turns {
+      every ahead in result.turns[..at] { outranks(week.policy.scores, ahead.house, turn.house) }
+    }
+  }
+
+  claim if succeeds {
+    every turn in result.turns {
+      turn.house < before.size and turn.describes(before[turn.house], @repairs[turn.house])
+    }
+  }
+
+  claim every house, repair in before {
+    if repair.is_finished() { @repairs[house].is_finished() }
+  }
+
+  // A stage starts only with all its materials, and a house that waits is told what it lacked.
+  claim if succeeds {
+    every at, turn in result.turns {
+      is_fair(
+        turn,
+        result.turns[..at],
+        open_depot(old @stock, week),
+        before,
+        week.policy.sets_aside,
+        @tarpaulin,
+      )
+    }
+  }
+
+  // Nothing is promised twice, and nothing goes missing.
+  claim if succeeds {
+    every item: Text {
+      count(old @stock, item) + goods.total(week.shipments, item)
+          == taken(result.turns, item, @tarpaulin) + count(@stock, item)
+        and kept(result.turns, item) <= count(@stock, item) == count(result.stranded, item)
+    }
+  }
+
+  claim if succeeds {
+    every trade: Text {
+      at_work(result.turns, before, trade) <= goods.total(week.builders, trade)
+    }
+  }
+
+  claim if succeeds {
+    every house, repair in @repairs {
+      repair.is_rained_on(before[house].water_mm, @tarpaulin, week.rain_mm)
+    }
+  }
+
+  claim if succeeds { report.lists_passed_over(result.passed_over, result.turns) }
+  claim if succeeds { report.is_worst(result.bottleneck, result.turns) }
+  claim if succeeds { lists_displaced(result.displaced, @repairs) }
+
   scores = week.policy.scores
   if scores.size != @repairs.size {
     fail WrongScoreCount { houses: @repairs.size, scores: scores.size }
   }
 
-  var depot = Depot { stock: @stock, builders: Goods() }
-  goods.add_lots(edit depot.stock, week.shipments)
-  goods.add_lots(edit depot.builders, week.builders)
+  var depot = open_depot(@stock, week)
   turns = serve(
     edit @repairs,
     queue_for(@repairs, scores),
@@ -77,7 +151,7 @@ export fn Recovery.advance(edit self, week: Week) -> Report fails WrongScoreCoun
   )
   goods.add_all(edit depot.stock, depot.set_aside)
   @stock = goods.on_hand(depot.stock)
-  for edit repair in @repairs { repair.weather(@tarpaulin, week.rain_mm) }
+  weather(edit @repairs, @tarpaulin, week.rain_mm)
   Report {
     turns,
     passed_over: report.passed_over(turns),
@@ -87,59 +161,45 @@ export fn Recovery.advance(edit self, week: Week) -> Report fails WrongScoreCoun
   }
 }
 
-spec fn outranks(scores: [Int], a: Size, b: Size) -> Bool {
-  scores.get(a) is some(first)
-    and scores.get(b) is some(second)
-    and (first > second or (first == second and a < b))
+// The depot as the week's work begins.
+fn open_depot(stock: Goods, week: Week) -> Depot {
+  claim every item: Text {
+    count(result.stock, item) == count(stock, item) + goods.total(week.shipments, item)
+  }
+
+  claim every trade: Text {
+    count(result.builders, trade) == goods.total(week.builders, trade)
+  }
+
+  claim result.set_aside.is_empty()
+
+  var depot = Depot { stock, builders: Goods() }
+  goods.add_lots(edit depot.stock, week.shipments)
+  goods.add_lots(edit depot.builders, week.builders)
+  depot
 }
 
-// The houses that still need work, in the order that they are served.
-fn queue_for(repairs: [Repair], scores: [Int]) -> List<Size> {
-  require scores.size == repairs.size
-  claim every house in result { house < repairs.size and not repairs[house].is_finished() }
-  claim every house, repair in repairs { repair.is_finished() or result.has(house) }
-  claim every i in 0..result.size {
-    every j in 0..i { outranks(scores, result[j], result[i]) }
+fn weather(edit repairs: [Repair], tarpaulin: Tarpaulin, rain_mm: u16) {
+  claim every house, repair in repairs {
+    before = (old repairs)[house]
+    identical(repair.house, before.house)
+      and repair.stage == before.stage
+      and repair.weeks_left == before.weeks_left
+      and repair.is_rained_on(before.water_mm, tarpaulin, rain_mm)
   }
 
-  var queue = List<Size>()
-  for house, repair in repairs {
-    invariant every queued in queue { queued < house }
-    invariant every i in 0..queue.size {
-      every j in 0..i { queue[j] < queue[i] }
-    }
-
-    if not repair.is_finished() { queue.push(house) }
-  }
-
-  queue.sort_with((a, b) => scores[a] > scores[b])
-  queue
+  for edit repair in repairs { repair.weather(tarpaulin, rain_mm) }
 }
 
-fn serve(
-  edit repairs: [Repair],
-  queue: [Size],
-  sets_aside: Bool,
-  tarpaulin: Tarpaulin,
-  edit depot: Depot,
-) -> List<Turn> {
-  var turns = List<Turn>()
-  for house in queue {
-    stage = repairs[house].stage
-    work = repairs[house].take_turn(edit depot, sets_aside)
-    tarpaulins = repairs[house].cover(tarpaulin, edit depot.stock)
-    finishes_stage = repairs[house].stage > stage
-    turns.push(Turn { house, stage, work, finishes_stage, tarpaulins })
+spec fn lists_displaced(houses: [Size], repairs: [Repair]) -> Bool {
+  (every house in houses { house < repairs.size }) and every house, repair in repairs {
+    houses.count(listed => listed == house)
+      == Int(any stage in repair.house.stages[repair.stage..] { not stage.is_livable })
   }
-
-  turns
 }
 
 fn displaced(repairs: [Repair]) -> List<Size> {
-  claim every house in result { house < repairs.size }
-  claim every house, repair in repairs {
-    result.has(house) == any stage in repair.house.stages[repair.stage..] { not stage.is_livable }
-  }
+  claim lists_displaced(result, repairs)
 
   var houses = List<Size>()
   for house, repair in repairs {

@@ -1,0 +1,144 @@
+// Puts the houses in order of priority, and gives each its turn at the depot.
+
+import ./goods { count }
+import ./repair { Depot, Repair, progresses }
+import ./report { Turn }
+import ./tarpaulin { Tarpaulin }
+
+pub spec fn outranks(scores: [Int], a: Size, b: Size) -> Bool {
+  scores.get(a) is some(first)
+    and scores.get(b) is some(second)
+    and (first > second or (first == second and a < b))
+}
+
+// The houses that still need work, in the order that they are served.
+pub fn queue_for(repairs: [Repair], scores: [Int]) -> List<Size> {
+  require scores.size == repairs.size
+  claim every house in result { house < repairs.size and not repairs[house].is_finished() }
+  claim every house, repair in repairs { repair.is_finished() or result.has(house) }
+  claim every i in 0..result.size {
+    every j in 0..i { outranks(scores, result[j], result[i]) }
+  }
+
+  var queue = List<Size>()
+  for house, repair in repairs {
+    invariant every queued in queue { queued < house }
+    invariant every i in 0..queue.size {
+      every j in 0..i { queue[j] < queue[i] }
+    }
+
+    if not repair.is_finished() { queue.push(house) }
+  }
+
+  queue.sort_with((a, b) => scores[a] > scores[b])
+  queue
+}
+
+// How many of an item these turns took from the store.
+pub spec fn taken(turns: [Turn], item: Str, tarpaulin: Tarpaulin) -> Int {
+  turns.sum(turn => turn.taken(item, tarpaulin.item))
+}
+
+// How many of an item these turns set aside.
+pub spec fn kept(turns: [Turn], item: Str) -> Int { turns.sum(turn => turn.work.kept(item)) }
+
+// How many builders of a trade worked in these turns, given the repairs as the week began.
+pub spec fn at_work(turns: [Turn], repairs: [Repair], trade: Str) -> Int {
+  turns.count(
+    turn => turn.work is not :waited(_)
+      and repairs.get(turn.house) is some(repair)
+      and repair.trade() == trade
+  )
+}
+
+// True if this is what is left of the opening depot after these turns.
+spec fn is_left(
+  depot: Depot,
+  opening: Depot,
+  turns: [Turn],
+  repairs: [Repair],
+  tarpaulin: Tarpaulin,
+) -> Bool {
+  (every item: Text {
+    count(depot.stock, item)
+        == count(opening.stock, item) - taken(turns, item, tarpaulin) - kept(turns, item)
+      and count(depot.set_aside, item) == count(opening.set_aside, item) + kept(turns, item)
+  })
+    and every trade: Text {
+      count(depot.builders, trade)
+        == count(opening.builders, trade) - at_work(turns, repairs, trade)
+    }
+}
+
+// True if a house went ahead exactly when the earlier turns had left all that it needed, and
+// otherwise its turn says exactly what was missing.
+pub spec fn is_fair(
+  turn: Turn,
+  earlier: [Turn],
+  opening: Depot,
+  repairs: [Repair],
+  sets_aside: Bool,
+  tarpaulin: Tarpaulin,
+) -> Bool {
+  repair = repairs.get(turn.house) else return false
+  trade = repair.trade()
+  free_builders = count(opening.builders, trade) - at_work(earlier, repairs, trade)
+  turn.work.is_explained(trade, free_builders) and every item: Text {
+    free = count(opening.stock, item) - taken(earlier, item, tarpaulin) - kept(earlier, item)
+    turn.work.accounts_for(item, repair.needs(item), free, sets_aside)
+  }
+}
+
+pub fn serve(
+  edit repairs: [Repair],
+  queue: [Size],
+  sets_aside: Bool,
+  tarpaulin: Tarpaulin,
+  edit depot: Depot,
+) -> List<Turn> {
+  proved require every house in queue { house < repairs.size and not repairs[house].is_finished() }
+  proved require every i in 0..queue.size {
+    every j in 0..i { queue[j] != queue[i] }
+  }
+
+  spec before = old repairs
+  spec opening = old depot
+  claim result.size == queue.size and every at, turn in result { turn.house == queue[at] }
+  claim every house, repair in repairs { queue.has(house) or identical(repair, before[house]) }
+  claim every house, repair in repairs {
+    identical(repair.house, before[house].house) and repair.water_mm == before[house].water_mm
+  }
+
+  claim every turn in result { turn.describes(before[turn.house], repairs[turn.house]) }
+  claim is_left(depot, opening, result, before, tarpaulin)
+  claim every at, turn in result {
+    is_fair(turn, result[..at], opening, before, sets_aside, tarpaulin)
+  }
+
+  var turns = List<Turn>()
+  for done, house in queue {
+    invariant turns.size == done and every at, turn in turns { turn.house == queue[at] }
+    invariant every other, repair in repairs {
+      queue[..done].has(other) or identical(repair, before[other])
+    }
+
+    invariant every other, repair in repairs {
+      identical(repair.house, before[other].house) and repair.water_mm == before[other].water_mm
+    }
+
+    invariant every turn in turns { turn.describes(before[turn.house], repairs[turn.house]) }
+    invariant is_left(depot, opening, turns, before, tarpaulin)
+    invariant every at, turn in turns {
+      is_fair(turn, turns[..at], opening, before, sets_aside, tarpaulin)
+    }
+
+    prove identical(repairs[house], before[house])
+    stage = repairs[house].stage
+    work = repairs[house].take_turn(edit depot, sets_aside)
+    tarpaulins = repairs[house].cover(tarpaulin, edit depot.stock)
+    finishes_stage = repairs[house].stage > stage
+    turns.push(Turn { house, stage, work, finishes_stage, tarpaulins })
+  }
+
+  turns
+}
