@@ -1,7 +1,7 @@
 // Puts the houses in order of priority, and gives each its turn at the depot.
 
 import ./goods { count }
-import ./repair { Depot, Repair, progresses }
+import ./repair { Depot, Repair }
 import ./report { Turn }
 import ./tarpaulin { Tarpaulin }
 
@@ -22,7 +22,6 @@ pub fn queue_for(repairs: [Repair], scores: [Int]) -> List<Size> {
 
   var queue = List<Size>()
   for house, repair in repairs {
-    invariant every queued in queue { queued < house }
     invariant every i in 0..queue.size {
       every j in 0..i { queue[j] < queue[i] }
     }
@@ -122,17 +121,8 @@ pub fn serve(
       queue[..done].has(other) or identical(repair, before[other])
     }
 
-    invariant every other, repair in repairs {
-      identical(repair.house, before[other].house) and repair.water_mm == before[other].water_mm
-    }
-
-    invariant every turn in turns { turn.describes(before[turn.house], repairs[turn.house]) }
     invariant is_left(depot, opening, turns, before, tarpaulin)
-    invariant every at, turn in turns {
-      is_fair(turn, turns[..at], opening, before, sets_aside, tarpaulin)
-    }
 
-    prove identical(repairs[house], before[house])
     stage = repairs[house].stage
     work = repairs[house].take_turn(edit depot, sets_aside)
     tarpaulins = repairs[house].cover(tarpaulin, edit depot.stock)

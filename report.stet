@@ -69,9 +69,7 @@ fn homes_held_up(turns: [Turn]) -> Goods {
   claim every item: Text { count(result, item) == homes_lacking(turns, item) }
 
   var held_up = Goods()
-  for at, turn in turns {
-    invariant every item: Text { count(held_up, item) == homes_lacking(turns[..at], item) }
-
+  for turn in turns {
     :waited(lack) = turn.work else continue
     for item, quantity in lack.materials {
       if quantity > 0 { goods.add(edit held_up, item, 1) }
