@@ -15,3 +15,16 @@
 5. Rain never harms a house that is covered, and never makes a job smaller.
 6. I am listed as displaced until my house is fit to live in.
 7. No missing item holds up more homes than the one that the report blames.
+
+## Other rules
+- A house gets at most one builder and one stage in a week, so its next stage starts the week after.
+- A stage under way keeps its materials, but not its builder, who goes to a higher priority if one
+  needs that trade.
+- A stage's size is settled on the day that it starts. Rain doesn't undo a stage that has started.
+- A lack is measured at the house's own turn, and only for its next stage. So while builders are what
+  is short, an item that will soon run out may not show as the bottleneck.
+- The bottleneck counts every repair that lacked the item, even if it lacked other things too or its
+  household is already home. A lack of tarpaulins for cover is reported on the turn, and isn't counted.
+- Materials are set aside for a house that lacks only a builder too. They are shared out afresh each
+  week, so a change of priorities frees them. Builders and tarpaulins for cover are never set aside.
+- A household puts up its own tarpaulins, with no builder. They aren't recovered when the roof is on.

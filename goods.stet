@@ -3,7 +3,7 @@
 // A name that is absent has a count of 0.
 pub type Goods = Map<Text, Size>
 
-// One line of a shipment.
+// One line of a shipment, a bill or a roster of builders.
 pub data Lot { item: Text, quantity: u32 }
 
 pub fn count(goods: Goods, item: Str) -> Size { goods.get(item) else 0 }

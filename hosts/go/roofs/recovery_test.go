@@ -104,6 +104,17 @@ func TestMaterialsAreSetAside(t *testing.T) {
 	expect(t, report.Turns[1].Lack, &Lack{Materials: Goods{"timber": 8}, Builder: "carpenter", SetAside: Goods{"timber": 2}})
 }
 
+func TestTheLargestNumbers(t *testing.T) {
+	most := Goods{"nails": math.MaxUint32}
+	huge := Stage{Materials: most, ExtraMaterials: most, Trade: "roofer", Weeks: 65535, ExtraWeeks: 65535, Roof: true}
+	recovery := start(t, House{Stages: []Stage{huge}, RuinMM: 65535})
+	week := Week{Shipments: most, RainMM: 65535, Policy: Policy{Scores: []int{0}}}
+	must(recovery.Advance(week))
+	week.Builders = Goods{"roofer": math.MaxUint32}
+	expect(t, must(recovery.Advance(week)).Turns[0].Taken, Goods{"nails": 2 * math.MaxUint32})
+	expect(t, must(recovery.Statuses())[0].WeeksLeft, 2*65535-1)
+}
+
 func TestAnIslandWithNoHouses(t *testing.T) {
 	expect(t, must(start(t).Advance(Week{})), Report{Turns: []Turn{}, PassedOver: []Turn{}, Displaced: []int{}})
 }
