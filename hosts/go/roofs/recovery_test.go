@@ -68,6 +68,55 @@ func TestAReportCrossesIntoGo(t *testing.T) {
 	expect(t, must(recovery.Advance(week)).Turns[1].Stage, 1)
 }
 
+// No turn is at its house's position or at its place in PassedOver, and no two lack the same.
+func TestEachHouseholdPassedOverHasItsOwnLack(t *testing.T) {
+	painting := Stage{Materials: Goods{"paint": 4}, Trade: "painter", Weeks: 1}
+	recovery := start(t, houseWith(framing), houseWith(painting), houseWith(framing),
+		houseWith(framing), houseWith(sheeting))
+	report := must(recovery.Advance(Week{
+		Shipments: Goods{"timber": 23, "screws": 150, "tôles": 20, "paint": 4},
+		Builders:  Goods{"carpenter": 3, "roofer": 1},
+		Policy:    Policy{Scores: []int{1, 3, 2, 5, 4}},
+	}))
+	noScrews := Turn{House: 4, Work: Waited, Lack: &Lack{Materials: Goods{"screws": 50}}}
+	noPainter := Turn{House: 1, Work: Waited, Lack: &Lack{Builder: "painter"}}
+	expect(t, report, Report{
+		Turns: []Turn{
+			{House: 3, Work: Started, Taken: Goods{"timber": 10}},
+			noScrews,
+			noPainter,
+			{House: 2, Work: Started, Taken: Goods{"timber": 10}},
+			{House: 0, Work: Waited, Lack: &Lack{Materials: Goods{"timber": 7}}},
+		},
+		PassedOver: []Turn{noScrews, noPainter},
+		Displaced:  []int{0, 1, 2, 3, 4},
+		Stranded:   Goods{"timber": 3, "screws": 150, "tôles": 20, "paint": 4},
+		Bottleneck: &Bottleneck{Item: "screws", Homes: 1},
+	})
+}
+
+func TestTheBottleneckCountsHomes(t *testing.T) {
+	recovery := start(t, houseWith(sheeting), houseWith(framing), houseWith(framing))
+	report := must(recovery.Advance(Week{Policy: Policy{Scores: []int{0, 0, 0}}}))
+	expect(t, report.Bottleneck, &Bottleneck{Item: "timber", Homes: 2})
+}
+
+func TestRoofAndLivableAreIndependent(t *testing.T) {
+	recovery := start(t,
+		houseWith(Stage{Trade: "mason", Weeks: 1}),
+		houseWith(Stage{Trade: "mason", Weeks: 1, Livable: true}),
+		houseWith(Stage{Trade: "mason", Weeks: 1, Roof: true}),
+		houseWith(Stage{Trade: "mason", Weeks: 1, Roof: true, Livable: true}))
+	report := must(recovery.Advance(Week{RainMM: 70, Policy: Policy{Scores: make([]int, 4)}}))
+	expect(t, report.Displaced, []int{0, 2})
+	expect(t, must(recovery.Statuses()), []Status{
+		{Displaced: true},
+		{},
+		{Displaced: true, Open: true, WaterMM: 70},
+		{Open: true, WaterMM: 70},
+	})
+}
+
 func TestRainEnlargesALaterJob(t *testing.T) {
 	flooring := Stage{Trade: "mason", Weeks: 1, ExtraMaterials: Goods{"cement": 8}, ExtraWeeks: 4}
 	recovery := start(t, houseWith(sheeting, flooring))
@@ -94,6 +143,26 @@ func TestTarpaulinsLeakAndAreHandedOut(t *testing.T) {
 		{Displaced: true, Open: true, Tarped: true, TarpaulinAge: 1},
 		{Displaced: true, Open: true, WaterMM: 100},
 	})
+}
+
+func TestAHouseMayStartUnderNewTarpaulins(t *testing.T) {
+	for _, takes := range []int{0, 2} {
+		recovery := start(t, House{Stages: []Stage{sheeting}, RuinMM: 1000, Tarpaulins: takes, Tarped: true})
+		expect(t, must(recovery.Statuses()), []Status{{Displaced: true, Open: true, Tarped: true}})
+
+		week := Week{Shipments: Goods{"tarps": 2}, RainMM: 100, Policy: Policy{Scores: []int{0}}}
+		expect(t, must(recovery.Advance(week)).Stranded, Goods{"tarps": 2})
+		expect(t, must(recovery.Statuses()), []Status{{Displaced: true, Open: true, Tarped: true, TarpaulinAge: 1}})
+	}
+}
+
+func TestEachHouseHasItsOwnRuinDepth(t *testing.T) {
+	roof := Stage{Trade: "roofer", Weeks: 1, Roof: true, ExtraMaterials: Goods{"timber": 60}}
+	recovery := start(t, House{Stages: []Stage{roof}, RuinMM: 2}, House{Stages: []Stage{roof}, RuinMM: 3})
+	week := Week{RainMM: 1, Policy: Policy{Scores: []int{0, 0}}}
+	must(recovery.Advance(week))
+	turns := must(recovery.Advance(week)).Turns
+	expect(t, []Goods{turns[0].Lack.Materials, turns[1].Lack.Materials}, []Goods{{"timber": 30}, {"timber": 20}})
 }
 
 func TestMaterialsAreSetAside(t *testing.T) {
