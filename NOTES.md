@@ -28,3 +28,5 @@
 - Materials are set aside for a house that lacks only a builder too. They are shared out afresh each
   week, so a change of priorities frees them. Builders and tarpaulins for cover are never set aside.
 - A household puts up its own tarpaulins, with no builder. They aren't recovered when the roof is on.
+- Only an open house has tarpaulins up. One that starts with no roof stage has none, even if it is
+  given as `Tarped`.

@@ -52,7 +52,8 @@ pub type Repair {
 } where stage <= house.stages.size
 
 pub fn Repair.new(take house: House) -> Repair {
-  tarpaulin_age: Size? = if house.tarpaulin_age is some(age) { age } else { none }
+  is_open = house.stages.any(stage => stage.is_roof)
+  tarpaulin_age: Size? = if is_open and house.tarpaulin_age is some(age) { age } else { none }
   Repair { house, tarpaulin_age }
 }
 

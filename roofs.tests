@@ -93,6 +93,25 @@ test "tarpaulins age, and are replaced only when they are worn out" {
   expect taken == [0, 0, 2, 0] and water == [0, 50, 50, 50]
 }
 
+test "a house shows no tarpaulins once its roof is finished" {
+  var recovery = recovery_of([House { ..house_with([sheeting(), painting()]), tarpaulin_age: 0 }])
+  expect recovery.statuses()[0].tarpaulin_age == 0
+  _ = recovery.advance(week_with([("sheets", 20), ("screws", 200)], [0]))
+  expect recovery.statuses()[0].tarpaulin_age is none
+}
+
+test "a house that needs no roof shows no tarpaulins, even before the first week" {
+  recovery = recovery_of([House { ..house_with([painting()]), tarpaulin_age: 1 }])
+  expect recovery.statuses()[0].tarpaulin_age is none
+}
+
+test "a house can be lived in and still be open to the rain" {
+  var recovery = recovery_of([house_with([Stage { ..sheeting(), is_livable: true }])])
+  expect recovery.advance(Week { ..week_with([], [0]), rain_mm: 70 }).displaced == []
+  expect recovery.statuses().map(status => (status.is_displaced, status.is_open, status.water_mm))
+    == [(false, true, 70)]
+}
+
 test "tarpaulins go by priority to open houses that they can wholly cover" {
   houses = [1, 3, 2, 1].map(tarpaulins => House {
     ..house_with([sheeting()]),

@@ -64,7 +64,7 @@ type Status struct {
 	Displaced      bool
 	Open           bool // A roof stage is unfinished.
 	WaterMM        int  // All the rain that has got in.
-	Tarped         bool // It has tarpaulins up, however worn...
+	Tarped         bool // It is open, and has tarpaulins up, however worn...
 	TarpaulinAge   int  // ...and they have been up for this many weeks.
 }
 
