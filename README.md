@@ -52,6 +52,10 @@ fmt.Println(report.Displaced, report.Stranded, *report.Bottleneck)
 4. Rain gets into open houses, less what their tarpaulins keep out. Each stage that hasn't started
    grows toward its extra materials and weeks, which it reaches when `RuinMM` of rain has got in.
 
+Tarpaulins let in nothing for their first `SoundWeeks` weeks, counting the week that they go up. In
+the nth week after those, they let in `RainMM × n / (FailingWeeks + 1)`, rounded down. Once
+`FailingWeeks` such weeks have passed they are worn out, and let in everything.
+
 NOTES.md has the finer rules and the open questions. A year of 100,000 houses takes the planner
 about 5 seconds and 750 MB.
 

@@ -4,7 +4,7 @@
 import /goods { Goods, Lot }
 import /plan { House, Stage }
 import /report { Report }
-import /roofs { Policy, Recovery, Week }
+import /roofs { Policy, Recovery, Status, Week }
 import /tarpaulin { Tarpaulin }
 
 // In byte order. A stage may use tarps as a material.
@@ -22,10 +22,12 @@ data SmallStage {
   is_roof: Bool,
 }
 
-data SmallHouse { stages: List<SmallStage>, tarps: Few, tarp_age: Few? }
-data SmallWeek { shipped: [Few; 3], builders: [Few; 2], seed: u8, sets_aside: Bool, rain: Few }
+type Depth = u8 where it >= 1
+type SoundWeeks = u8 where 1 <= it <= 3
 
-const ruin_mm = 100
+data SmallHouse { stages: List<SmallStage>, ruin_mm: Depth, tarps: Few, tarp_age: Few? }
+data SmallTarp { sound_weeks: SoundWeeks, failing_weeks: Few }
+data SmallWeek { shipped: [Few; 3], builders: [Few; 2], seed: u8, sets_aside: Bool, rain_mm: u8 }
 
 fn lots_of(counts: [Few; 3]) -> List<Lot> {
   Item.all.map(item => Lot { item: item.name, quantity: counts[Int(item)] })
@@ -44,11 +46,20 @@ fn SmallStage.real(self) -> Stage {
 }
 
 fn SmallHouse.real(self) -> House {
-  stages = @stages.map(stage => stage.real())
-  House { stages, ruin_mm, tarpaulins: @tarps, tarpaulin_age: @tarp_age.map(age => u16(age)) }
+  House {
+    stages: @stages.map(stage => stage.real()),
+    ruin_mm: @ruin_mm,
+    tarpaulins: @tarps,
+    tarpaulin_age: @tarp_age.map(age => u16(age)),
+  }
 }
 
-fn SmallWeek.score(self, house: Int) -> Int { Int(@seed) * (house + 1) % 3 }
+fn SmallTarp.real(self) -> Tarpaulin {
+  Tarpaulin { item: "tarps", sound_weeks: @sound_weeks, failing_weeks: @failing_weeks }
+}
+
+// The seed's digits in base 3, so that any five houses in a row can come in any order of scores.
+fn SmallWeek.score(self, house: Int) -> Int { Int(@seed) / [1, 3, 9, 27, 81][house % 5] % 3 }
 
 fn SmallWeek.real(self, houses: Size) -> Week {
   Week {
@@ -58,14 +69,14 @@ fn SmallWeek.real(self, houses: Size) -> Week {
       scores: List.filled_by(houses, house => @score(house)),
       sets_aside: @sets_aside,
     },
-    rain_mm: 15 * u16(@rain),
+    rain_mm: @rain_mm,
   }
 }
 
 // A week is compared as lines of text, which read well when they differ.
 fn counts(goods: Goods) -> List<Int> { Item.all.map(item => Int(goods.get(item.name) else 0)) }
 
-fn story(outcome: Report, recovery: Recovery) -> List<Text> {
+fn story(outcome: Report) -> List<Text> {
   var lines = List<Text>()
   for turn in outcome.turns {
     lines.push(match turn.work {
@@ -85,7 +96,6 @@ fn story(outcome: Report, recovery: Recovery) -> List<Text> {
   lines.push("passed over {outcome.passed_over.map(at => outcome.turns[at].house)}")
   lines.push("displaced {outcome.displaced}, stranded {counts(outcome.stranded)}")
   if outcome.bottleneck is some(worst) { lines.push("{worst.item} holds up {worst.homes}") }
-  lines.push("water {recovery.statuses().map(status => status.water_mm)}")
   lines
 }
 
@@ -95,13 +105,32 @@ data Home {
   done: Int = 0,
   work_left: Int = 0,
   water: Int = 0,
+  ruin_mm: Int,
   tarps: Int,
   age: Int,
 }
 
-data Island { homes: List<Home>, store: List<Int> = [0, 0, 0] }
+const no_tarps = 1_000_000
 
-fn Home.grown(self, extra: Int) -> Int { extra * min(@water, ruin_mm) / ruin_mm }
+data Island { homes: List<Home>, tarp: SmallTarp, store: List<Int> = [0, 0, 0] }
+
+fn Home.grown(self, extra: Int) -> Int { extra * min(@water, @ruin_mm) / @ruin_mm }
+
+fn Home.status(self) -> Status {
+  is_open = @todo.any(stage => stage.is_roof)
+  Status {
+    stages_finished: @done,
+    weeks_left: @work_left,
+    is_displaced: not @todo.all(stage => stage.is_livable),
+    is_open,
+    water_mm: @water,
+    tarpaulin_age: if is_open and @age < no_tarps { @age } else { none },
+  }
+}
+
+// A tarpaulin is in equal parts, and one more gives way in each week after its sound ones.
+fn SmallTarp.parts(self) -> Int { Int(@failing_weeks) + 1 }
+fn SmallTarp.torn(self, age: Int) -> Int { (age + 1 - @sound_weeks).clamp(0, @parts()) }
 
 fn Island.live(edit self, week: SmallWeek) -> List<Text> {
   for i in 0..3 { @store[i] += 2 * Int(week.shipped[i]) }
@@ -145,7 +174,8 @@ fn Island.live(edit self, week: SmallWeek) -> List<Text> {
         waiting.push(house)
       }
 
-      if home.todo.any(later => later.is_roof) and home.age >= 3 and home.tarps > 0 {
+      is_bare = @tarp.torn(home.age) == @tarp.parts()
+      if home.todo.any(later => later.is_roof) and is_bare and home.tarps > 0 {
         if @store[2] - kept[2] >= home.tarps {
           @store[2] -= home.tarps
           home.age = 0
@@ -161,7 +191,10 @@ fn Island.live(edit self, week: SmallWeek) -> List<Text> {
   for house in 0..@homes.size {
     edit home = @homes[house]
     if not home.todo.all(stage => stage.is_livable) { displaced.push(house) }
-    if home.todo.any(stage => stage.is_roof) { home.water += 5 * Int(week.rain) * min(home.age, 3) }
+    if home.todo.any(stage => stage.is_roof) {
+      home.water += Int(week.rain_mm) * @tarp.torn(home.age) / @tarp.parts()
+    }
+
     home.age += 1
   }
 
@@ -172,24 +205,30 @@ fn Island.live(edit self, week: SmallWeek) -> List<Text> {
     lines.push("{item.name} holds up {held_up[Int(item)]}")
   }
 
-  lines.push("water {@homes.map(home => home.water)}")
   lines
 }
 
-test "every week agrees with the model" (houses: List<SmallHouse>, weeks: List<SmallWeek>) {
-  kind = Tarpaulin { item: "tarps", sound_weeks: 1, failing_weeks: 2 }
-  var recovery = Recovery.new(houses.map(house => house.real()), kind)
+test "every week agrees with the model" (
+  houses: List<SmallHouse>,
+  tarp: SmallTarp,
+  weeks: List<SmallWeek>,
+) {
+  var recovery = Recovery.new(houses.map(house => house.real()), tarp.real())
   var island = Island {
     homes: houses.map(house => Home {
       todo: house.stages,
+      ruin_mm: house.ruin_mm,
       tarps: house.tarps,
-      age: house.tarp_age else 99,
+      age: house.tarp_age.map(age => Int(age)) else no_tarps,
     }),
+    tarp,
   }
+
+  expect recovery.statuses() == island.homes.map(home => home.status())
 
   // Going round the weeks again lets long repairs finish.
   for week in weeks + weeks {
-    outcome = recovery.advance(week.real(houses.size))
-    expect story(outcome, recovery) == island.live(week)
+    expect story(recovery.advance(week.real(houses.size))) == island.live(week)
+    expect recovery.statuses() == island.homes.map(home => home.status())
   }
 }
