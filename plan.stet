@@ -60,6 +60,7 @@ pub fn Stage.bill(self, water_mm: Size, ruin_mm: RuinDepth) -> Goods {
 
 pub fn Stage.duration(self, water_mm: Size, ruin_mm: RuinDepth) -> Size {
   claim result >= @weeks
+  claim result == @weeks + Int(@extra_weeks) * min(water_mm, ruin_mm) / ruin_mm
 
   Int(@weeks) + spoiled(@extra_weeks, water_mm, ruin_mm)
 }

@@ -57,13 +57,29 @@ pub fn Repair.new(take house: House) -> Repair {
   Repair { house, tarpaulin_age }
 }
 
-pub fn Repair.is_finished(self) -> Bool { @stage == @house.stages.size }
+pub fn Repair.is_finished(self) -> Bool {
+  claim result == @house.stages[@stage..].is_empty()
+
+  @stage == @house.stages.size
+}
 
 pub fn Repair.is_displaced(self) -> Bool {
   @house.stages[@stage..].any(stage => not stage.is_livable)
 }
 
-pub fn Repair.is_open(self) -> Bool { @house.stages[@stage..].any(stage => stage.is_roof) }
+pub fn Repair.is_open(self) -> Bool {
+  claim result == not @has_roof()
+
+  @house.stages[@stage..].any(stage => stage.is_roof)
+}
+
+pub spec fn Repair.has_roof(self) -> Bool {
+  every stage in @house.stages[@stage..] { not stage.is_roof }
+}
+
+pub spec fn Repair.is_habitable(self) -> Bool {
+  every stage in @house.stages[@stage..] { stage.is_livable }
+}
 
 // The trade of the earliest unfinished stage.
 pub spec fn Repair.trade(self) -> Str {
@@ -195,15 +211,15 @@ pub spec fn Repair.is_rained_on(
   kind: Tarpaulin,
   rain_mm: u16,
 ) -> Bool {
-  has_roof = every stage in @house.stages[@stage..] { not stage.is_roof }
   was_sound = @tarpaulin_age is some(age) and age <= kind.sound_weeks
-  0 <= @water_mm - water_before_mm <= if has_roof or was_sound { 0 } else { rain_mm }
+  0 <= @water_mm - water_before_mm <= if @has_roof() or was_sound { 0 } else { rain_mm }
 }
 
 // Lets a week's rain fall on the house, and ages its tarpaulins.
 pub fn Repair.weather(edit self, kind: Tarpaulin, rain_mm: u16) {
   claim identical(self, Repair { ..old self, water_mm: @water_mm, tarpaulin_age: @tarpaulin_age })
   claim @is_rained_on(old @water_mm, kind, rain_mm)
+  claim if @has_roof() { @tarpaulin_age is none }
   claim if @is_open() and old @tarpaulin_age is some(age) {
     @tarpaulin_age is some(now) and now == age + 1
   }

@@ -43,9 +43,14 @@ pub data Status {
 }
 
 pub type Recovery { repairs: List<Repair>, tarpaulin: Tarpaulin, stock: Goods = Goods() }
+  // Between weeks, only an open house has tarpaulins up.
+  claim every repair in @repairs {
+    if repair.has_roof() { repair.tarpaulin_age is none }
+  }
 
 export fn Recovery.new(houses: [House], tarpaulin: Tarpaulin) -> Recovery {
   claim result.stock.is_empty() and result.repairs.size == houses.size
+  claim identical(result.tarpaulin, tarpaulin)
   claim every at, repair in result.repairs {
     identical(repair.house, houses[at])
       and repair.stage == 0
@@ -53,10 +58,30 @@ export fn Recovery.new(houses: [House], tarpaulin: Tarpaulin) -> Recovery {
       and repair.water_mm == 0
   }
 
+  claim every at, repair in result.repairs {
+    if not repair.has_roof() and houses[at].tarpaulin_age is some(age) {
+      repair.tarpaulin_age == Int(age)
+    } else {
+      repair.tarpaulin_age is none
+    }
+  }
+
   Recovery { repairs: houses.map(house => Repair.new(house)), tarpaulin }
 }
 
 export fn Recovery.statuses(self) -> List<Status> {
+  claim result.size == @repairs.size and every house, status in result {
+    repair = @repairs[house]
+    status.stages_finished == repair.stage
+      and status.weeks_left == repair.weeks_left
+      and status.is_displaced == not repair.is_habitable()
+      and status.is_open == not repair.has_roof()
+      and status.water_mm == repair.water_mm
+      and status.tarpaulin_age == repair.tarpaulin_age
+  }
+
+  claim every status in result { status.is_open or status.tarpaulin_age is none }
+
   @repairs.map(repair => Status {
     stages_finished: repair.stage,
     weeks_left: repair.weeks_left,
@@ -186,6 +211,7 @@ fn weather(edit repairs: [Repair], tarpaulin: Tarpaulin, rain_mm: u16) {
       and repair.stage == before.stage
       and repair.weeks_left == before.weeks_left
       and repair.is_rained_on(before.water_mm, tarpaulin, rain_mm)
+      and if repair.has_roof() { repair.tarpaulin_age is none }
   }
 
   for edit repair in repairs { repair.weather(tarpaulin, rain_mm) }
@@ -193,8 +219,7 @@ fn weather(edit repairs: [Repair], tarpaulin: Tarpaulin, rain_mm: u16) {
 
 spec fn lists_displaced(houses: [Size], repairs: [Repair]) -> Bool {
   (every house in houses { house < repairs.size }) and every house, repair in repairs {
-    houses.count(listed => listed == house)
-      == Int(any stage in repair.house.stages[repair.stage..] { not stage.is_livable })
+    houses.count(listed => listed == house) == Int(not repair.is_habitable())
   }
 }
 
