@@ -109,6 +109,10 @@ pub fn serve(
   }
 
   claim every turn in result { turn.describes(before[turn.house], repairs[turn.house]) }
+  claim every turn in result {
+    repairs[turn.house].tarpaulin_age == turn.tarpaulin_age(before[turn.house])
+  }
+
   claim is_left(depot, opening, result, before, tarpaulin)
   claim every at, turn in result {
     is_fair(turn, result[..at], opening, before, sets_aside, tarpaulin)

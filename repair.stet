@@ -203,26 +203,30 @@ pub fn Repair.cover(edit self, kind: Tarpaulin, edit stock: Goods) -> Cover {
   Cover { taken: @house.tarpaulins }
 }
 
-// True of a house after a week's rain, if its water rose by no more than fell, and not at all under
-// a finished roof or under tarpaulins that were sound that week.
+// True of a house after a week's rain, given its water and its tarpaulins' age as that rain began.
 pub spec fn Repair.is_rained_on(
   self,
   water_before_mm: Size,
+  age_before: Size?,
   kind: Tarpaulin,
   rain_mm: u16,
 ) -> Bool {
-  was_sound = @tarpaulin_age is some(age) and age <= kind.sound_weeks
-  0 <= @water_mm - water_before_mm <= if @has_roof() or was_sound { 0 } else { rain_mm }
+  if @has_roof() {
+    return @water_mm == water_before_mm and @tarpaulin_age is none
+  }
+
+  @water_mm == water_before_mm + kind.lets_in(age_before, rain_mm)
+    and if age_before is some(age) {
+      @tarpaulin_age is some(now) and now == age + 1
+    } else {
+      @tarpaulin_age is none
+    }
 }
 
 // Lets a week's rain fall on the house, and ages its tarpaulins.
 pub fn Repair.weather(edit self, kind: Tarpaulin, rain_mm: u16) {
   claim identical(self, Repair { ..old self, water_mm: @water_mm, tarpaulin_age: @tarpaulin_age })
-  claim @is_rained_on(old @water_mm, kind, rain_mm)
-  claim if @has_roof() { @tarpaulin_age is none }
-  claim if @is_open() and old @tarpaulin_age is some(age) {
-    @tarpaulin_age is some(now) and now == age + 1
-  }
+  claim @is_rained_on(old @water_mm, old @tarpaulin_age, kind, rain_mm)
 
   if not @is_open() {
     @tarpaulin_age = none

@@ -19,6 +19,11 @@ pub spec fn Turn.describes(self, before: Repair, after: Repair) -> Bool {
     and identical(after.house, before.house)
 }
 
+// The age of a house's tarpaulins as this turn ends, given its repair as the week began.
+pub spec fn Turn.tarpaulin_age(self, before: Repair) -> Size? {
+  if @tarpaulins.taken > 0 { 0 } else { before.tarpaulin_age }
+}
+
 pub data Bottleneck { item: Text, homes: Size }
 
 pub data Report {

@@ -119,7 +119,7 @@ export fn Recovery.advance(edit self, week: Week) -> Report fails WrongScoreCoun
   }
 
   claim every house, repair in before {
-    if repair.is_finished() { @repairs[house].is_finished() }
+    if repair.is_finished() { identical(@repairs[house], repair) }
   }
 
   // A stage starts only with all its materials, and a house that waits is told what it lacked.
@@ -151,9 +151,33 @@ export fn Recovery.advance(edit self, week: Week) -> Report fails WrongScoreCoun
     }
   }
 
+  // The rain meets the tarpaulins that the turn took, or else last week's, and they age by a week.
   claim if succeeds {
-    every house, repair in @repairs {
-      repair.is_rained_on(before[house].water_mm, @tarpaulin, week.rain_mm)
+    every turn in result.turns {
+      was = before[turn.house]
+      @repairs[turn.house].is_rained_on(
+        was.water_mm,
+        turn.tarpaulin_age(was),
+        @tarpaulin,
+        week.rain_mm,
+      )
+    }
+  }
+
+  // Whatever a leak's formula, no house dries out, or takes in more rain than fell...
+  claim every house, repair in @repairs {
+    0 <= repair.water_mm - before[house].water_mm <= week.rain_mm
+  }
+
+  // ...and none gets wetter under a roof, under sound tarpaulins or under those it was just given.
+  claim every house, repair in @repairs {
+    was_sound = before[house].tarpaulin_age is some(age) and age < @tarpaulin.sound_weeks
+    if repair.has_roof() or was_sound { repair.water_mm == before[house].water_mm }
+  }
+
+  claim if succeeds {
+    every turn in result.turns {
+      if turn.tarpaulins.taken > 0 { @repairs[turn.house].water_mm == before[turn.house].water_mm }
     }
   }
 
@@ -210,8 +234,7 @@ fn weather(edit repairs: [Repair], tarpaulin: Tarpaulin, rain_mm: u16) {
     identical(repair.house, before.house)
       and repair.stage == before.stage
       and repair.weeks_left == before.weeks_left
-      and repair.is_rained_on(before.water_mm, tarpaulin, rain_mm)
-      and if repair.has_roof() { repair.tarpaulin_age is none }
+      and repair.is_rained_on(before.water_mm, before.tarpaulin_age, tarpaulin, rain_mm)
   }
 
   for edit repair in repairs { repair.weather(tarpaulin, rain_mm) }

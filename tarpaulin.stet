@@ -12,10 +12,18 @@ pub data Tarpaulin {
   failing_weeks: u16,
 }
 
+// The millimetres that get past a tarpaulin of this age, or past none, as README.md gives them.
+pub spec fn Tarpaulin.lets_in(self, age: Size?, rain_mm: u16) -> Int {
+  weeks = age else return rain_mm
+  parts = @failing_weeks + 1
+  rain_mm * min(max(weeks + 1 - @sound_weeks, 0), parts) / parts
+}
+
 pub fn Tarpaulin.is_worn_out(self, age: Size) -> Bool { age >= Int(@sound_weeks) + @failing_weeks }
 
 // How much of a week's rain gets past a tarpaulin of this age, or past none.
 pub fn Tarpaulin.leak(self, age: Size?, rain_mm: u16) -> Size {
+  claim result == @lets_in(age, rain_mm)
   claim result <= rain_mm
   claim if age is some(weeks) and weeks < @sound_weeks { result == 0 }
   claim if age is none { result == rain_mm }
