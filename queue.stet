@@ -88,6 +88,24 @@ pub spec fn is_fair(
   }
 }
 
+// True if a house got the tarpaulins that it was due exactly when they were left, after the earlier
+// turns and its own work, and otherwise its turn says how many were missing.
+pub spec fn is_covered_fairly(
+  turn: Turn,
+  earlier: [Turn],
+  opening: Depot,
+  repairs: [Repair],
+  tarpaulin: Tarpaulin,
+) -> Bool {
+  repair = repairs.get(turn.house) else return false
+  item = tarpaulin.item
+  left = count(opening.stock, item) - taken(earlier, item, tarpaulin) - kept(earlier, item)
+  turn.tarpaulins.accounts_for(
+    repair.tarpaulins_due(turn.stage + Int(turn.finishes_stage), tarpaulin),
+    left - turn.work.taken(item) - turn.work.kept(item),
+  )
+}
+
 pub fn serve(
   edit repairs: [Repair],
   queue: [Size],
@@ -116,6 +134,10 @@ pub fn serve(
   claim is_left(depot, opening, result, before, tarpaulin)
   claim every at, turn in result {
     is_fair(turn, result[..at], opening, before, sets_aside, tarpaulin)
+  }
+
+  claim every at, turn in result {
+    is_covered_fairly(turn, result[..at], opening, before, tarpaulin)
   }
 
   var turns = List<Turn>()

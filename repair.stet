@@ -40,6 +40,12 @@ pub spec fn Work.lacked(self, item: Str) -> Int {
 // How many tarpaulins a house took in one week, or how many more it needed to take any.
 pub data Cover { taken: Size = 0, lacked: Size = 0 }
 
+// True if a house that is due this many tarpaulins, with this many free, took them all, or took
+// none and reported exactly how many it lacked.
+pub spec fn Cover.accounts_for(self, due: Int, free: Int) -> Bool {
+  @lacked == max(due - free, 0) and @taken == if due <= free { due } else { 0 }
+}
+
 pub type Repair {
   pub readonly house: House,
   // The stages before this position are finished, and those after it haven't started.
@@ -180,6 +186,13 @@ pub fn Repair.take_turn(edit self, edit depot: Depot, sets_aside: Bool = false) 
   if is_starting { :started(bill) } else { :continued }
 }
 
+// How many tarpaulins the house is due, once this many of its stages are finished.
+pub spec fn Repair.tarpaulins_due(self, finished: Int, kind: Tarpaulin) -> Int {
+  has_cover = @tarpaulin_age is some(age) and age < kind.sound_weeks + kind.failing_weeks
+  is_open = any at, stage in @house.stages { at >= finished and stage.is_roof }
+  if is_open and not has_cover { @house.tarpaulins } else { 0 }
+}
+
 // A tarpaulin that only leaks isn't replaced, since another house may have none.
 pub fn Repair.wants_cover(self, kind: Tarpaulin) -> Bool {
   has_cover = @tarpaulin_age is some(age) and not kind.is_worn_out(age)
@@ -190,6 +203,7 @@ pub fn Repair.wants_cover(self, kind: Tarpaulin) -> Bool {
 // household puts them up without a builder.
 pub fn Repair.cover(edit self, kind: Tarpaulin, edit stock: Goods) -> Cover {
   claim identical(self, Repair { ..old self, tarpaulin_age: @tarpaulin_age })
+  claim result.accounts_for((old self).tarpaulins_due(@stage, kind), count(old stock, kind.item))
   claim @tarpaulin_age == if result.taken > 0 { 0 } else { old @tarpaulin_age }
   claim every item: Text {
     count(stock, item) == count(old stock, item) - if item == kind.item { result.taken } else { 0 }

@@ -3,7 +3,7 @@
 
 import ./goods { Goods, Lot, count }
 import ./plan { House }
-import ./queue { at_work, is_fair, kept, outranks, queue_for, serve, taken }
+import ./queue { at_work, is_covered_fairly, is_fair, kept, outranks, queue_for, serve, taken }
 import ./repair { Depot, Repair }
 import ./report { Report }
 import ./tarpaulin { Tarpaulin }
@@ -133,6 +133,21 @@ export fn Recovery.advance(edit self, week: Week) -> Report fails WrongScoreCoun
         week.policy.sets_aside,
         @tarpaulin,
       )
+    }
+  }
+
+  // An open house with no tarpaulins, or worn-out ones, gets new ones if enough are left.
+  claim if succeeds {
+    every at, turn in result.turns {
+      is_covered_fairly(turn, result.turns[..at], open_depot(old @stock, week), before, @tarpaulin)
+    }
+  }
+
+  // No tarpaulin is wasted on a house that would have stayed dry without it.
+  claim if succeeds {
+    every turn in result.turns {
+      was_sound = before[turn.house].tarpaulin_age is some(age) and age < @tarpaulin.sound_weeks
+      if @repairs[turn.house].has_roof() or was_sound { turn.tarpaulins.taken == 0 }
     }
   }
 
