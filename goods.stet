@@ -8,10 +8,17 @@ pub data Lot { item: Text, quantity: u32 }
 
 pub fn count(goods: Goods, item: Str) -> Size { goods.get(item) else 0 }
 
+// `count` can't tell a name with a count of 0 from one that is absent, but a planner can.
+pub spec fn has_no_zeros(goods: Goods) -> Bool {
+  every _, quantity in goods { quantity > 0 }
+}
+
 pub fn add(edit goods: Goods, item: Str, quantity: Size) {
   claim every name: Text {
     count(goods, name) == count(old goods, name) + if name == item { quantity } else { 0 }
   }
+
+  claim if has_no_zeros(old goods) { has_no_zeros(goods) }
 
   if quantity > 0 { goods.get_or_insert(item, 0) += quantity }
 }
@@ -25,6 +32,8 @@ pub fn add_lots(edit goods: Goods, lots: [Lot]) {
     count(goods, item) == count(old goods, item) + total(lots, item)
   }
 
+  claim if has_no_zeros(old goods) { has_no_zeros(goods) }
+
   for lot in lots { add(edit goods, lot.item, lot.quantity) }
 }
 
@@ -34,7 +43,7 @@ pub fn shortfall(stock: Goods, bill: Goods) -> Goods {
     count(result, item) == max(count(bill, item) - count(stock, item), 0)
   }
 
-  claim every _, quantity in result { quantity > 0 }
+  claim has_no_zeros(result)
 
   var short = Goods()
   for item, wanted in bill {
@@ -57,7 +66,7 @@ pub fn remove(edit stock: Goods, bill: Goods) {
 // Leaves out the items that have run out.
 pub fn on_hand(stock: Goods) -> Goods {
   claim every item: Text { count(result, item) == count(stock, item) }
-  claim every _, quantity in result { quantity > 0 }
+  claim has_no_zeros(result)
 
   var left = copy stock
   left.retain((_, quantity) => quantity > 0)
@@ -69,6 +78,8 @@ pub fn overlap(stock: Goods, bill: Goods) -> Goods {
   claim every item: Text {
     count(result, item) == min(count(bill, item), count(stock, item))
   }
+
+  claim has_no_zeros(result)
 
   var found = Goods()
   for item, wanted in bill {

@@ -48,6 +48,7 @@ pub spec fn needed(stage: Stage, water_mm: Size, ruin_mm: RuinDepth, item: Str) 
 
 pub fn Stage.bill(self, water_mm: Size, ruin_mm: RuinDepth) -> Goods {
   claim every item: Text { count(result, item) == needed(self, water_mm, ruin_mm, item) }
+  claim goods.has_no_zeros(result)
 
   var bill = Goods()
   goods.add_lots(edit bill, @materials)

@@ -131,6 +131,7 @@ pub fn serve(
     repairs[turn.house].tarpaulin_age == turn.tarpaulin_age(before[turn.house])
   }
 
+  claim every turn in result { turn.work.has_no_zeros() }
   claim is_left(depot, opening, result, before, tarpaulin)
   claim every at, turn in result {
     is_fair(turn, result[..at], opening, before, sets_aside, tarpaulin)

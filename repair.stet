@@ -37,6 +37,15 @@ pub spec fn Work.lacked(self, item: Str) -> Int {
   if self is :waited(lack) { count(lack.materials, item) } else { 0 }
 }
 
+// True if each item that the work names really was taken, lacked or set aside.
+pub spec fn Work.has_no_zeros(self) -> Bool {
+  match self {
+    :started(materials) => goods.has_no_zeros(materials)
+    :continued => true
+    :waited(lack) => goods.has_no_zeros(lack.materials) and goods.has_no_zeros(lack.set_aside)
+  }
+}
+
 // How many tarpaulins a house took in one week, or how many more it needed to take any.
 pub data Cover { taken: Size = 0, lacked: Size = 0 }
 
@@ -147,6 +156,7 @@ pub fn Repair.bill(self) -> Goods {
 pub fn Repair.take_turn(edit self, edit depot: Depot, sets_aside: Bool = false) -> Work {
   require not @is_finished()
   claim progresses(old self, result, self)
+  claim result.has_no_zeros()
   claim identical(self, Repair { ..old self, stage: @stage, weeks_left: @weeks_left })
   claim every item: Text {
     result.accounts_for(item, (old self).needs(item), count(old depot.stock, item), sets_aside)

@@ -39,8 +39,15 @@ pub data Report {
   bottleneck: Bottleneck?,
 }
 
+// True if these are positions in a list of this size, in order and with none twice.
+pub spec fn are_positions(positions: [Size], size: Int) -> Bool {
+  (every at in positions { at < size }) and every i in 0..positions.size {
+    every j in 0..i { positions[j] < positions[i] }
+  }
+}
+
 pub spec fn lists_passed_over(positions: [Size], turns: [Turn]) -> Bool {
-  (every at in positions { at < turns.size }) and every at, turn in turns {
+  are_positions(positions, turns.size) and every at, turn in turns {
     positions.has(at)
       == (turn.work is :waited(_)
         and any later in at + 1..turns.size { turns[later].work is not :waited(_) })
@@ -65,8 +72,10 @@ pub spec fn homes_lacking(turns: [Turn], item: Str) -> Int {
 
 pub spec fn is_worst(blamed: Bottleneck?, turns: [Turn]) -> Bool {
   worst = blamed else return every item: Text { homes_lacking(turns, item) == 0 }
-  0 < worst.homes == homes_lacking(turns, worst.item)
-    and every item: Text { homes_lacking(turns, item) <= worst.homes }
+  0 < worst.homes == homes_lacking(turns, worst.item) and every item: Text {
+    homes = homes_lacking(turns, item)
+    homes < worst.homes or (homes == worst.homes and worst.item <= item)
+  }
 }
 
 // Counts the homes that lacked each item.

@@ -196,6 +196,10 @@ export fn Recovery.advance(edit self, week: Week) -> Report fails WrongScoreCoun
     }
   }
 
+  claim if succeeds {
+    goods.has_no_zeros(result.stranded) and every turn in result.turns { turn.work.has_no_zeros() }
+  }
+
   claim if succeeds { report.lists_passed_over(result.passed_over, result.turns) }
   claim if succeeds { report.is_worst(result.bottleneck, result.turns) }
   claim if succeeds { lists_displaced(result.displaced, @repairs) }
@@ -256,7 +260,7 @@ fn weather(edit repairs: [Repair], tarpaulin: Tarpaulin, rain_mm: u16) {
 }
 
 spec fn lists_displaced(houses: [Size], repairs: [Repair]) -> Bool {
-  (every house in houses { house < repairs.size }) and every house, repair in repairs {
+  report.are_positions(houses, repairs.size) and every house, repair in repairs {
     houses.count(listed => listed == house) == Int(not repair.is_habitable())
   }
 }
