@@ -2,6 +2,7 @@ package main
 
 import (
 	"maps"
+	"slices"
 	"strings"
 	"testing"
 
@@ -24,6 +25,30 @@ func TestAWeekIsPrinted(t *testing.T) {
 `
 	if out.String() != want {
 		t.Errorf("got\n%swant\n%s", out.String(), want)
+	}
+}
+
+func TestTheDisplacedComeFirstThenTheFrailThenOpenHouses(t *testing.T) {
+	scores := island{frail: []bool{false, false, true, true, false, false}}.scores([]roofs.Status{
+		{}, {Open: true}, {}, {Open: true}, {Displaced: true}, {Displaced: true, Open: true},
+	})
+	if want := []int{0, 1, 2, 3, 4, 5}; !slices.Equal(scores, want) {
+		t.Errorf("got %v, want %v", scores, want)
+	}
+}
+
+func TestThePolicyReachesTheLibrary(t *testing.T) {
+	for _, setAside := range []bool{false, true} {
+		house := roofs.House{RuinMM: 900, Stages: stagesFor(2, false)}
+		island := island{houses: []roofs.House{house, house}, frail: []bool{false, true}}
+		var turns []roofs.Turn
+		err := island.run(1, setAside, func(_ int, _ roofs.Week, report roofs.Report) { turns = report.Turns })
+		if err != nil {
+			t.Fatal(err)
+		}
+		if first := turns[0]; first.House != 1 || (len(first.Lack.SetAside) > 0) != setAside {
+			t.Errorf("with setAside %v, house %d went first, with %+v", setAside, first.House, first.Lack)
+		}
 	}
 }
 
