@@ -184,6 +184,30 @@ func TestTheLargestNumbers(t *testing.T) {
 	expect(t, must(recovery.Statuses())[0].WeeksLeft, 2*65535-1)
 }
 
+func TestTarpaulinsAndWaterBeyond16Bits(t *testing.T) {
+	bare := House{Stages: []Stage{sheeting}, RuinMM: 1, Tarpaulins: math.MaxUint32}
+	old := bare
+	old.Tarped, old.TarpaulinAge = true, 65535
+	recovery := start(t, bare, old)
+	week := Week{Shipments: Goods{"tarps": math.MaxUint32}, RainMM: 65535, Policy: Policy{Scores: []int{0, 0}}}
+	turns := must(recovery.Advance(week)).Turns
+	expect(t, []int{turns[0].TarpaulinsTaken, turns[1].TarpaulinsLacked}, []int{math.MaxUint32, math.MaxUint32})
+
+	week.Shipments = nil
+	must(recovery.Advance(week))
+	expect(t, must(recovery.Statuses())[1],
+		Status{Displaced: true, Open: true, WaterMM: 2 * 65535, Tarped: true, TarpaulinAge: 65537})
+}
+
+func TestAStageCanStartAndFinishInOneTurn(t *testing.T) {
+	report := must(start(t, houseWith(sheeting)).Advance(Week{
+		Shipments: sheeting.Materials,
+		Builders:  Goods{"roofer": 1},
+		Policy:    Policy{Scores: []int{0}},
+	}))
+	expect(t, report.Turns, []Turn{{Work: Started, Taken: sheeting.Materials, FinishesStage: true}})
+}
+
 func TestAnIslandWithNoHouses(t *testing.T) {
 	expect(t, must(start(t).Advance(Week{})), Report{Turns: []Turn{}, PassedOver: []Turn{}, Displaced: []int{}})
 }
@@ -246,4 +270,25 @@ func TestGoroutinesShareARecovery(t *testing.T) {
 	group.Wait()
 	slices.Sort(roofed)
 	expect(t, roofed, each)
+}
+
+func TestARecoveryMayBeClosedWhileItIsInUse(t *testing.T) {
+	recovery := start(t, stuckHouses...)
+	var running, finished sync.WaitGroup
+	for _, call := range slices.Repeat([]func(*Recovery) error{advance, statuses}, 4) {
+		running.Add(1)
+		finished.Add(1)
+		go func() {
+			defer finished.Done()
+			err := call(recovery)
+			running.Done()
+			for err == nil {
+				err = call(recovery)
+			}
+			expect(t, err, ErrClosed)
+		}()
+	}
+	running.Wait()
+	recovery.Close()
+	finished.Wait()
 }
