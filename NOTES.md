@@ -12,7 +12,8 @@
 2. Nothing is promised both to me and to a neighbour, and nothing that was shipped goes missing.
 3. If I am passed over, the report says what my repair lacked, and it really was lacking.
 4. No builder is sent to two houses in one week.
-5. Rain never harms a house that is covered, and never makes a job smaller.
+5. Rain never harms a house that is covered, by a finished roof or by sound tarpaulins, and never
+   makes a job smaller.
 6. I am listed as displaced until my house is fit to live in.
 7. No missing item holds up more homes than the one that the report blames.
 

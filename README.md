@@ -60,27 +60,47 @@ NOTES.md has the finer rules and the open questions. A year of 100,000 houses ta
 about 5 seconds and 750 MB.
 
 ## What's proved
-These hold for every week that the library completes. The claims are on `Recovery.advance` in
-roofs.stet, except that the one about a job's size is in plan.stet.
-- A stage starts only when the earlier ones are finished, and takes all of its materials, including
-  what rain has added. It finishes only when all its weeks have been worked.
+These hold for every week that the library completes. The claims are on the three exports in
+roofs.stet, except that those about a job's size are in plan.stet.
+- A recovery starts with the houses and tarpaulins that it was given, an empty store, no work done
+  and no water in. A house with no roof stage starts with no tarpaulins up.
+- A stage starts only when the earlier ones are finished, and takes all of its materials. It finishes
+  only when all its weeks have been worked. Both include exactly what rain has added, and more rain
+  never makes a job smaller. A finished house never changes.
 - No item goes to two houses, or is set aside for two. Last week's store plus the shipments is
   exactly what the houses took plus what is reported as stranded.
 - No more builders of a trade work than were supplied.
 - Each unfinished house has one turn, in order of priority. It waits only if something is missing
   after the turns ahead of it, and the report gives each missing item, how many, and the missing
-  builder. The passed-over list is exactly those who waited while someone behind was worked on.
-- No rain gets in under a finished roof or sound tarpaulins, and more rain never makes a job smaller.
-- The displaced are exactly the households with an unfinished stage that can't be lived with.
-- No item was lacked by more homes than the bottleneck, whose count is right. There is none only if
-  no repair lacked an item.
+  builder. The passed-over list is exactly those who waited while someone behind was worked on, in
+  order. No item is listed with a quantity of 0.
+- An open house with no tarpaulins, or worn-out ones, gets all that it needs if that many are left
+  after its work, and otherwise gets none and is told how many it lacked. No other house gets any.
+- Tarpaulins are new in the week that a turn takes them, age by one week each week, and are gone
+  once the roof is finished.
+- The rain that gets into an open house is exactly what the formula above gives for that age, or all
+  of it if there are no tarpaulins. None gets in under a finished roof or sound tarpaulins.
+- The displaced are exactly the households with an unfinished stage that can't be lived with, in order.
+- No item was lacked by more homes than the bottleneck, whose count is right, and a tie goes to the
+  first name. There is none only if no repair lacked an item.
+- Each field of `Statuses` is true of its house, and only an open house shows tarpaulins.
 - A week is refused only for the wrong number of scores, and then nothing changes.
 
-## What's only tested
-- Who gets tarpaulins, how much rain gets into a house that isn't covered, how many weeks it adds,
-  ties for the bottleneck and `Statuses`. Generated recoveries are compared with a plain model in
-  tests/model.tests.
-- All of the Go code: its checks of ranges and names, its copying, its lock and the planner.
+The proofs stop where the library meets C. They cover what it is handed and what it hands back, and
+not the Go code on either side or the generated C between. They don't say that a call completes.
 
-Overflow is checked at run time. A store of more than 2^56 of one item, or a failed allocation inside
-the library, ends that recovery with `ErrClosed`.
+## What's only tested
+- All of the Go code: its copying of each field in and out, both ends of each range, its checks of
+  names, its lock, and the planner. So Go's `PassedOver`, which it builds from the library's
+  positions, is only tested.
+- That Go frees each report, argument and recovery, and closes a recovery whose call stopped. The
+  test for leaks outside the library's heap needs glibc 2.33, and is skipped without it.
+- The two numbers in the error for a wrong number of scores.
+
+As a check on the claims themselves, tests/model.tests compares the reports and `Statuses` of
+generated recoveries with a plain model. `stet test --scripts` runs the Go tests too.
+
+## What's checked at run time
+Overflow, a few indexes, and the ranges of what Go passes in. A store of more than 2^56 of one item,
+or a failed allocation inside the library, ends that recovery with `ErrClosed`. Of those two, only the
+failed allocation has a test.
