@@ -88,6 +88,7 @@ roofs.stet, except that those about a job's size are in plan.stet.
 
 The proofs stop where the library meets C. They cover what it is handed and what it hands back, and
 not the Go code on either side or the generated C between. They don't say that a call completes.
+The claims look up quantities with the code's own one-line `count`, in goods.stet, which is only tested.
 
 ## What's only tested
 - All of the Go code: its copying of each field in and out, both ends of each range, its checks of
