@@ -13,20 +13,30 @@ import (
 	"recovery/roofs"
 )
 
-func main() {
-	houses := flag.Uint("houses", 200, "how many damaged houses to invent")
-	weeks := flag.Uint("weeks", 30, "how many weeks to run")
-	setAside := flag.Bool("set-aside", false, "keep materials for households that wait")
-	flag.Parse()
+func main() { os.Exit(command(os.Args[1:], os.Stdout, os.Stderr)) }
+
+// command runs the planner, and returns its exit code.
+func command(args []string, stdout, stderr io.Writer) int {
+	flags := flag.NewFlagSet("planner", flag.ContinueOnError)
+	flags.SetOutput(stderr)
+	houses := flags.Uint("houses", 200, "how many damaged houses to invent")
+	weeks := flags.Uint("weeks", 30, "how many weeks to run")
+	setAside := flags.Bool("set-aside", false, "keep materials for households that wait")
+	if err := flags.Parse(args); err == flag.ErrHelp {
+		return 0
+	} else if err != nil {
+		return 2
+	}
 
 	island := inventIsland(int(*houses))
 	err := island.run(int(*weeks), *setAside, func(number int, week roofs.Week, report roofs.Report) {
-		island.print(os.Stdout, number, week, report)
+		island.print(stdout, number, week, report)
 	})
 	if err != nil {
-		fmt.Fprintln(os.Stderr, err)
-		os.Exit(1)
+		fmt.Fprintln(stderr, err)
+		return 1
 	}
+	return 0
 }
 
 func (i island) run(weeks int, setAside bool, show func(int, roofs.Week, roofs.Report)) error {

@@ -1,0 +1,32 @@
+package main
+
+import (
+	"strings"
+	"testing"
+)
+
+// outcome is all that the planner's user sees.
+type outcome struct {
+	code           int
+	stdout, stderr string
+}
+
+func plan(line string) outcome {
+	var stdout, stderr strings.Builder
+	code := command(strings.Fields(line), &stdout, &stderr)
+	return outcome{code, stdout.String(), stderr.String()}
+}
+
+func TestTheDefaultIs200HousesFor30Weeks(t *testing.T) {
+	got := plan("")
+	if got.code != 0 || got.stderr != "" || strings.Count(got.stdout, "Week ") != 30 ||
+		!strings.HasPrefix(got.stdout, "Week 1: 22 mm of rain, 200 displaced") {
+		t.Errorf("got %+v", got)
+	}
+}
+
+func TestHelpNamesTheOptions(t *testing.T) {
+	if got := plan("-h"); got.code != 0 || got.stdout != "" || !strings.Contains(got.stderr, "-set-aside") {
+		t.Errorf("got %+v", got)
+	}
+}
