@@ -30,3 +30,17 @@ func TestHelpNamesTheOptions(t *testing.T) {
 		t.Errorf("got %+v", got)
 	}
 }
+
+func expectRefusal(t *testing.T, line string) {
+	t.Helper()
+	if got := plan(line); got.code != 2 || got.stdout != "" || !strings.Contains(got.stderr, "Usage") {
+		t.Errorf("%q wasn't refused: it exited with %d, and printed %.40q", line, got.code, got.stdout)
+	}
+}
+
+func TestAStrayWordIsRefused(t *testing.T) { expectRefusal(t, "-set-aside false -weeks 1") }
+
+func TestACountThatWouldWrapIsRefused(t *testing.T) {
+	expectRefusal(t, "-houses 18446744073709551615")
+	expectRefusal(t, "-weeks 9223372036854775808")
+}
