@@ -1,8 +1,12 @@
 package main
 
 import (
+	"maps"
+	"slices"
 	"strings"
 	"testing"
+
+	"recovery/roofs"
 )
 
 // outcome is all that the planner's user sees.
@@ -43,4 +47,63 @@ func TestAStrayWordIsRefused(t *testing.T) { expectRefusal(t, "-set-aside false 
 func TestACountThatWouldWrapIsRefused(t *testing.T) {
 	expectRefusal(t, "-houses 18446744073709551615")
 	expectRefusal(t, "-weeks 9223372036854775808")
+}
+
+// scenario is what a command line asks for.
+type scenario struct {
+	houses, weeks int
+	setAside      bool
+}
+
+// story is what the planner has to print for a scenario. It doesn't go through the command line.
+func (s scenario) story(t *testing.T) string {
+	var out strings.Builder
+	island := inventIsland(s.houses)
+	err := island.run(s.weeks, s.setAside, func(number int, week roofs.Week, report roofs.Report) {
+		island.print(&out, number, week, report)
+	})
+	if err != nil {
+		t.Fatal(err)
+	}
+	return out.String()
+}
+
+// This tries every line of up to three phrases. A mistake has no meaning, so its function is nil.
+func TestACommandLineIsObeyedInFullOrRefused(t *testing.T) {
+	phrases := map[string]func(*scenario){
+		"-houses 0":        func(s *scenario) { s.houses = 0 },
+		"-houses=40":       func(s *scenario) { s.houses = 40 },
+		"-weeks 0":         func(s *scenario) { s.weeks = 0 },
+		"--weeks 3":        func(s *scenario) { s.weeks = 3 },
+		"-set-aside":       func(s *scenario) { s.setAside = true },
+		"-set-aside=false": func(s *scenario) { s.setAside = false },
+		"false":            nil,
+		"52":               nil,
+		"-":                nil,
+		"-- -set-aside":    nil,
+		"-rain 5":          nil,
+	}
+	for _, count := range []string{"-1", "1.5", "9223372036854775808", "18446744073709551616"} {
+		phrases["-houses "+count], phrases["-weeks "+count] = nil, nil
+	}
+
+	var try func(line string, asked scenario, valid bool, more int)
+	try = func(line string, asked scenario, valid bool, more int) {
+		if !valid {
+			expectRefusal(t, line)
+		} else if got, want := plan(line), (outcome{stdout: asked.story(t)}); got != want {
+			t.Errorf("%q gave %+v, want %+v", line, got, want)
+		}
+		for _, phrase := range slices.Sorted(maps.Keys(phrases)) {
+			if more == 0 || t.Failed() {
+				return
+			}
+			next, means := asked, phrases[phrase]
+			if means != nil {
+				means(&next)
+			}
+			try(line+" "+phrase, next, valid && means != nil, more-1)
+		}
+	}
+	try("-houses 20 -weeks 2", scenario{houses: 20, weeks: 2}, true, 3)
 }
