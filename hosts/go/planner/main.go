@@ -8,6 +8,7 @@ import (
 	"maps"
 	"os"
 	"slices"
+	"strconv"
 	"strings"
 
 	"recovery/roofs"
@@ -19,17 +20,23 @@ func main() { os.Exit(command(os.Args[1:], os.Stdout, os.Stderr)) }
 func command(args []string, stdout, stderr io.Writer) int {
 	flags := flag.NewFlagSet("planner", flag.ContinueOnError)
 	flags.SetOutput(stderr)
-	houses := flags.Uint("houses", 200, "how many damaged houses to invent")
-	weeks := flags.Uint("weeks", 30, "how many weeks to run")
+	houses, weeks := count(200), count(30)
+	flags.Var(&houses, "houses", "the `number` of damaged houses to invent")
+	flags.Var(&weeks, "weeks", "the `number` of weeks to run")
 	setAside := flags.Bool("set-aside", false, "keep materials for households that wait")
 	if err := flags.Parse(args); err == flag.ErrHelp {
 		return 0
 	} else if err != nil {
 		return 2
 	}
+	if flags.NArg() > 0 {
+		fmt.Fprintf(stderr, "%q isn't an option\n", flags.Arg(0))
+		flags.Usage()
+		return 2
+	}
 
-	island := inventIsland(int(*houses))
-	err := island.run(int(*weeks), *setAside, func(number int, week roofs.Week, report roofs.Report) {
+	island := inventIsland(int(houses))
+	err := island.run(int(weeks), *setAside, func(number int, week roofs.Week, report roofs.Report) {
 		island.print(stdout, number, week, report)
 	})
 	if err != nil {
@@ -37,6 +44,17 @@ func command(args []string, stdout, stderr io.Writer) int {
 		return 1
 	}
 	return 0
+}
+
+// count is an option that fits an int, and isn't negative.
+type count int
+
+func (c *count) String() string { return strconv.Itoa(int(*c)) }
+
+func (c *count) Set(text string) error {
+	n, err := strconv.ParseUint(text, 0, strconv.IntSize-1)
+	*c = count(n)
+	return err
 }
 
 func (i island) run(weeks int, setAside bool, show func(int, roofs.Week, roofs.Report)) error {
