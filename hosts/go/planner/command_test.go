@@ -4,6 +4,7 @@ import (
 	"maps"
 	"slices"
 	"strings"
+	"syscall"
 	"testing"
 
 	"recovery/roofs"
@@ -106,4 +107,23 @@ func TestACommandLineIsObeyedInFullOrRefused(t *testing.T) {
 		}
 	}
 	try("-houses 20 -weeks 2", scenario{houses: 20, weeks: 2}, true, 3)
+}
+
+// disk takes this many more bytes, and is then full.
+type disk struct{ room int }
+
+func (d *disk) Write(bytes []byte) (int, error) {
+	written := min(len(bytes), d.room)
+	d.room -= written
+	if written < len(bytes) {
+		return written, syscall.ENOSPC
+	}
+	return written, nil
+}
+
+func TestAFullDiskIsAFailure(t *testing.T) {
+	var stderr strings.Builder
+	if code := command(nil, &disk{}, &stderr); code != 1 || !strings.Contains(stderr.String(), "no space") {
+		t.Errorf("it exited with %d, and said %q", code, stderr.String())
+	}
 }
