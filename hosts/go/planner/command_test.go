@@ -127,3 +127,24 @@ func TestAFullDiskIsAFailure(t *testing.T) {
 		t.Errorf("it exited with %d, and said %q", code, stderr.String())
 	}
 }
+
+func TestThePlannerSucceedsOnlyIfItsWholeReportIsWritten(t *testing.T) {
+	const line = "-houses 40 -weeks 4"
+	whole := plan(line).stdout
+	for _, kindOfLine := range []string{"waiting for", "stranded", "passed over"} {
+		if !strings.Contains(whole, kindOfLine) {
+			t.Fatalf("the report has no %q to cut short", kindOfLine)
+		}
+	}
+	for room := range len(whole) + 1 {
+		want := outcome{code: 1, stderr: syscall.ENOSPC.Error() + "\n"}
+		if room == len(whole) {
+			want = outcome{}
+		}
+		var stderr strings.Builder
+		code := command(strings.Fields(line), &disk{room}, &stderr)
+		if got := (outcome{code: code, stderr: stderr.String()}); got != want {
+			t.Fatalf("with room for %d of %d bytes, got %+v, want %+v", room, len(whole), got, want)
+		}
+	}
+}
