@@ -60,8 +60,8 @@ type scenario struct {
 func (s scenario) story(t *testing.T) string {
 	var out strings.Builder
 	island := inventIsland(s.houses)
-	err := island.run(s.weeks, s.setAside, func(number int, week roofs.Week, report roofs.Report) {
-		island.print(&out, number, week, report)
+	err := island.run(s.weeks, s.setAside, func(number int, week roofs.Week, report roofs.Report) error {
+		return island.print(&out, number, week, report)
 	})
 	if err != nil {
 		t.Fatal(err)

@@ -2,6 +2,7 @@
 package main
 
 import (
+	"bufio"
 	"flag"
 	"fmt"
 	"io"
@@ -36,8 +37,8 @@ func command(args []string, stdout, stderr io.Writer) int {
 	}
 
 	island := inventIsland(int(houses))
-	err := island.run(int(weeks), *setAside, func(number int, week roofs.Week, report roofs.Report) {
-		island.print(stdout, number, week, report)
+	err := island.run(int(weeks), *setAside, func(number int, week roofs.Week, report roofs.Report) error {
+		return island.print(stdout, number, week, report)
 	})
 	if err != nil {
 		fmt.Fprintln(stderr, err)
@@ -57,7 +58,7 @@ func (c *count) Set(text string) error {
 	return err
 }
 
-func (i island) run(weeks int, setAside bool, show func(int, roofs.Week, roofs.Report)) error {
+func (i island) run(weeks int, setAside bool, show func(int, roofs.Week, roofs.Report) error) error {
 	recovery, err := roofs.New(i.houses, tarpaulin)
 	if err != nil {
 		return err
@@ -75,12 +76,15 @@ func (i island) run(weeks int, setAside bool, show func(int, roofs.Week, roofs.R
 		if err != nil {
 			return err
 		}
-		show(number, week, report)
+		if err := show(number, week, report); err != nil {
+			return err
+		}
 	}
 	return nil
 }
 
-func (i island) print(out io.Writer, number int, week roofs.Week, report roofs.Report) {
+func (i island) print(to io.Writer, number int, week roofs.Week, report roofs.Report) error {
+	out := bufio.NewWriter(to) // It keeps the first error of any write, for Flush to return.
 	fmt.Fprintf(out, "Week %d: %d mm of rain, %d displaced", number, week.RainMM, len(report.Displaced))
 	if worst := report.Bottleneck; worst != nil {
 		fmt.Fprintf(out, ", %d waiting for %s", worst.Homes, worst.Item)
@@ -98,6 +102,7 @@ func (i island) print(out io.Writer, number int, week roofs.Week, report roofs.R
 		fmt.Fprintf(out, "  %d passed over, first %s, whose %s lacked %s\n", len(report.PassedOver),
 			house.Name, house.Stages[first.Stage].Name, strings.Join(lacked, ", "))
 	}
+	return out.Flush()
 }
 
 func describe(goods roofs.Goods) []string {

@@ -42,7 +42,10 @@ func TestThePolicyReachesTheLibrary(t *testing.T) {
 		house := roofs.House{RuinMM: 900, Stages: stagesFor(2, false)}
 		island := island{houses: []roofs.House{house, house}, frail: []bool{false, true}}
 		var turns []roofs.Turn
-		err := island.run(1, setAside, func(_ int, _ roofs.Week, report roofs.Report) { turns = report.Turns })
+		err := island.run(1, setAside, func(_ int, _ roofs.Week, report roofs.Report) error {
+			turns = report.Turns
+			return nil
+		})
 		if err != nil {
 			t.Fatal(err)
 		}
@@ -57,7 +60,7 @@ func TestTheBooksBalanceOnALargeIsland(t *testing.T) {
 	for _, setAside := range []bool{false, true} {
 		island := inventIsland(5000)
 		store, finished, displaced := roofs.Goods{}, make([]int, len(island.houses)), 0
-		err := island.run(104, setAside, func(number int, week roofs.Week, report roofs.Report) {
+		err := island.run(104, setAside, func(number int, week roofs.Week, report roofs.Report) error {
 			for item, quantity := range week.Shipments {
 				store[item] += quantity
 			}
@@ -93,6 +96,7 @@ func TestTheBooksBalanceOnALargeIsland(t *testing.T) {
 				t.Fatalf("week %d: the books say %v, and the report %v", number, store, report.Stranded)
 			}
 			displaced = len(report.Displaced)
+			return nil
 		})
 		if err != nil || displaced != 0 {
 			t.Errorf("after two years, %d are displaced, with the error %v", displaced, err)
