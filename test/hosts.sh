@@ -11,3 +11,11 @@ go test -race -count=1 ./...
 year=$(go run ./planner -houses 100000 -weeks 52)
 test "$(echo "$year" | grep -c '^Week ')" = 52
 echo "$year" | grep -q '^Week 1: 22 mm of rain, 100000 displaced'
+
+# README.md's example, in a module of the user's own that vendors its dependencies. Go copies only
+# the files that it knows a package needs, so this fails if the build reads any other.
+user=$(mktemp -d)
+trap 'rm -r "$user"' EXIT
+cp roofs/example_test.go "$user"
+printf 'module user\ngo 1.24\nrequire recovery v0.0.0\nreplace recovery => "%s"\n' "$PWD" > "$user/go.mod"
+(cd "$user" && go mod vendor && go test -mod=vendor -count=1 .)
