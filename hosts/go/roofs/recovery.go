@@ -8,7 +8,7 @@ package roofs
 import "C"
 
 import (
-	_ "embed"
+	"embed"
 	"errors"
 	"fmt"
 	"math"
@@ -18,10 +18,11 @@ import (
 	"unsafe"
 )
 
-// Go's build cache ignores an archive in LDFLAGS. Embedding it makes a new build count as a change.
+// Go doesn't see the files that cgo reads from lib. Embedding them makes its build cache notice a new
+// build of the library, and go mod vendor copy it. The linker leaves the unused copy out.
 //
-//go:embed lib/libroofs.a
-var _ string
+//go:embed lib
+var _ embed.FS
 
 // ErrClosed is returned after Close, or after the library has stopped, as it does without memory.
 var ErrClosed = errors.New("roofs: the recovery is closed")
