@@ -85,9 +85,12 @@ roofs.stet, except that those about a job's size are in plan.stet.
   first name. There is none only if no repair lacked an item.
 - Each field of `Statuses` is true of its house, and only an open house shows tarpaulins.
 - A week is refused only for the wrong number of scores, and then nothing changes.
+- Given enough memory, every call ends, and none panics, except in the two functions that add to a
+  count of goods and to a house's water and tarpaulin age.
 
 The proofs stop where the library meets C. They cover what it is handed and what it hands back, and
-not the Go code on either side or the generated C between. They don't say that a call completes.
+not the Go code on either side or the generated C between. They take std's word that its sort
+compares only the items that it's given.
 The claims look up quantities with the code's own one-line `count`, in goods.stet, which is only tested.
 
 ## What's only tested
@@ -96,12 +99,13 @@ The claims look up quantities with the code's own one-line `count`, in goods.ste
   positions, is only tested.
 - That Go frees each report, argument and recovery, and closes a recovery whose call stopped. The
   test for leaks outside the library's heap needs glibc 2.33, and is skipped without it.
+- That those two functions work right up to 2^56.
 - The two numbers in the error for a wrong number of scores.
 
 As a check on the claims themselves, tests/model.tests compares the reports and `Statuses` of
 generated recoveries with a plain model. `stet test --scripts` runs the Go tests too.
 
 ## What's checked at run time
-Overflow, a few indexes, and the ranges of what Go passes in. A store of more than 2^56 of one item,
-or a failed allocation inside the library, ends that recovery with `ErrClosed`. Of those two, only the
-failed allocation has a test.
+The ranges of what Go passes in, and that no count passes 2^56. The store can get there first, after
+16,777,217 weeks of the largest shipment. That, or a failed allocation inside the library, ends the
+recovery with `ErrClosed`.

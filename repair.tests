@@ -71,3 +71,10 @@ test "a stage's size is settled when it starts" {
   repair.weather(tarps(), 500)
   expect repair.take_turn(edit depot) == :continued and repair.stage == 1
 }
+
+test "a house's water and its tarpaulins' age can reach 2^56" {
+  almost = (1 << 56) - 1
+  var repair = Repair { house: house_with([sheeting()]), water_mm: almost, tarpaulin_age: almost }
+  repair.weather(tarps(), 1)
+  expect repair.water_mm == 1 << 56 and repair.tarpaulin_age == 1 << 56
+}

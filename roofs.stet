@@ -49,6 +49,8 @@ pub type Recovery { repairs: List<Repair>, tarpaulin: Tarpaulin, stock: Goods = 
   }
 
 export fn Recovery.new(houses: [House], tarpaulin: Tarpaulin) -> Recovery {
+  claim never panics
+  claim terminates
   claim result.stock.is_empty() and result.repairs.size == houses.size
   claim identical(result.tarpaulin, tarpaulin)
   claim every at, repair in result.repairs {
@@ -70,6 +72,8 @@ export fn Recovery.new(houses: [House], tarpaulin: Tarpaulin) -> Recovery {
 }
 
 export fn Recovery.statuses(self) -> List<Status> {
+  claim never panics
+  claim terminates
   claim result.size == @repairs.size and every house, status in result {
     repair = @repairs[house]
     status.stages_finished == repair.stage
@@ -95,6 +99,11 @@ export fn Recovery.statuses(self) -> List<Status> {
 // Runs one week. A week that is refused changes nothing.
 export fn Recovery.advance(edit self, week: Week) -> Report fails WrongScoreCount {
   spec before = old @repairs
+
+  // A panic would cost the planner its recovery. These two stop only when a count passes 2^56.
+  claim never panics except [goods.add, Repair.weather]
+  claim terminates
+
   claim fails == (week.policy.scores.size != before.size)
   claim if fails { identical(self, old self) }
   claim @repairs.size == before.size and identical(@tarpaulin, old @tarpaulin)

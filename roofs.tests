@@ -1,3 +1,5 @@
+import sim
+import tasks
 import ./plan { Stage }
 import ./repair { Cover, Lack }
 import ./report { Bottleneck }
@@ -180,4 +182,16 @@ test "what is set aside is kept for one house only, and is freed when priorities
   expect first.stranded == goods_of([("sheets", 25)])
   second = Week { ..week_with([("screws", 200)], []), policy: Policy { ..policy, scores: [0, 1] } }
   expect recovery.advance(second).displaced == [0]
+}
+
+test "the store holds 2^56 of an item, and one more stops the call" {
+  var full = Recovery { ..recovery_of([]), stock: goods_of([("nails", (1 << 56) - 1)]) }
+  week = week_with([("nails", 1)], [])
+  expect full.advance(week).stranded == goods_of([("nails", 1 << 56)])
+
+  sim.allow_panics(1)
+  expect tasks.isolated(() => {
+    var recovery = copy full
+    recovery.advance(week).stranded
+  }) fails tasks.StopReport { .. }
 }
