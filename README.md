@@ -84,14 +84,14 @@ roofs.stet, except that those about a job's size are in plan.stet.
 - No item was lacked by more homes than the bottleneck, whose count is right, and a tie goes to the
   first name. There is none only if no repair lacked an item.
 - Each field of `Statuses` is true of its house, and only an open house shows tarpaulins.
-- A week is refused only for the wrong number of scores, and then nothing changes.
+- A week that passes Go's checks is refused only for the wrong number of scores. Then nothing changes,
+  and the error gives the true numbers of houses and scores.
 - Given enough memory, every call ends, and none panics, except in the two functions that add to a
   count of goods and to a house's water and tarpaulin age.
 
 The proofs stop where the library meets C. They cover what it is handed and what it hands back, and
 not the Go code on either side or the generated C between. They take std's word that its sort
 compares only the items that it's given.
-The claims look up quantities with the code's own one-line `count`, in goods.stet, which is only tested.
 
 ## What's only tested
 - All of the Go code: its copying of each field in and out, both ends of each range, its checks of
@@ -100,7 +100,6 @@ The claims look up quantities with the code's own one-line `count`, in goods.ste
 - That Go frees each report, argument and recovery, and closes a recovery whose call stopped. The
   test for leaks outside the library's heap needs glibc 2.33, and is skipped without it.
 - That those two functions work right up to 2^56.
-- The two numbers in the error for a wrong number of scores.
 
 As a check on the claims themselves, tests/model.tests compares the reports and `Statuses` of
 generated recoveries with a plain model. `stet test --scripts` runs the Go tests too.

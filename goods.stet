@@ -6,7 +6,16 @@ pub type Goods = Map<Text, Size>
 // One line of a shipment, a bill or a roster of builders.
 pub data Lot { item: Text, quantity: u32 }
 
-pub fn count(goods: Goods, item: Str) -> Size { goods.get(item) else 0 }
+pub fn count(goods: Goods, item: Str) -> Size {
+  // The other claims speak of counts, and Go reads the entries. These tie the two together.
+  claim every name, quantity in goods {
+    if name == item { result == quantity }
+  }
+
+  claim result == 0 or any name, _ in goods { name == item }
+
+  goods.get(item) else 0
+}
 
 // `count` can't tell a name with a count of 0 from one that is absent, but a planner can.
 pub spec fn has_no_zeros(goods: Goods) -> Bool {

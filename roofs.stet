@@ -106,6 +106,10 @@ export fn Recovery.advance(edit self, week: Week) -> Report fails WrongScoreCoun
 
   claim fails == (week.policy.scores.size != before.size)
   claim if fails { identical(self, old self) }
+  claim if fails WrongScoreCount(wrong) {
+    wrong.houses == before.size and wrong.scores == week.policy.scores.size
+  }
+
   claim @repairs.size == before.size and identical(@tarpaulin, old @tarpaulin)
 
   // Each unfinished house has one turn, in order of priority, and stages advance only as it says.

@@ -19,7 +19,12 @@ pub spec fn Tarpaulin.lets_in(self, age: Size?, rain_mm: u16) -> Int {
   rain_mm * min(max(weeks + 1 - @sound_weeks, 0), parts) / parts
 }
 
-pub fn Tarpaulin.is_worn_out(self, age: Size) -> Bool { age >= Int(@sound_weeks) + @failing_weeks }
+pub fn Tarpaulin.is_worn_out(self, age: Size) -> Bool {
+  // It's worn out exactly when it keeps out none of the heaviest rain.
+  claim result == (@lets_in(age, u16.max_value()) == u16.max_value())
+
+  age >= Int(@sound_weeks) + @failing_weeks
+}
 
 // How much of a week's rain gets past a tarpaulin of this age, or past none.
 pub fn Tarpaulin.leak(self, age: Size?, rain_mm: u16) -> Size {
