@@ -33,7 +33,7 @@ pub data Report {
   passed_over: List<Size>,
   // The houses that are still unfit to live in, in the planner's order.
   displaced: List<Size>,
-  // What is still in the store, because no house could use it this week.
+  // What is still in the store after the week's turns, including what was set aside.
   stranded: Goods,
   // The item that the most repairs lacked, if any did. A tie goes to the first name in byte order.
   bottleneck: Bottleneck?,

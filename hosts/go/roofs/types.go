@@ -101,7 +101,7 @@ type Report struct {
 	Turns      []Turn      // One for each house that was unfinished, highest priority first.
 	PassedOver []Turn      // The turns that waited while one behind them was worked on.
 	Displaced  []int       // The houses that are still unfit to live in.
-	Stranded   Goods       // What is still in the store, because no house could use it this week.
+	Stranded   Goods       // What is still in the store after the week's turns, even if set aside.
 	Bottleneck *Bottleneck // Nil if no repair lacked any item.
 }
 
