@@ -86,8 +86,9 @@ roofs.stet, except that those about a job's size are in plan.stet.
 - Each field of `Statuses` is true of its house, and only an open house shows tarpaulins.
 - A week that passes Go's checks is refused only for the wrong number of scores. Then nothing changes,
   and the error gives the true numbers of houses and scores.
-- Given enough memory, every call ends, and none panics, except in the two functions that add to a
-  count of goods and to a house's water and tarpaulin age.
+
+It's also proved that every call ends, given enough memory. One whose arguments are in range can't
+panic, except in `goods.add` and `Repair.weather`, which add to counts.
 
 The proofs stop where the library meets C. They cover what it is handed and what it hands back, and
 not the Go code on either side or the generated C between. They take std's word that its sort
@@ -99,12 +100,12 @@ compares only the items that it's given.
   positions, is only tested.
 - That Go frees each report, argument and recovery, and closes a recovery whose call stopped. The
   test for leaks outside the library's heap needs glibc 2.33, and is skipped without it.
-- That those two functions work right up to 2^56.
+- That `goods.add` and `Repair.weather` work for counts right up to 2^56.
 
 As a check on the claims themselves, tests/model.tests compares the reports and `Statuses` of
 generated recoveries with a plain model. `stet test --scripts` runs the Go tests too.
 
 ## What's checked at run time
-The ranges of what Go passes in, and that no count passes 2^56. The store can get there first, after
-16,777,217 weeks of the largest shipment. That, or a failed allocation inside the library, ends the
+The ranges of what Go passes in, and that no count passes 2^56. The store can get there first, in
+week 16,777,217 of the largest shipments. That, or a failed allocation inside the library, ends the
 recovery with `ErrClosed`.
