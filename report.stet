@@ -35,7 +35,7 @@ pub data Report {
   displaced: List<Size>,
   // What is still in the store after the week's turns, including what was set aside.
   stranded: Goods,
-  // The item that the most repairs lacked, if any did. A tie goes to the first name in byte order.
+  // The item that holds up the most homes, if any does. A tie goes to the first name in byte order.
   bottleneck: Bottleneck?,
 }
 
@@ -70,16 +70,58 @@ pub spec fn homes_lacking(turns: [Turn], item: Str) -> Int {
   turns.count(turn => turn.work.lacked(item) > 0)
 }
 
-pub spec fn is_worst(blamed: Bottleneck?, turns: [Turn]) -> Bool {
-  worst = blamed else return every item: Text { homes_lacking(turns, item) == 0 }
-  0 < worst.homes == homes_lacking(turns, worst.item) and every item: Text {
-    homes = homes_lacking(turns, item)
-    homes < worst.homes or (homes == worst.homes and worst.item <= item)
+// How many of an item a house is left waiting for, given the repairs as the week began.
+pub spec fn Turn.awaits(self, item: Str, repairs: [Repair]) -> Int {
+  if @work is :waited(_) and repairs.get(@house) is some(repair) { repair.needs(item) } else { 0 }
+}
+
+// What is left of a supply, once each of these turns that it covers has had its need deducted.
+pub spec fn left_after(turns: [Turn], item: Str, repairs: [Repair], supply: Int) -> Int {
+  last = turns.last() else return supply
+  left = left_after(turns[..turns.size - 1], item, repairs, supply)
+  need = last.awaits(item, repairs)
+  if need <= left { left - need } else { left }
+}
+
+// How many of these turns a supply doesn't cover, when each is measured against what is left.
+pub spec fn homes_unserved(turns: [Turn], item: Str, repairs: [Repair], supply: Int) -> Int {
+  last = turns.last() else return 0
+  earlier = turns[..turns.size - 1]
+  homes_unserved(earlier, item, repairs, supply)
+    + Int(last.awaits(item, repairs) > left_after(earlier, item, repairs, supply))
+}
+
+pub spec fn homes_held_up(
+  turns: [Turn],
+  item: Str,
+  repairs: [Repair],
+  stranded: Goods,
+  sets_aside: Bool,
+) -> Int {
+  if sets_aside { return homes_lacking(turns, item) }
+  homes_unserved(turns, item, repairs, count(stranded, item))
+}
+
+pub spec fn is_worst(
+  blamed: Bottleneck?,
+  turns: [Turn],
+  repairs: [Repair],
+  stranded: Goods,
+  sets_aside: Bool,
+) -> Bool {
+  worst = blamed else return every item: Text {
+    homes_held_up(turns, item, repairs, stranded, sets_aside) == 0
   }
+
+  0 < worst.homes == homes_held_up(turns, worst.item, repairs, stranded, sets_aside)
+    and every item: Text {
+      homes = homes_held_up(turns, item, repairs, stranded, sets_aside)
+      homes < worst.homes or (homes == worst.homes and worst.item <= item)
+    }
 }
 
 // Counts the homes that lacked each item.
-fn homes_held_up(turns: [Turn]) -> Goods {
+fn count_lacking(turns: [Turn]) -> Goods {
   claim every item: Text { count(result, item) == homes_lacking(turns, item) }
 
   var held_up = Goods()
@@ -93,10 +135,47 @@ fn homes_held_up(turns: [Turn]) -> Goods {
   held_up
 }
 
-pub fn bottleneck(turns: [Turn]) -> Bottleneck? {
-  claim is_worst(result, turns)
+// Counts, for each item on its own, the waiting homes that what is stranded can't serve together.
+// Their turns can't show this, since each was measured against the same items.
+fn count_unserved(turns: [Turn], repairs: [Repair], stranded: Goods) -> Goods {
+  proved require can_bill(turns, repairs)
+  claim every item: Text {
+    count(result, item) == homes_unserved(turns, item, repairs, count(stranded, item))
+  }
 
-  held_up = goods.on_hand(homes_held_up(turns)).entry_list()
+  var left = copy stranded, held_up = Goods()
+  for turn in turns {
+    if turn.work is not :waited(_) { continue }
+    for item, need in repairs[turn.house].bill() {
+      on_hand = count(left, item)
+      if need <= on_hand { left[item] = on_hand - need } else { goods.add(edit held_up, item, 1) }
+    }
+  }
+
+  held_up
+}
+
+// True if each house that waited is one of these, and has a stage left to need something for.
+spec fn can_bill(turns: [Turn], repairs: [Repair]) -> Bool {
+  every turn in turns {
+    if turn.work is :waited(_) {
+      turn.house < repairs.size and not repairs[turn.house].is_finished()
+    }
+  }
+}
+
+// The repairs have to be as the turns left them, since the week's rain makes their bills grow.
+pub fn bottleneck(
+  turns: [Turn],
+  repairs: [Repair],
+  stranded: Goods,
+  sets_aside: Bool,
+) -> Bottleneck? {
+  proved require can_bill(turns, repairs)
+  claim is_worst(result, turns, repairs, stranded, sets_aside)
+
+  homes = if sets_aside { count_lacking(turns) } else { count_unserved(turns, repairs, stranded) }
+  held_up = goods.on_hand(homes).entry_list()
   worst = try held_up.min_by(entry => (-entry.value, entry.key[..]))
   Bottleneck { item: worst.key, homes: worst.value }
 }

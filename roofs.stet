@@ -214,7 +214,12 @@ export fn Recovery.advance(edit self, week: Week) -> Report fails WrongScoreCoun
   }
 
   claim if succeeds { report.lists_passed_over(result.passed_over, result.turns) }
-  claim if succeeds { report.is_worst(result.bottleneck, result.turns) }
+  claim if succeeds {
+    report.is_worst(
+      result.bottleneck, result.turns, before, result.stranded, week.policy.sets_aside,
+    )
+  }
+
   claim if succeeds { lists_displaced(result.displaced, @repairs) }
 
   scores = week.policy.scores
@@ -232,13 +237,14 @@ export fn Recovery.advance(edit self, week: Week) -> Report fails WrongScoreCoun
   )
   goods.add_all(edit depot.stock, depot.set_aside)
   @stock = goods.on_hand(depot.stock)
+  bottleneck = report.bottleneck(turns, @repairs, @stock, week.policy.sets_aside)
   weather(edit @repairs, @tarpaulin, week.rain_mm)
   Report {
     turns,
     passed_over: report.passed_over(turns),
     displaced: displaced(@repairs),
     stranded: @stock,
-    bottleneck: report.bottleneck(turns),
+    bottleneck,
   }
 }
 

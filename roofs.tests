@@ -3,7 +3,9 @@ import tasks
 import ./plan { Stage }
 import ./repair { Cover, Lack }
 import ./report { Bottleneck }
-import ./samples { flooring, framing, goods_of, house_with, lots, painting, sheeting, tarps }
+import ./samples {
+  flooring, framing, goods_of, house_with, lots, painting, screwing_down, sheeting, tarps,
+}
 
 fn recovery_of(houses: [House]) -> Recovery { Recovery.new(houses, tarps()) }
 
@@ -13,6 +15,22 @@ fn week_with(shipments: [(Str, u32)], take scores: List<Int>) -> Week {
     shipments: lots(shipments),
     builders: lots([("carpenter", 9), ("roofer", 9), ("painter", 9)]),
     policy: Policy { scores },
+  }
+}
+
+// A week in which scores are equal, and any builders are roofers.
+fn even_week(
+  houses: Size,
+  shipments: [(Str, u32)],
+  roofers: u32 = 0,
+  sets_aside: Bool = false,
+  rain_mm: u16 = 0,
+) -> Week {
+  Week {
+    shipments: lots(shipments),
+    builders: lots([("roofer", roofers)]),
+    policy: Policy { scores: List.filled(houses, 0), sets_aside },
+    rain_mm,
   }
 }
 
@@ -153,6 +171,59 @@ test "no item is blamed when only builders and tarpaulins are short" {
     recovery.advance(Week { ..week_with([("sheets", 20), ("screws", 200)], [0]), builders: [] })
   expect outcome.bottleneck is none
   expect outcome.stranded == goods_of([("sheets", 20), ("screws", 200)])
+}
+
+test "the bottleneck looks past a shortage of builders" {
+  guttering = Stage {
+    materials: lots([("gutters", 4)]),
+    trade: "roofer",
+    weeks: 1,
+    is_livable: true,
+  }
+
+  var recovery =
+    recovery_of(List.filled(4, house_with([screwing_down()])) + [house_with([guttering])])
+  outcome = recovery.advance(even_week(5, [("screws", 250)], roofers: 1))
+  expect outcome.turns[0].work is :started(_) and outcome.stranded == goods_of([("screws", 150)])
+  expect outcome.turns[each(1, 2, 3)].work
+    == :waited(Lack { materials: Goods(), builder: "roofer" })
+  expect outcome.bottleneck == Bottleneck { item: "screws", homes: 2 }
+}
+
+test "a need that the store can't cover uses none of it up, unless it is set aside" {
+  (sets_aside, homes) = each((false, 2), (true, 4))
+  var recovery =
+    recovery_of([100, 30, 30, 20].map(screws => house_with([screwing_down(u32(screws))])))
+  outcome = recovery.advance(even_week(4, [("screws", 50)], sets_aside: sets_aside))
+  expect outcome.bottleneck == Bottleneck { item: "screws", homes }
+  expect outcome.stranded == goods_of([("screws", 50)])
+}
+
+test "each item is counted on its own, whatever else a house lacked" {
+  both = house_with([Stage { ..sheeting(), materials: lots([("screws", 100), ("sheets", 10)]) }])
+  var recovery = recovery_of([both, both, house_with([screwing_down()])])
+  outcome = recovery.advance(even_week(3, [("screws", 100)]))
+  expect outcome.bottleneck == Bottleneck { item: "screws", homes: 2 }
+  expect outcome.turns.all(turn => turn.work is :waited(lack) and not lack.materials.has("screws"))
+}
+
+test "the bottleneck counts needs before the rain, and none for a stage under way" {
+  slow = Stage { ..screwing_down(), weeks: 2 }
+  spoiling = Stage { ..screwing_down(), extra_materials: lots([("screws", 50)]) }
+  var recovery = recovery_of([slow, spoiling].map(stage => House { stages: [stage], ruin_mm: 100 }))
+  first = recovery.advance(even_week(2, [("screws", 200)], roofers: 1, rain_mm: 100))
+  expect first.turns[0].work is :started(_) and first.bottleneck is none
+  second = recovery.advance(even_week(2, []))
+  expect second.turns.map(turn => turn.work is :waited(_)) == [true, true]
+  expect second.bottleneck == Bottleneck { item: "screws", homes: 1 }
+}
+
+test "a home is held up by what a house behind it took" {
+  carpentry = Stage { ..screwing_down(), trade: "carpenter" }
+  var recovery = recovery_of([house_with([carpentry]), house_with([screwing_down()])])
+  outcome = recovery.advance(even_week(2, [("screws", 100)], roofers: 1))
+  expect outcome.turns[0].work == :waited(Lack { materials: Goods(), builder: "carpenter" })
+  expect outcome.bottleneck == Bottleneck { item: "screws", homes: 1 }
 }
 
 test "a large repair can save up only if the policy sets materials aside" {

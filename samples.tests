@@ -27,6 +27,11 @@ pub fn sheeting() -> Stage {
   }
 }
 
+// A roof that needs nothing but screws.
+pub fn screwing_down(screws: u32 = 100) -> Stage {
+  Stage { ..sheeting(), materials: lots([("screws", screws)]) }
+}
+
 pub fn painting() -> Stage {
   Stage { materials: lots([("paint", 4)]), trade: "painter", weeks: 1, is_livable: true }
 }

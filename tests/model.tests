@@ -135,7 +135,7 @@ fn SmallTarp.torn(self, age: Int) -> Int { (age + 1 - @sound_weeks).clamp(0, @pa
 fn Island.live(edit self, week: SmallWeek) -> List<Text> {
   for i in 0..3 { @store[i] += 2 * Int(week.shipped[i]) }
   var lines = List<Text>(), kept = [0, 0, 0], held_up = [0, 0, 0], busy = [0, 0]
-  var waiting = List<Int>(), passed_over = List<Int>()
+  var waiting = List<Int>(), passed_over = List<Int>(), unmet_needs = List<List<Int>>()
   for score in reverse 0..3 {
     for house in 0..@homes.size {
       edit home = @homes[house]
@@ -145,7 +145,7 @@ fn Island.live(edit self, week: SmallWeek) -> List<Text> {
       for i in 0..3 {
         need.push(if home.work_left > 0 { 0 } else { stage.base[i] + home.grown(stage.extra[i]) })
         lack.push(max(need[i] + kept[i] - @store[i], 0))
-        if lack[i] > 0 { held_up[i] += 1 }
+        if week.sets_aside and lack[i] > 0 { held_up[i] += 1 }
       }
 
       has_builder = busy[Int(stage.trade)] < week.builders[Int(stage.trade)]
@@ -172,6 +172,7 @@ fn Island.live(edit self, week: SmallWeek) -> List<Text> {
         builder = if has_builder { "nobody" } else { stage.trade.name }
         lines.push("{house} lacks {lack} and {builder}, keeps {keeps}")
         waiting.push(house)
+        unmet_needs.push(need)
       }
 
       is_bare = @tarp.torn(home.age) == @tarp.parts()
@@ -183,6 +184,15 @@ fn Island.live(edit self, week: SmallWeek) -> List<Text> {
         } else {
           lines.push("lacks {home.tarps + kept[2] - @store[2]} tarps")
         }
+      }
+    }
+  }
+
+  if not week.sets_aside {
+    for i in 0..3 {
+      var left = @store[i]
+      for need in unmet_needs {
+        if need[i] <= left { left -= need[i] } else { held_up[i] += 1 }
       }
     }
   }

@@ -30,6 +30,14 @@ func TestTheDefaultIs200HousesFor30Weeks(t *testing.T) {
 	}
 }
 
+// No turn lacks screws in this week, since each house that needs them is waiting for a roofer.
+func TestWeek18BlamesScrews(t *testing.T) {
+	const want = "Week 18: 21 mm of rain, 152 displaced, 80 waiting for screws\n"
+	if got := plan("-weeks 18"); !strings.Contains(got.stdout, want) {
+		t.Errorf("got %+v", got)
+	}
+}
+
 func TestHelpNamesTheOptions(t *testing.T) {
 	if got := plan("-h"); got.code != 0 || got.stdout != "" || !strings.Contains(got.stderr, "-set-aside") {
 		t.Errorf("got %+v", got)

@@ -102,10 +102,14 @@ type Report struct {
 	PassedOver []Turn      // The turns that waited while one behind them was worked on.
 	Displaced  []int       // The houses that are still unfit to live in.
 	Stranded   Goods       // What is still in the store after the week's turns, even if set aside.
-	Bottleneck *Bottleneck // Nil if no repair lacked any item.
+	Bottleneck *Bottleneck // Nil if no item holds up any home.
 }
 
-// Bottleneck is the item that the most repairs lacked. A tie goes to the first name in byte order.
+// Bottleneck is the item that holds up the most homes. A tie goes to the first name in byte order.
+//
+// With SetAside, an item holds up the homes whose turns lacked it. Otherwise, what is stranded of it
+// is counted out to the houses that waited, in order of priority, and it holds up each one whose
+// need is more than is left. So it may be an item that no turn lacked.
 type Bottleneck struct {
 	Item  string
 	Homes int
