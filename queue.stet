@@ -39,7 +39,9 @@ pub spec fn taken(turns: [Turn], item: Str, tarpaulin: Tarpaulin) -> Int {
 }
 
 // How many of an item these turns set aside.
-pub spec fn kept(turns: [Turn], item: Str) -> Int { turns.sum(turn => turn.work.kept(item)) }
+pub spec fn kept(turns: [Turn], item: Str, tarpaulin: Tarpaulin) -> Int {
+  turns.sum(turn => turn.kept(item, tarpaulin.item))
+}
 
 // How many builders of a trade worked in these turns, given the repairs as the week began.
 pub spec fn at_work(turns: [Turn], repairs: [Repair], trade: Str) -> Int {
@@ -60,8 +62,9 @@ spec fn is_left(
 ) -> Bool {
   (every item: Text {
     count(depot.stock, item)
-        == count(opening.stock, item) - taken(turns, item, tarpaulin) - kept(turns, item)
-      and count(depot.set_aside, item) == count(opening.set_aside, item) + kept(turns, item)
+        == count(opening.stock, item) - taken(turns, item, tarpaulin) - kept(turns, item, tarpaulin)
+      and count(depot.set_aside, item)
+        == count(opening.set_aside, item) + kept(turns, item, tarpaulin)
   })
     and every trade: Text {
       count(depot.builders, trade)
@@ -83,26 +86,30 @@ pub spec fn is_fair(
   trade = repair.trade()
   free_builders = count(opening.builders, trade) - at_work(earlier, repairs, trade)
   turn.work.is_explained(trade, free_builders) and every item: Text {
-    free = count(opening.stock, item) - taken(earlier, item, tarpaulin) - kept(earlier, item)
+    free =
+      count(opening.stock, item) - taken(earlier, item, tarpaulin) - kept(earlier, item, tarpaulin)
     turn.work.accounts_for(item, repair.needs(item), free, sets_aside)
   }
 }
 
 // True if a house got the tarpaulins that it was due exactly when they were left, after the earlier
-// turns and its own work, and otherwise its turn says how many were missing.
+// turns and its own work, and otherwise its turn says how many were missing and how many kept.
 pub spec fn is_covered_fairly(
   turn: Turn,
   earlier: [Turn],
   opening: Depot,
   repairs: [Repair],
+  sets_aside: Bool,
   tarpaulin: Tarpaulin,
 ) -> Bool {
   repair = repairs.get(turn.house) else return false
   item = tarpaulin.item
-  left = count(opening.stock, item) - taken(earlier, item, tarpaulin) - kept(earlier, item)
+  left =
+    count(opening.stock, item) - taken(earlier, item, tarpaulin) - kept(earlier, item, tarpaulin)
   turn.tarpaulins.accounts_for(
     repair.tarpaulins_due(turn.stage + Int(turn.finishes_stage), tarpaulin),
     left - turn.work.taken(item) - turn.work.kept(item),
+    sets_aside,
   )
 }
 
@@ -138,7 +145,7 @@ pub fn serve(
   }
 
   claim every at, turn in result {
-    is_covered_fairly(turn, result[..at], opening, before, tarpaulin)
+    is_covered_fairly(turn, result[..at], opening, before, sets_aside, tarpaulin)
   }
 
   var turns = List<Turn>()
@@ -152,7 +159,7 @@ pub fn serve(
 
     stage = repairs[house].stage
     work = repairs[house].take_turn(edit depot, sets_aside)
-    tarpaulins = repairs[house].cover(tarpaulin, edit depot.stock)
+    tarpaulins = repairs[house].cover(tarpaulin, edit depot, sets_aside)
     finishes_stage = repairs[house].stage > stage
     turns.push(Turn { house, stage, work, finishes_stage, tarpaulins })
   }

@@ -8,7 +8,8 @@ pub data Depot {
   // What is left for the houses that haven't had their turn this week.
   stock: Goods,
   builders: Goods,
-  // What is being kept for houses that waited. It all goes back into stock when the week ends.
+  // What is being kept for houses that waited or lacked cover. It all goes back into stock when the
+  // week ends.
   set_aside: Goods = Goods(),
 }
 
@@ -46,13 +47,16 @@ pub spec fn Work.has_no_zeros(self) -> Bool {
   }
 }
 
-// How many tarpaulins a house took in one week, or how many more it needed to take any.
-pub data Cover { taken: Size = 0, lacked: Size = 0 }
+// How many tarpaulins a house took in one week, or else how many more it needed to take any, and
+// how many were kept for it.
+pub data Cover { taken: Size = 0, lacked: Size = 0, set_aside: Size = 0 }
 
 // True if a house that is due this many tarpaulins, with this many free, took them all, or took
-// none and reported exactly how many it lacked.
-pub spec fn Cover.accounts_for(self, due: Int, free: Int) -> Bool {
-  @lacked == max(due - free, 0) and @taken == if due <= free { due } else { 0 }
+// none, reported exactly how many it lacked, and kept the free ones if the policy sets things
+// aside.
+pub spec fn Cover.accounts_for(self, due: Int, free: Int, sets_aside: Bool) -> Bool {
+  if due <= free { return @taken == due and @lacked == 0 and @set_aside == 0 }
+  @taken == 0 and @lacked == due - free and @set_aside == if sets_aside { free } else { 0 }
 }
 
 pub type Repair {
@@ -211,18 +215,33 @@ pub fn Repair.wants_cover(self, kind: Tarpaulin) -> Bool {
 
 // Gives new tarpaulins to a house that wants them, if there are enough to cover all of it. The
 // household puts them up without a builder.
-pub fn Repair.cover(edit self, kind: Tarpaulin, edit stock: Goods) -> Cover {
+pub fn Repair.cover(edit self, kind: Tarpaulin, edit depot: Depot, sets_aside: Bool) -> Cover {
   claim identical(self, Repair { ..old self, tarpaulin_age: @tarpaulin_age })
-  claim result.accounts_for((old self).tarpaulins_due(@stage, kind), count(old stock, kind.item))
+  claim result.accounts_for(
+    (old self).tarpaulins_due(@stage, kind),
+    count(old depot.stock, kind.item),
+    sets_aside,
+  )
   claim @tarpaulin_age == if result.taken > 0 { 0 } else { old @tarpaulin_age }
   claim every item: Text {
-    count(stock, item) == count(old stock, item) - if item == kind.item { result.taken } else { 0 }
+    (taken, kept) = if item == kind.item { (result.taken, result.set_aside) } else { (0, 0) }
+    count(depot.stock, item) == count(old depot.stock, item) - taken - kept
+      and count(depot.set_aside, item) == count(old depot.set_aside, item) + kept
   }
 
+  claim identical(depot.builders, old depot.builders)
+
   if not @wants_cover(kind) { return Cover {} }
-  on_hand = count(stock, kind.item)
-  if on_hand < @house.tarpaulins { return Cover { lacked: @house.tarpaulins - on_hand } }
-  stock[kind.item] = on_hand - @house.tarpaulins
+  on_hand = count(depot.stock, kind.item)
+  if on_hand < @house.tarpaulins {
+    lacked = @house.tarpaulins - on_hand
+    if not sets_aside { return Cover { lacked } }
+    depot.stock[kind.item] = 0
+    goods.add(edit depot.set_aside, kind.item, on_hand)
+    return Cover { lacked, set_aside: on_hand }
+  }
+
+  depot.stock[kind.item] = on_hand - @house.tarpaulins
   @tarpaulin_age = 0
   Cover { taken: @house.tarpaulins }
 }

@@ -11,6 +11,11 @@ pub spec fn Turn.taken(self, item: Str, tarpaulin_item: Str) -> Int {
   @work.taken(item) + if item == tarpaulin_item { @tarpaulins.taken } else { 0 }
 }
 
+// How many of an item were set aside in this turn, for its stage and for its cover.
+pub spec fn Turn.kept(self, item: Str, tarpaulin_item: Str) -> Int {
+  @work.kept(item) + if item == tarpaulin_item { @tarpaulins.set_aside } else { 0 }
+}
+
 // True if the turn tells the truth about a repair's stages, and nothing else happened to them.
 pub spec fn Turn.describes(self, before: Repair, after: Repair) -> Bool {
   @stage == before.stage

@@ -12,7 +12,8 @@ pub data Policy {
   // One score for each house. A higher score is served first, and a tie goes to the earlier house.
   scores: List<Int>,
   // If true, a house that waits keeps what there is of its next stage's materials from those behind
-  // it, so that a large repair can save up. If false, they may use it.
+  // it, so that a large repair can save up, and one that lacks cover keeps the free tarpaulins.
+  // If false, those behind may use them.
   sets_aside: Bool = false,
 }
 
@@ -152,7 +153,14 @@ export fn Recovery.advance(edit self, week: Week) -> Report fails WrongScoreCoun
   // An open house with no tarpaulins, or worn-out ones, gets new ones if enough are left.
   claim if succeeds {
     every at, turn in result.turns {
-      is_covered_fairly(turn, result.turns[..at], open_depot(old @stock, week), before, @tarpaulin)
+      is_covered_fairly(
+        turn,
+        result.turns[..at],
+        open_depot(old @stock, week),
+        before,
+        week.policy.sets_aside,
+        @tarpaulin,
+      )
     }
   }
 
@@ -169,7 +177,9 @@ export fn Recovery.advance(edit self, week: Week) -> Report fails WrongScoreCoun
     every item: Text {
       count(old @stock, item) + goods.total(week.shipments, item)
           == taken(result.turns, item, @tarpaulin) + count(@stock, item)
-        and kept(result.turns, item) <= count(@stock, item) == count(result.stranded, item)
+        and kept(result.turns, item, @tarpaulin)
+          <= count(@stock, item)
+          == count(result.stranded, item)
     }
   }
 

@@ -9,6 +9,11 @@ import ./samples {
 
 fn recovery_of(houses: [House]) -> Recovery { Recovery.new(houses, tarps()) }
 
+// A house with no tarpaulins up, which takes this many.
+fn bare_house(tarpaulins: u32, take stage: Stage = screwing_down()) -> House {
+  House { ..house_with([stage]), tarpaulins }
+}
+
 // A week with builders to spare.
 fn week_with(shipments: [(Str, u32)], take scores: List<Int>) -> Week {
   Week {
@@ -253,6 +258,55 @@ test "what is set aside is kept for one house only, and is freed when priorities
   expect first.stranded == goods_of([("sheets", 25)])
   second = Week { ..week_with([("screws", 200)], []), policy: Policy { ..policy, scores: [0, 1] } }
   expect recovery.advance(second).displaced == [0]
+}
+
+test "the first house can save up tarpaulins if the policy sets them aside" {
+  var recovery = recovery_of([bare_house(3), bare_house(1), bare_house(1), bare_house(2)])
+  week = even_week(4, [("tarps", 2)], sets_aside: true, rain_mm: 10)
+  first = recovery.advance(week)
+  expect first.turns.map(turn => turn.tarpaulins) == [
+    Cover { lacked: 1, set_aside: 2 },
+    Cover { lacked: 1 },
+    Cover { lacked: 1 },
+    Cover { lacked: 2 },
+  ]
+  expect first.stranded == goods_of([("tarps", 2)])
+
+  second = recovery.advance(week)
+  expect second.turns.map(turn => turn.tarpaulins)
+    == [Cover { taken: 3 }, Cover { taken: 1 }, Cover { lacked: 1 }, Cover { lacked: 2 }]
+  expect second.stranded.is_empty()
+  expect recovery.statuses().map(status => status.water_mm) == [10, 10, 20, 20]
+}
+
+test "tarpaulins kept for cover are kept from a stage behind, until priorities change" {
+  lining = Stage { ..sheeting(), materials: lots([("tarps", 1)]) }
+  var recovery = recovery_of([bare_house(3), house_with([lining])])
+  first = recovery.advance(even_week(2, [("tarps", 2)], roofers: 1, sets_aside: true))
+  expect first.turns[0].tarpaulins == Cover { lacked: 1, set_aside: 2 }
+  expect first.turns[0].work is :waited(lack) and lack.set_aside.is_empty()
+  expect first.turns[1].work == :waited(Lack { materials: goods_of([("tarps", 1)]), builder: none })
+
+  policy = Policy { scores: [0, 1], sets_aside: true }
+  second = recovery.advance(Week { ..even_week(2, [], roofers: 1), policy })
+  expect second.turns[0].house == 1 and second.turns[0].work is :started(_)
+  expect second.turns[1].tarpaulins == Cover { lacked: 2, set_aside: 1 }
+  expect second.stranded == goods_of([("tarps", 1)])
+}
+
+test "a house's own stage takes or sets aside tarpaulins before its cover does" {
+  roofers: u32 = each(0, 1)
+  needed = goods_of([("tarps", 1)])
+  lining = Stage { ..sheeting(), materials: lots([("tarps", 1)]), weeks: 2 }
+  var recovery = recovery_of([bare_house(3, lining)])
+  turn = recovery.advance(even_week(1, [("tarps", 3)], roofers, sets_aside: true)).turns[0]
+  expect turn.tarpaulins == Cover { lacked: 1, set_aside: 2 }
+  expect turn.work
+    == if roofers > 0 {
+      :started(needed)
+    } else {
+      :waited(Lack { materials: Goods(), builder: "roofer", set_aside: needed })
+    }
 }
 
 test "the store holds 2^56 of an item, and one more stops the call" {

@@ -91,6 +91,7 @@ fn story(outcome: Report) -> List<Text> {
     if turn.finishes_stage { lines.push("finishes {turn.stage}") }
     if turn.tarpaulins.taken > 0 { lines.push("takes {turn.tarpaulins.taken} tarps") }
     if turn.tarpaulins.lacked > 0 { lines.push("lacks {turn.tarpaulins.lacked} tarps") }
+    if turn.tarpaulins.set_aside > 0 { lines.push("keeps {turn.tarpaulins.set_aside} tarps") }
   }
 
   lines.push("passed over {outcome.passed_over.map(at => outcome.turns[at].house)}")
@@ -183,6 +184,10 @@ fn Island.live(edit self, week: SmallWeek) -> List<Text> {
           lines.push("takes {home.tarps} tarps")
         } else {
           lines.push("lacks {home.tarps + kept[2] - @store[2]} tarps")
+          if week.sets_aside and kept[2] < @store[2] {
+            lines.push("keeps {@store[2] - kept[2]} tarps")
+            kept[2] = @store[2]
+          }
         }
       }
     }

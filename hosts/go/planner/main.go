@@ -24,7 +24,7 @@ func command(args []string, stdout, stderr io.Writer) int {
 	houses, weeks := count(200), count(30)
 	flags.Var(&houses, "houses", "the `number` of damaged houses to invent")
 	flags.Var(&weeks, "weeks", "the `number` of weeks to run")
-	setAside := flags.Bool("set-aside", false, "keep materials for households that wait")
+	setAside := flags.Bool("set-aside", false, "keep materials and tarpaulins for households that wait")
 	if err := flags.Parse(args); err == flag.ErrHelp {
 		return 0
 	} else if err != nil {

@@ -310,11 +310,12 @@ func decodeLack(lack *C.roofs_Lack) *Lack {
 
 func decodeTurn(turn *C.roofs_Turn) Turn {
 	decoded := Turn{
-		House:            int(turn.house),
-		Stage:            int(turn.stage),
-		FinishesStage:    bool(turn.finishes_stage),
-		TarpaulinsTaken:  int(turn.tarpaulins.taken),
-		TarpaulinsLacked: int(turn.tarpaulins.lacked),
+		House:              int(turn.house),
+		Stage:              int(turn.stage),
+		FinishesStage:      bool(turn.finishes_stage),
+		TarpaulinsTaken:    int(turn.tarpaulins.taken),
+		TarpaulinsLacked:   int(turn.tarpaulins.lacked),
+		TarpaulinsSetAside: int(turn.tarpaulins.set_aside),
 	}
 	switch held := unsafe.Pointer(&turn.work.anon0); turn.work.kind {
 	case C.roofs_Work_started:

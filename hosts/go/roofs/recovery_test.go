@@ -173,6 +173,22 @@ func TestMaterialsAreSetAside(t *testing.T) {
 	expect(t, report.Turns[1].Lack, &Lack{Materials: Goods{"timber": 8}, Builder: "carpenter", SetAside: Goods{"timber": 2}})
 }
 
+func TestTarpaulinsAreSetAside(t *testing.T) {
+	lining := Stage{Materials: Goods{"tarps": 3}, Trade: "roofer", Weeks: 1, Roof: true}
+	bare := House{Stages: []Stage{lining}, RuinMM: 1000, Tarpaulins: math.MaxUint32}
+	report := must(start(t, bare).Advance(Week{
+		Shipments: Goods{"tarps": math.MaxUint32 - 1},
+		Policy:    Policy{Scores: []int{0}, SetAside: true},
+	}))
+	expect(t, report.Turns, []Turn{{
+		Work:               Waited,
+		Lack:               &Lack{Builder: "roofer", SetAside: Goods{"tarps": 3}},
+		TarpaulinsLacked:   4,
+		TarpaulinsSetAside: math.MaxUint32 - 4,
+	}})
+	expect(t, report.Stranded, Goods{"tarps": math.MaxUint32 - 1})
+}
+
 func TestTheLargestNumbers(t *testing.T) {
 	most := Goods{"nails": math.MaxUint32}
 	huge := Stage{Materials: most, ExtraMaterials: most, Trade: "roofer", Weeks: 65535, ExtraWeeks: 65535, Roof: true}

@@ -53,7 +53,8 @@ type Policy struct {
 	Scores []int // One for each house. The highest goes first, and a tie to the earlier house.
 
 	// SetAside makes a house that waits keep what there is of its next stage's materials from
-	// those behind it, so that a large repair can save up. Otherwise they may use it.
+	// those behind it, so that a large repair can save up. A house that lacks cover keeps the free
+	// tarpaulins in the same way. Otherwise those behind may use them.
 	SetAside bool
 }
 
@@ -85,15 +86,16 @@ type Turn struct {
 	Lack          *Lack // If it waited, why.
 	FinishesStage bool
 
-	TarpaulinsTaken  int
-	TarpaulinsLacked int // How many more it needed, if there were too few to cover it.
+	TarpaulinsTaken    int
+	TarpaulinsLacked   int // How many more it needed, if there were too few to cover it.
+	TarpaulinsSetAside int // How many were kept for its cover. They still count as stranded.
 }
 
 // Lack is why a repair couldn't go ahead.
 type Lack struct {
 	Materials Goods  // How many more of each item the stage needed.
 	Builder   string // The stage's trade, if none of its builders was free.
-	SetAside  Goods  // What was kept for this house this week. It still counts as stranded.
+	SetAside  Goods  // What was kept for the stage this week. It still counts as stranded.
 }
 
 // Report describes one week.
