@@ -36,6 +36,8 @@ pub data Report {
   turns: List<Turn>,
   // The positions in `turns` of the houses that waited while one behind them was worked on.
   passed_over: List<Size>,
+  // The positions of those that lacked tarpaulins while one behind them took some for cover.
+  passed_over_for_cover: List<Size>,
   // The houses that are still unfit to live in, in the planner's order.
   displaced: List<Size>,
   // What is still in the store after the week's turns, including what was set aside.
@@ -66,6 +68,26 @@ pub fn passed_over(turns: [Turn]) -> List<Size> {
   var positions = List<Size>()
   for at in 0..last_served {
     if turns[at].work is :waited(_) { positions.push(at) }
+  }
+
+  positions
+}
+
+pub spec fn lists_passed_over_for_cover(positions: [Size], turns: [Turn]) -> Bool {
+  are_positions(positions, turns.size) and every at, turn in turns {
+    positions.has(at)
+      == (turn.tarpaulins.lacked > 0
+        and any later in at + 1..turns.size { turns[later].tarpaulins.taken > 0 })
+  }
+}
+
+pub fn passed_over_for_cover(turns: [Turn]) -> List<Size> {
+  claim lists_passed_over_for_cover(result, turns)
+
+  last_covered = turns.find_last_where(turn => turn.tarpaulins.taken > 0) else return []
+  var positions = List<Size>()
+  for at in 0..last_covered {
+    if turns[at].tarpaulins.lacked > 0 { positions.push(at) }
   }
 
   positions

@@ -225,6 +225,10 @@ export fn Recovery.advance(edit self, week: Week) -> Report fails WrongScoreCoun
 
   claim if succeeds { report.lists_passed_over(result.passed_over, result.turns) }
   claim if succeeds {
+    report.lists_passed_over_for_cover(result.passed_over_for_cover, result.turns)
+  }
+
+  claim if succeeds {
     report.is_worst(
       result.bottleneck, result.turns, before, result.stranded, week.policy.sets_aside,
     )
@@ -252,6 +256,7 @@ export fn Recovery.advance(edit self, week: Week) -> Report fails WrongScoreCoun
   Report {
     turns,
     passed_over: report.passed_over(turns),
+    passed_over_for_cover: report.passed_over_for_cover(turns),
     displaced: displaced(@repairs),
     stranded: @stock,
     bottleneck,

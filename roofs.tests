@@ -260,6 +260,31 @@ test "what is set aside is kept for one house only, and is freed when priorities
   expect recovery.advance(second).displaced == [0]
 }
 
+test "a house is passed over for cover if one behind it takes tarpaulins" {
+  var recovery = recovery_of([bare_house(3), bare_house(1), bare_house(1), bare_house(2)])
+  outcome = recovery.advance(even_week(4, [("tarps", 2)], rain_mm: 10))
+  expect outcome.turns.map(turn => turn.tarpaulins)
+    == [Cover { lacked: 1 }, Cover { taken: 1 }, Cover { taken: 1 }, Cover { lacked: 2 }]
+  expect outcome.passed_over_for_cover == [0] and outcome.passed_over == []
+  expect outcome.bottleneck == Bottleneck { item: "screws", homes: 4 }
+}
+
+test "a house that gets work can still be passed over for cover" {
+  var recovery = recovery_of([bare_house(3, Stage { ..screwing_down(), weeks: 2 }), bare_house(1)])
+  outcome = recovery.advance(even_week(2, [("screws", 100), ("tarps", 2)], roofers: 1))
+  expect outcome.turns[0].work is :started(_)
+  expect outcome.turns.map(turn => turn.tarpaulins) == [Cover { lacked: 1 }, Cover { taken: 1 }]
+  expect outcome.passed_over_for_cover == [0] and outcome.passed_over == []
+}
+
+test "a house isn't passed over for cover by a stage that uses tarpaulins" {
+  lining = Stage { ..sheeting(), materials: lots([("tarps", 1)]) }
+  var recovery = recovery_of([bare_house(3), house_with([lining])])
+  outcome = recovery.advance(even_week(2, [("tarps", 2)], roofers: 1))
+  expect outcome.turns[0].tarpaulins == Cover { lacked: 1 } and outcome.turns[1].work is :started(_)
+  expect outcome.passed_over_for_cover == [] and outcome.passed_over == [0]
+}
+
 test "the first house can save up tarpaulins if the policy sets them aside" {
   var recovery = recovery_of([bare_house(3), bare_house(1), bare_house(1), bare_house(2)])
   week = even_week(4, [("tarps", 2)], sets_aside: true, rain_mm: 10)
@@ -276,6 +301,7 @@ test "the first house can save up tarpaulins if the policy sets them aside" {
   expect second.turns.map(turn => turn.tarpaulins)
     == [Cover { taken: 3 }, Cover { taken: 1 }, Cover { lacked: 1 }, Cover { lacked: 2 }]
   expect second.stranded.is_empty()
+  expect first.passed_over_for_cover == [] and second.passed_over_for_cover == []
   expect recovery.statuses().map(status => status.water_mm) == [10, 10, 20, 20]
 }
 

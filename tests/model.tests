@@ -95,6 +95,7 @@ fn story(outcome: Report) -> List<Text> {
   }
 
   lines.push("passed over {outcome.passed_over.map(at => outcome.turns[at].house)}")
+  lines.push("and for cover {outcome.passed_over_for_cover.map(at => outcome.turns[at].house)}")
   lines.push("displaced {outcome.displaced}, stranded {counts(outcome.stranded)}")
   if outcome.bottleneck is some(worst) { lines.push("{worst.item} holds up {worst.homes}") }
   lines
@@ -137,6 +138,7 @@ fn Island.live(edit self, week: SmallWeek) -> List<Text> {
   for i in 0..3 { @store[i] += 2 * Int(week.shipped[i]) }
   var lines = List<Text>(), kept = [0, 0, 0], held_up = [0, 0, 0], busy = [0, 0]
   var waiting = List<Int>(), passed_over = List<Int>(), unmet_needs = List<List<Int>>()
+  var uncovered = List<Int>(), passed_over_for_cover = List<Int>()
   for score in reverse 0..3 {
     for house in 0..@homes.size {
       edit home = @homes[house]
@@ -181,9 +183,11 @@ fn Island.live(edit self, week: SmallWeek) -> List<Text> {
         if @store[2] - kept[2] >= home.tarps {
           @store[2] -= home.tarps
           home.age = 0
+          passed_over_for_cover = uncovered
           lines.push("takes {home.tarps} tarps")
         } else {
           lines.push("lacks {home.tarps + kept[2] - @store[2]} tarps")
+          uncovered.push(house)
           if week.sets_aside and kept[2] < @store[2] {
             lines.push("keeps {@store[2] - kept[2]} tarps")
             kept[2] = @store[2]
@@ -214,6 +218,7 @@ fn Island.live(edit self, week: SmallWeek) -> List<Text> {
   }
 
   lines.push("passed over {passed_over}")
+  lines.push("and for cover {passed_over_for_cover}")
   lines.push("displaced {displaced}, stranded {@store}")
   if Item.all.first_where(item => held_up[Int(item)] == held_up.max()) is some(item)
       and held_up[Int(item)] > 0 {

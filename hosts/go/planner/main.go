@@ -102,6 +102,9 @@ func (i island) print(to io.Writer, number int, week roofs.Week, report roofs.Re
 		fmt.Fprintf(out, "  %d passed over, first %s, whose %s lacked %s\n", len(report.PassedOver),
 			house.Name, house.Stages[first.Stage].Name, strings.Join(lacked, ", "))
 	}
+	if len(report.PassedOverForCover) > 0 {
+		fmt.Fprintf(out, "  %d passed over for cover\n", len(report.PassedOverForCover))
+	}
 	return out.Flush()
 }
 

@@ -28,6 +28,14 @@ func TestAWeekIsPrinted(t *testing.T) {
 	}
 }
 
+func TestThosePassedOverForCoverAreCounted(t *testing.T) {
+	var out strings.Builder
+	island{}.print(&out, 1, roofs.Week{}, roofs.Report{PassedOverForCover: make([]roofs.Turn, 2)})
+	if want := "Week 1: 0 mm of rain, 0 displaced\n  2 passed over for cover\n"; out.String() != want {
+		t.Errorf("got\n%swant\n%s", out.String(), want)
+	}
+}
+
 func TestTheDisplacedComeFirstThenTheFrailThenOpenHouses(t *testing.T) {
 	scores := island{frail: []bool{false, false, true, true, false, false}}.scores([]roofs.Status{
 		{}, {Open: true}, {}, {Open: true}, {Displaced: true}, {Displaced: true, Open: true},

@@ -337,10 +337,12 @@ func decodeBottleneck(worst *C.roofs_BottleneckOrNone) *Bottleneck {
 
 func decodeReport(report *C.roofs_Report) Report {
 	turns := decodeList(report.turns.data, report.turns.size, decodeTurn)
+	turnAt := func(at *C.int64_t) Turn { return turns[*at] }
 	return Report{
-		Turns: turns,
-		PassedOver: decodeList(report.passed_over.data, report.passed_over.size,
-			func(at *C.int64_t) Turn { return turns[*at] }),
+		Turns:      turns,
+		PassedOver: decodeList(report.passed_over.data, report.passed_over.size, turnAt),
+		PassedOverForCover: decodeList(report.passed_over_for_cover.data,
+			report.passed_over_for_cover.size, turnAt),
 		Displaced: decodeList(report.displaced.data, report.displaced.size,
 			func(house *C.int64_t) int { return int(*house) }),
 		Stranded:   decodeGoods(&report.stranded),

@@ -92,7 +92,27 @@ func TestEachHouseholdPassedOverHasItsOwnLack(t *testing.T) {
 		Displaced:  []int{0, 1, 2, 3, 4},
 		Stranded:   Goods{"timber": 3, "screws": 150, "tôles": 20, "paint": 4},
 		Bottleneck: &Bottleneck{Item: "screws", Homes: 1},
+
+		PassedOverForCover: []Turn{},
 	})
+}
+
+// No turn is at its house's position or at its place in PassedOverForCover.
+func TestEachHouseholdPassedOverForCoverHasItsOwnTurn(t *testing.T) {
+	var houses []House
+	for _, takes := range []int{2, 1, 1, 5, 3} {
+		houses = append(houses, House{Stages: []Stage{sheeting}, RuinMM: 1000, Tarpaulins: takes})
+	}
+	report := must(start(t, houses...).Advance(Week{
+		Shipments: Goods{"tarps": 3, "tôles": 20, "screws": 200},
+		Policy:    Policy{Scores: []int{1, 5, 2, 4, 3}},
+	}))
+	noRoofer := &Lack{Builder: "roofer"}
+	expect(t, report.PassedOverForCover, []Turn{
+		{House: 3, Work: Waited, Lack: noRoofer, TarpaulinsLacked: 3},
+		{House: 4, Work: Waited, Lack: noRoofer, TarpaulinsLacked: 1},
+	})
+	expect(t, report.PassedOver, []Turn{})
 }
 
 func TestTheBottleneckCountsHomes(t *testing.T) {
@@ -225,7 +245,8 @@ func TestAStageCanStartAndFinishInOneTurn(t *testing.T) {
 }
 
 func TestAnIslandWithNoHouses(t *testing.T) {
-	expect(t, must(start(t).Advance(Week{})), Report{Turns: []Turn{}, PassedOver: []Turn{}, Displaced: []int{}})
+	expect(t, must(start(t).Advance(Week{})),
+		Report{Turns: []Turn{}, PassedOver: []Turn{}, PassedOverForCover: []Turn{}, Displaced: []int{}})
 }
 
 func TestABadHouseIsNamed(t *testing.T) {

@@ -105,6 +105,10 @@ type Report struct {
 	Displaced  []int       // The houses that are still unfit to live in.
 	Stranded   Goods       // What is still in the store after the week's turns, even if set aside.
 	Bottleneck *Bottleneck // Nil if no item holds up any home.
+
+	// The turns that lacked tarpaulins while a house behind them took some for cover, whether or not
+	// they got work, highest priority first.
+	PassedOverForCover []Turn
 }
 
 // Bottleneck is the item that holds up the most homes. A tie goes to the first name in byte order.
