@@ -118,6 +118,23 @@ pub spec fn homes_unserved(turns: [Turn], item: Str, repairs: [Repair], supply: 
     + Int(last.awaits(item, repairs) > left_after(earlier, item, repairs, supply))
 }
 
+// The count is the same for any repairs in which the waiting houses have the same needs.
+pub proof fn only_needs_count(
+  turns: [Turn],
+  item: Str,
+  before: [Repair],
+  after: [Repair],
+  supply: Int,
+) {
+  require every turn in turns { turn.awaits(item, before) == turn.awaits(item, after) }
+  claim left_after(turns, item, before, supply) == left_after(turns, item, after, supply)
+  claim homes_unserved(turns, item, before, supply) == homes_unserved(turns, item, after, supply)
+
+  if turns.size > 0 {
+    only_needs_count(turns[..turns.size - 1], item, before, after, supply)
+  }
+}
+
 pub spec fn homes_held_up(
   turns: [Turn],
   item: Str,
@@ -171,9 +188,25 @@ fn count_unserved(turns: [Turn], repairs: [Repair], stranded: Goods) -> Goods {
   }
 
   var left = copy stranded, held_up = Goods()
-  for turn in turns {
+  for at, turn in turns {
+    invariant every item: Text {
+      count(left, item) == left_after(turns[..at], item, repairs, count(stranded, item))
+        and count(held_up, item)
+          == homes_unserved(turns[..at], item, repairs, count(stranded, item))
+    }
+
     if turn.work is not :waited(_) { continue }
-    for item, need in repairs[turn.house].bill() {
+    spec left_before = left
+    spec held_up_before = held_up
+    bill = repairs[turn.house].bill()
+    for item, need in bill {
+      invariant every name: Text {
+        counted = if _rest.has(name) { 0 } else { count(bill, name) }
+        is_short = counted > count(left_before, name)
+        count(left, name) == count(left_before, name) - (if is_short { 0 } else { counted })
+          and count(held_up, name) == count(held_up_before, name) + Int(is_short)
+      }
+
       on_hand = count(left, item)
       if need <= on_hand { left[item] = on_hand - need } else { goods.add(edit held_up, item, 1) }
     }

@@ -251,6 +251,13 @@ export fn Recovery.advance(edit self, week: Week) -> Report fails WrongScoreCoun
   )
   goods.add_all(edit depot.stock, depot.set_aside)
   @stock = goods.on_hand(depot.stock)
+  prove every item: Text {
+    report.homes_unserved(turns, item, before, count(@stock, item))
+      == report.homes_unserved(turns, item, @repairs, count(@stock, item))
+  } by {
+    report.only_needs_count(turns, item, before, @repairs, count(@stock, item))
+  }
+
   bottleneck = report.bottleneck(turns, @repairs, @stock, week.policy.sets_aside)
   weather(edit @repairs, @tarpaulin, week.rain_mm)
   Report {
