@@ -113,6 +113,15 @@ pub spec fn is_covered_fairly(
   )
 }
 
+// True if no house behind one that lacked cover took a tarpaulin, for its cover or its stage.
+pub spec fn is_covered_in_order(turns: [Turn], tarpaulin: Tarpaulin) -> Bool {
+  every at, turn in turns {
+    every ahead in turns[..at] {
+      if ahead.tarpaulins.lacked > 0 { turn.taken(tarpaulin.item, tarpaulin.item) == 0 }
+    }
+  }
+}
+
 pub fn serve(
   edit repairs: [Repair],
   queue: [Size],
@@ -148,6 +157,24 @@ pub fn serve(
     is_covered_fairly(turn, result[..at], opening, before, sets_aside, tarpaulin)
   }
 
+  claim if sets_aside { is_covered_in_order(result, tarpaulin) }
+
+  // The stock only shrinks, so what was too little for a house at its turn is still too little.
+  claim every turn in result {
+    every item: Text {
+      if turn.work.lacked(item) > 0 { turn.awaits(item, before) > count(depot.stock, item) }
+    }
+  }
+
+  claim every item: Text {
+    if sets_aside {
+      report.homes_lacking(result, item) > 0
+        or report.awaited(result, item, before) <= kept(result, item, tarpaulin)
+    } else {
+      kept(result, item, tarpaulin) == 0
+    }
+  }
+
   var turns = List<Turn>()
   for done, house in queue {
     invariant turns.size == done and every at, turn in turns { turn.house == queue[at] }
@@ -156,6 +183,9 @@ pub fn serve(
     }
 
     invariant is_left(depot, opening, turns, before, tarpaulin)
+    invariant every turn in turns {
+      if sets_aside and turn.tarpaulins.lacked > 0 { count(depot.stock, tarpaulin.item) == 0 }
+    }
 
     stage = repairs[house].stage
     work = repairs[house].take_turn(edit depot, sets_aside)

@@ -102,8 +102,15 @@ pub spec fn Turn.awaits(self, item: Str, repairs: [Repair]) -> Int {
   if @work is :waited(_) and repairs.get(@house) is some(repair) { repair.needs(item) } else { 0 }
 }
 
+// How many of an item the houses that waited need between them.
+pub spec fn awaited(turns: [Turn], item: Str, repairs: [Repair]) -> Int {
+  turns.sum(turn => turn.awaits(item, repairs))
+}
+
 // What is left of a supply, once each of these turns that it covers has had its need deducted.
 pub spec fn left_after(turns: [Turn], item: Str, repairs: [Repair], supply: Int) -> Int {
+  claim min(supply, 0) <= result <= supply
+
   last = turns.last() else return supply
   left = left_after(turns[..turns.size - 1], item, repairs, supply)
   need = last.awaits(item, repairs)
@@ -112,10 +119,43 @@ pub spec fn left_after(turns: [Turn], item: Str, repairs: [Repair], supply: Int)
 
 // How many of these turns a supply doesn't cover, when each is measured against what is left.
 pub spec fn homes_unserved(turns: [Turn], item: Str, repairs: [Repair], supply: Int) -> Int {
+  claim result >= 0
+
   last = turns.last() else return 0
   earlier = turns[..turns.size - 1]
   homes_unserved(earlier, item, repairs, supply)
     + Int(last.awaits(item, repairs) > left_after(earlier, item, repairs, supply))
+}
+
+pub proof fn all_are_served_if_there_is_enough(
+  turns: [Turn],
+  item: Str,
+  repairs: [Repair],
+  supply: Int,
+) {
+  require supply >= 0
+
+  spec is_enough = awaited(turns, item, repairs) <= supply
+  claim (homes_unserved(turns, item, repairs, supply) == 0) == is_enough
+  claim if is_enough {
+    left_after(turns, item, repairs, supply) == supply - awaited(turns, item, repairs)
+  }
+
+  if turns.size > 0 {
+    all_are_served_if_there_is_enough(turns[..turns.size - 1], item, repairs, supply)
+  }
+}
+
+pub proof fn a_lack_is_counted(turns: [Turn], item: Str, repairs: [Repair], supply: Int) {
+  require every turn in turns {
+    if turn.work.lacked(item) > 0 { turn.awaits(item, repairs) > supply }
+  }
+
+  claim homes_lacking(turns, item) <= homes_unserved(turns, item, repairs, supply)
+
+  if turns.size > 0 {
+    a_lack_is_counted(turns[..turns.size - 1], item, repairs, supply)
+  }
 }
 
 // The count is the same for any repairs in which the waiting houses have the same needs.

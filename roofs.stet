@@ -3,7 +3,9 @@
 
 import ./goods { Goods, Lot, count }
 import ./plan { House }
-import ./queue { at_work, is_covered_fairly, is_fair, kept, outranks, queue_for, serve, taken }
+import ./queue {
+  at_work, is_covered_fairly, is_covered_in_order, is_fair, kept, outranks, queue_for, serve, taken,
+}
 import ./repair { Depot, Repair }
 import ./report { Report }
 import ./tarpaulin { Tarpaulin }
@@ -164,6 +166,9 @@ export fn Recovery.advance(edit self, week: Week) -> Report fails WrongScoreCoun
     }
   }
 
+  // If things are set aside, no tarpaulin goes to a house behind one that lacked cover.
+  claim if succeeds and week.policy.sets_aside { is_covered_in_order(result.turns, @tarpaulin) }
+
   // No tarpaulin is wasted on a house that would have stayed dry without it.
   claim if succeeds {
     every turn in result.turns {
@@ -234,6 +239,35 @@ export fn Recovery.advance(edit self, week: Week) -> Report fails WrongScoreCoun
     )
   }
 
+  // A home whose turn lacked an item is counted for it, so no item was lacked by more than are
+  // blamed.
+  claim if succeeds and not week.policy.sets_aside {
+    every at, turn in result.turns {
+      every item: Text {
+        left = report.left_after(result.turns[..at], item, before, count(result.stranded, item))
+        if turn.work.lacked(item) > 0 { turn.awaits(item, before) > left }
+      }
+    }
+  }
+
+  claim if succeeds {
+    every item: Text {
+      report.homes_lacking(result.turns, item) <= (result.bottleneck?.homes else 0)
+    }
+  }
+
+  // However homes are counted, a shortage never goes unreported...
+  claim if succeeds and result.bottleneck is none {
+    every item: Text {
+      report.awaited(result.turns, item, before) <= count(result.stranded, item)
+    }
+  }
+
+  // ...and with nothing set aside, the office is never told to order what it has enough of.
+  claim if succeeds and not week.policy.sets_aside and result.bottleneck is some(worst) {
+    report.awaited(result.turns, worst.item, before) > count(result.stranded, worst.item)
+  }
+
   claim if succeeds { lists_displaced(result.displaced, @repairs) }
 
   scores = week.policy.scores
@@ -256,6 +290,23 @@ export fn Recovery.advance(edit self, week: Week) -> Report fails WrongScoreCoun
       == report.homes_unserved(turns, item, @repairs, count(@stock, item))
   } by {
     report.only_needs_count(turns, item, before, @repairs, count(@stock, item))
+  }
+
+  prove every item: Text {
+    (report.homes_unserved(turns, item, before, count(@stock, item)) == 0)
+      == (report.awaited(turns, item, before) <= count(@stock, item))
+  } by {
+    report.all_are_served_if_there_is_enough(turns, item, before, count(@stock, item))
+  }
+
+  prove every item: Text {
+    week.policy.sets_aside
+      or report.homes_lacking(turns, item)
+        <= report.homes_unserved(turns, item, before, count(@stock, item))
+  } by {
+    if not week.policy.sets_aside {
+      report.a_lack_is_counted(turns, item, before, count(@stock, item))
+    }
   }
 
   bottleneck = report.bottleneck(turns, @repairs, @stock, week.policy.sets_aside)
