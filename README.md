@@ -48,7 +48,8 @@ fmt.Println(report.Displaced, report.Stranded, *report.Bottleneck)
    materials are there. Otherwise it waits, and its turn says what it lacked. With `SetAside`, what
    there is of its materials is then kept from the houses behind it.
 3. In the same turn, a house that is still open to the rain gets new tarpaulins if it has none or
-   they are worn out, and there are enough to cover it.
+   they are worn out, and there are enough to cover it. If there are too few, `SetAside` keeps those
+   that are free from the houses behind it.
 4. Rain gets into open houses, less what their tarpaulins keep out. Each stage that hasn't started
    grows toward its extra materials and weeks, which it reaches when `RuinMM` of rain has got in.
 
@@ -56,8 +57,11 @@ Tarpaulins let in nothing for their first `SoundWeeks` weeks, counting the week 
 the nth week after those, they let in `RainMM × n / (FailingWeeks + 1)`, rounded down. Once
 `FailingWeeks` such weeks have passed they are worn out, and let in everything.
 
-NOTES.md has the finer rules and the open questions. A year of 100,000 houses takes the planner
-about 5 seconds and 750 MB.
+The bottleneck is the item that holds up the most homes. With `SetAside`, those are the homes whose
+turns lacked it. Without it, they are the waiting homes that what is stranded doesn't stretch to, so
+it shows a shortage even while the houses wait only for builders.
+
+NOTES.md has the finer rules. A year of 100,000 houses takes the planner about 5 seconds and 750 MB.
 
 ## What's proved
 These hold for every week that the library completes. The claims are on the three exports in
@@ -67,8 +71,8 @@ roofs.stet, except that those about a job's size are in plan.stet.
 - A stage starts only when the earlier ones are finished, and takes all of its materials. It finishes
   only when all its weeks have been worked. Both include exactly what rain has added, and more rain
   never makes a job smaller. A finished house never changes.
-- No item goes to two houses, or is set aside for two. Last week's store plus the shipments is
-  exactly what the houses took plus what is reported as stranded.
+- No item, tarpaulins included, goes to two houses or is set aside for two. Last week's store plus
+  the shipments is exactly what the houses took plus what is reported as stranded.
 - No more builders of a trade work than were supplied.
 - Each unfinished house has one turn, in order of priority. It waits only if something is missing
   after the turns ahead of it, and the report gives each missing item, how many, and the missing
@@ -76,13 +80,20 @@ roofs.stet, except that those about a job's size are in plan.stet.
   order. No item is listed with a quantity of 0.
 - An open house with no tarpaulins, or worn-out ones, gets all that it needs if that many are left
   after its work, and otherwise gets none and is told how many it lacked. No other house gets any.
+- With `SetAside`, a house that lacks cover keeps all the tarpaulins that are free, and no house
+  behind it takes one, for cover or for a stage. Without it, none are kept. The list of those passed
+  over for cover is exactly those who lacked it while someone behind took some for cover, in order.
 - Tarpaulins are new in the week that a turn takes them, age by one week each week, and are gone
   once the roof is finished.
 - The rain that gets into an open house is exactly what the formula above gives for that age, or all
   of it if there are no tarpaulins. None gets in under a finished roof or sound tarpaulins.
 - The displaced are exactly the households with an unfinished stage that can't be lived with, in order.
-- No item was lacked by more homes than the bottleneck, whose count is right, and a tie goes to the
-  first name. There is none only if no repair lacked an item.
+- Counting as NOTES.md says, no item holds up more homes than the bottleneck, whose count is right,
+  and a tie goes to the first name. There is none only if no item holds up a home. A home whose turn
+  lacked an item is always counted for it.
+- If there is no bottleneck, what is stranded covers the stages that all the waiting houses wait to
+  start, at their size before the week's rain. Without `SetAside`, there really is too little of the
+  blamed item for them.
 - Each field of `Statuses` is true of its house, and only an open house shows tarpaulins.
 - A week that passes Go's checks is refused only for the wrong number of scores. Then nothing changes,
   and the error gives the true numbers of houses and scores.
@@ -96,8 +107,8 @@ compares only the items that it's given.
 
 ## What's only tested
 - All of the Go code: its copying of each field in and out, both ends of each range, its checks of
-  names, its lock, and the planner. So Go's `PassedOver`, which it builds from the library's
-  positions, is only tested.
+  names, its lock, and the planner. So Go's `PassedOver` and `PassedOverForCover`, which it builds
+  from the library's positions, are only tested.
 - That Go frees each report, argument and recovery, and closes a recovery whose call stopped. The
   test for leaks outside the library's heap needs glibc 2.33, and is skipped without it.
 - That `goods.add` and `Repair.weather` work for counts right up to 2^56.
