@@ -1,7 +1,9 @@
 # Notes
 
 ## Open questions about the spec
-None.
+- Should `Coming` allow more than one shipment does? It is refused as in a week, above 4,294,967,295
+  of an item, but it adds up many weeks. So the planner's `-order 520` fails on an island of more than
+  about 460,000 houses.
 
 ## Rules that must always hold
 1. Work on my house never starts before the earlier stages are finished, or without every material.
@@ -16,6 +18,11 @@ None.
    home is counted for it.
 8. With `SetAside`, no house behind mine takes a tarpaulin in a week when I lacked cover. Without it,
    if one does for its cover, I am listed.
+9. If the rain is never worse than an order's forecast, then once its `Buy` and `Coming` have all
+   arrived, my turn lacks no material and no cover, up to and including the week after the forecast.
+   With `Covered`, they have to arrive in the very next week.
+10. My house would never miss what an order calls spare, whatever the rain, builders and policy.
+11. Asking for an order changes nothing, even if it is refused.
 
 ## Other rules
 - A house gets at most one builder and one stage in a week, so its next stage starts the week after.
@@ -47,5 +54,13 @@ None.
 - A household puts up its own tarpaulins, with no builder. They aren't recovered when the roof is on.
 - Only an open house has tarpaulins up. One that starts with no roof stage has none, even if it is
   given as `Tarped`.
-- The planner exits with 2 for a command line that it can't obey in full, and with 1 if a week fails
-  or its report can't be written.
+- Rain is no worse than a forecast only if that is so in each week. The same total in other weeks
+  may meet older tarpaulins.
+- With `Covered`, a house whose `Tarpaulins` is 0 still gets none, and any that it has go on ageing.
+- An order's `Homes` counts any house whose share isn't covered, even one that is lived in and needs
+  only cover.
+- An order is refused if an item's three needs add up to more than 2^63 - 1, which Go's `int` can't
+  hold. The recovery stays open.
+- The planner's order is headed with the week after its forecast, even if it has no lines.
+- The planner exits with 2 for a command line that it can't obey in full, and with 1 if a week or the
+  order fails, or its report can't be written.
