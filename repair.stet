@@ -1,7 +1,7 @@
 // One house's repair, and what happens to it when its turn comes.
 
 import ./goods { Goods, count }
-import ./plan { House }
+import ./plan { House, Stage }
 import ./tarpaulin { Tarpaulin }
 
 pub data Depot {
@@ -68,7 +68,7 @@ pub type Repair {
   // All the rain that has got in.
   pub readonly water_mm: Size = 0,
   pub readonly tarpaulin_age: Size?,
-} where stage <= house.stages.size
+} where stage + Int(weeks_left > 0) <= house.stages.size
 
 pub fn Repair.new(take house: House) -> Repair {
   is_open = house.stages.any(stage => stage.is_roof)
@@ -90,6 +90,12 @@ pub fn Repair.is_open(self) -> Bool {
   claim result == not @has_roof()
 
   @house.stages[@stage..].any(stage => stage.is_roof)
+}
+
+// The stages that have yet to take their materials.
+pub fn Repair.unstarted(self) -> [Stage] {
+  unfinished = @house.stages[@stage..]
+  if @weeks_left > 0 { unfinished[1..] } else { unfinished }
 }
 
 pub spec fn Repair.has_roof(self) -> Bool {

@@ -1,0 +1,41 @@
+import ./plan { House, Stage }
+import ./repair { Depot }
+import ./samples { flooring, framing, goods_of, house_with, lots, painting, sheeting, tarps }
+
+fn needs_of(repair: Repair, rain_mm: Forecast = []) -> Needs {
+  of_house(repair, tarps(), rain_mm, false)
+}
+
+test "a livable stage is needed for the return only if one that isn't comes after it" {
+  needs = needs_of(Repair.new(house_with([painting(), sheeting(), painting(), painting()])))
+  expect need_for(needs, "paint") == Need { for_return: 4, for_later: 8 }
+  expect need_for(needs, "screws") == Need { for_return: 200 }
+  expect need_for(needs, "timber") == Need {}
+}
+
+test "a stage under way needs nothing" {
+  var repair = Repair.new(house_with([framing(), painting()]))
+  var depot = Depot { stock: goods_of([("timber", 10)]), builders: goods_of([("carpenter", 1)]) }
+  expect repair.take_turn(edit depot) is :started(_)
+  expect need_for(needs_of(repair), "timber") == Need {}
+  expect need_for(needs_of(repair), "paint") == Need { for_later: 4 }
+}
+
+test "each stage is sized on its own, after the forecast's rain" {
+  needs = needs_of(Repair.new(house_with([sheeting(), flooring(), flooring()])), [200, 50])
+  expect need_for(needs, "boards") == Need { for_return: 40 }
+  expect need_for(needs, "joists") == Need { for_return: 2 }
+}
+
+test "tarpaulins for a stage are kept apart from those for cover" {
+  lining = Stage { ..sheeting(), materials: lots([("tarps", 1)]) }
+  needs = needs_of(Repair.new(House { ..house_with([lining]), tarpaulins: 3 }))
+  expect need_for(needs, "tarps") == Need { for_return: 1, for_cover: 3 }
+}
+
+test "needs add up as far as an Int goes, and are then refused" {
+  nearly: Needs = Map.of_pairs([("tarps", Need { for_cover: Int.max_value() - 1 })])
+  one: Needs = Map.of_pairs([("tarps", Need { for_later: 1 })])
+  expect need_for(sum([nearly, one]), "tarps").total() == Int.max_value()
+  expect sum([nearly, one, one]) fails TooLarge { item: "tarps" }
+}
