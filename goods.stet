@@ -72,6 +72,11 @@ pub fn remove(edit stock: Goods, bill: Goods) {
   for item, wanted in bill { stock[item] = count(stock, item) - wanted }
 }
 
+// Removes as much of the bill as the stock can fill.
+pub fn use_up(edit stock: Goods, bill: Goods) {
+  for item, wanted in bill { stock[item] = max(count(stock, item) - wanted, 0) }
+}
+
 // Leaves out the items that have run out.
 pub fn on_hand(stock: Goods) -> Goods {
   claim every item: Text { count(result, item) == count(stock, item) }
