@@ -2,6 +2,8 @@
 // known by their positions in the lists that the planner gave, counting from 0.
 
 import ./goods { Goods, Lot, count }
+import ./needs { TooLarge }
+import ./order { Line, Outlook }
 import ./plan { House }
 import ./queue {
   at_work, is_covered_fairly, is_covered_in_order, is_fair, kept, outranks, queue_for, serve, taken,
@@ -97,6 +99,15 @@ export fn Recovery.statuses(self) -> List<Status> {
     water_mm: repair.water_mm,
     tarpaulin_age: repair.tarpaulin_age,
   })
+}
+
+// Says what to order, and how much. The item that holds up the most homes comes first.
+export fn Recovery.order(self, outlook: Outlook) -> List<Line> fails WrongScoreCount | TooLarge {
+  if outlook.scores.size != @repairs.size {
+    fail WrongScoreCount { houses: @repairs.size, scores: outlook.scores.size }
+  }
+
+  order.lines(@repairs, @tarpaulin, @stock, outlook)
 }
 
 // Runs one week. A week that is refused changes nothing.
