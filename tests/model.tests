@@ -1,7 +1,8 @@
-// Compares the library with a slow, plain model of README.md's week, which calls none of its code.
-// There are few names and small numbers, so that houses often compete.
+// Compares the library with a slow, plain model of README.md's week and order, which calls none of
+// its code. There are few names and small numbers, so that houses often compete.
 
 import /goods { Goods, Lot }
+import /order { Line, Outlook }
 import /plan { House, Stage }
 import /report { Report }
 import /roofs { Policy, Recovery, Status, Week }
@@ -28,6 +29,7 @@ type SoundWeeks = u8 where 1 <= it <= 3
 data SmallHouse { stages: List<SmallStage>, ruin_mm: Depth, tarps: Few, tarp_age: Few? }
 data SmallTarp { sound_weeks: SoundWeeks, failing_weeks: Few }
 data SmallWeek { shipped: [Few; 3], builders: [Few; 2], seed: u8, sets_aside: Bool, rain_mm: u8 }
+data SmallOutlook { rain_mm: List<u8>, coming: [Few; 3], seed: u8, is_covered: Bool }
 
 fn lots_of(counts: [Few; 3]) -> List<Lot> {
   Item.all.map(item => Lot { item: item.name, quantity: counts[Int(item)] })
@@ -59,17 +61,26 @@ fn SmallTarp.real(self) -> Tarpaulin {
 }
 
 // The seed's digits in base 3, so that any five houses in a row can come in any order of scores.
-fn SmallWeek.score(self, house: Int) -> Int { Int(@seed) / [1, 3, 9, 27, 81][house % 5] % 3 }
+fn score_of(seed: u8, house: Int) -> Int { Int(seed) / [1, 3, 9, 27, 81][house % 5] % 3 }
 
 fn SmallWeek.real(self, houses: Size) -> Week {
   Week {
     shipments: lots_of(@shipped) + lots_of(@shipped),
     builders: Trade.all.map(trade => Lot { item: trade.name, quantity: @builders[Int(trade)] }),
     policy: Policy {
-      scores: List.filled_by(houses, house => @score(house)),
+      scores: List.filled_by(houses, house => score_of(@seed, house)),
       sets_aside: @sets_aside,
     },
     rain_mm: @rain_mm,
+  }
+}
+
+fn SmallOutlook.real(self, houses: Size) -> Outlook {
+  Outlook {
+    rain_mm: @rain_mm.first_items(520).map(mm => u16(mm)),
+    coming: lots_of(@coming),
+    scores: List.filled_by(houses, house => score_of(@seed, house)),
+    is_covered: @is_covered,
   }
 }
 
@@ -116,6 +127,18 @@ const no_tarps = 1_000_000
 
 data Island { homes: List<Home>, tarp: SmallTarp, store: List<Int> = [0, 0, 0] }
 
+fn Island.new(houses: [SmallHouse], tarp: SmallTarp) -> Island {
+  Island {
+    homes: houses.map(house => Home {
+      todo: house.stages,
+      ruin_mm: house.ruin_mm,
+      tarps: house.tarps,
+      age: house.tarp_age.map(age => Int(age)) else no_tarps,
+    }),
+    tarp,
+  }
+}
+
 fn Home.grown(self, extra: Int) -> Int { extra * min(@water, @ruin_mm) / @ruin_mm }
 
 fn Home.status(self) -> Status {
@@ -142,7 +165,7 @@ fn Island.live(edit self, week: SmallWeek) -> List<Text> {
   for score in reverse 0..3 {
     for house in 0..@homes.size {
       edit home = @homes[house]
-      if week.score(house) != score or home.todo.is_empty() { continue }
+      if score_of(week.seed, house) != score or home.todo.is_empty() { continue }
       stage = home.todo[0]
       var need = List<Int>(), lack = List<Int>()
       for i in 0..3 {
@@ -234,21 +257,105 @@ test "every week agrees with the model" (
   weeks: List<SmallWeek>,
 ) {
   var recovery = Recovery.new(houses.map(house => house.real()), tarp.real())
-  var island = Island {
-    homes: houses.map(house => Home {
-      todo: house.stages,
-      ruin_mm: house.ruin_mm,
-      tarps: house.tarps,
-      age: house.tarp_age.map(age => Int(age)) else no_tarps,
-    }),
-    tarp,
-  }
-
+  var island = Island.new(houses, tarp)
   expect recovery.statuses() == island.homes.map(home => home.status())
 
   // Going round the weeks again lets long repairs finish.
   for week in weeks + weeks {
     expect story(recovery.advance(week.real(houses.size))) == island.live(week)
     expect recovery.statuses() == island.homes.map(home => home.status())
+  }
+}
+
+// The stages that haven't started, each with its need of an item and whether that is for the
+// return.
+fn Home.jobs(self, i: Int) -> List<(Int, Bool)> {
+  var jobs = List<(Int, Bool)>()
+  for at, stage in @todo {
+    if at == 0 and @work_left > 0 { continue }
+    need = stage.base[i] + @grown(stage.extra[i])
+    jobs.push((need, @todo[at..].any(later => not later.is_livable)))
+  }
+
+  jobs
+}
+
+// The island after some weeks with no builders, and either plenty of tarps or none.
+fn Island.idle(self, rain_mm: [u8], has_tarps: Bool) -> Island {
+  var island = Island { ..self, store: [0, 0, if has_tarps { 1_000_000_000 } else { 0 }] }
+  for mm in rain_mm {
+    _ = island.live(SmallWeek {
+      shipped: [0, 0, 0],
+      builders: [0, 0],
+      seed: 0,
+      sets_aside: false,
+      rain_mm: mm,
+    })
+  }
+
+  island
+}
+
+// How many tarps a home would take in some weeks, if there were plenty.
+fn Island.tarps_for(self, home: Home, weeks: Int) -> Int {
+  alone = Island { ..self, homes: [home] }
+  alone.idle([], true).store[2] - alone.idle(List.filled(weeks, u8(0)), true).store[2]
+}
+
+fn Island.spare(self, i: Int) -> Int {
+  var left = @store[i]
+  for home in @homes {
+    is_open = home.status().is_open
+    if is_open and home.tarps > 0 and i == 2 { return 0 }
+    worst = Home { ..home, water: if is_open { home.ruin_mm } else { home.water } }
+    left -= worst.jobs(i).sum(((need, _)) => need)
+  }
+
+  max(left, 0)
+}
+
+fn Island.order(self, outlook: SmallOutlook) -> List<Line> {
+  rain_mm = outlook.rain_mm.first_items(520)
+  soaked = @idle(rain_mm, outlook.is_covered)
+  var lines = List<Line>()
+  for i, item in Item.all {
+    supply = @store[i] + outlook.coming[i]
+    var line = Line { item: item.name, in_store: @store[i], coming: outlook.coming[i] }
+    var left = supply
+    for score in reverse 0..3 {
+      for house, home in @homes {
+        if score_of(outlook.seed, house) != score { continue }
+        var share = if item == :tarps { @tarps_for(home, rain_mm.size + 1) } else { 0 }
+        line.for_cover += share
+        for (need, is_for_return) in soaked.homes[house].jobs(i) {
+          if is_for_return { line.for_return += need } else { line.for_later += need }
+          if is_for_return { share += need }
+        }
+
+        if share <= left { left -= share } else { line.homes += 1 }
+      }
+    }
+
+    line.buy = max(line.for_return + line.for_later + line.for_cover - supply, 0)
+    line.urgent = max(line.for_return + line.for_cover - supply, 0)
+    line.spare = @spare(i)
+    if line != (Line { item: item.name }) { lines.push(line) }
+  }
+
+  lines.sorted_by(line => -line.homes)
+}
+
+test "an order agrees with the model, before and after each week" (
+  houses: List<SmallHouse>,
+  tarp: SmallTarp,
+  weeks: List<SmallWeek>,
+  outlook: SmallOutlook,
+) {
+  var recovery = Recovery.new(houses.map(house => house.real()), tarp.real())
+  var island = Island.new(houses, tarp)
+  expect recovery.order(outlook.real(houses.size)) == island.order(outlook)
+  for week in weeks {
+    expect story(recovery.advance(week.real(houses.size))) == island.live(week)
+    expect recovery.order(outlook.real(houses.size)) == island.order(outlook)
   }
 }
