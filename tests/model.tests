@@ -10,10 +10,10 @@ import /tarpaulin { Tarpaulin }
 
 // In byte order. A stage may use tarps as a material.
 type Item = screws | sheets | tarps
-type Trade = mason | roofer
-type Few = u8 where it <= 3
+pub type Trade = mason | roofer
+pub type Few = u8 where it <= 3
 
-data SmallStage {
+pub data SmallStage {
   base: [Few; 3],
   extra: [Few; 3],
   trade: Trade,
@@ -23,13 +23,21 @@ data SmallStage {
   is_roof: Bool,
 }
 
-type Depth = u8 where it >= 1
-type SoundWeeks = u8 where 1 <= it <= 3
+pub type Depth = u8 where it >= 1
+pub type SoundWeeks = u8 where 1 <= it <= 3
 
-data SmallHouse { stages: List<SmallStage>, ruin_mm: Depth, tarps: Few, tarp_age: Few? }
-data SmallTarp { sound_weeks: SoundWeeks, failing_weeks: Few }
-data SmallWeek { shipped: [Few; 3], builders: [Few; 2], seed: u8, sets_aside: Bool, rain_mm: u8 }
-data SmallOutlook { rain_mm: List<u8>, coming: [Few; 3], seed: u8, is_covered: Bool }
+pub data SmallHouse { stages: List<SmallStage>, ruin_mm: Depth, tarps: Few, tarp_age: Few? }
+pub data SmallTarp { sound_weeks: SoundWeeks, failing_weeks: Few }
+
+pub data SmallWeek {
+  shipped: [Few; 3],
+  builders: [Few; 2],
+  seed: u8,
+  sets_aside: Bool,
+  rain_mm: u8,
+}
+
+pub data SmallOutlook { rain_mm: List<u8>, coming: [Few; 3], seed: u8, is_covered: Bool }
 
 fn lots_of(counts: [Few; 3]) -> List<Lot> {
   Item.all.map(item => Lot { item: item.name, quantity: counts[Int(item)] })
@@ -47,7 +55,7 @@ fn SmallStage.real(self) -> Stage {
   }
 }
 
-fn SmallHouse.real(self) -> House {
+pub fn SmallHouse.real(self) -> House {
   House {
     stages: @stages.map(stage => stage.real()),
     ruin_mm: @ruin_mm,
@@ -56,14 +64,14 @@ fn SmallHouse.real(self) -> House {
   }
 }
 
-fn SmallTarp.real(self) -> Tarpaulin {
+pub fn SmallTarp.real(self) -> Tarpaulin {
   Tarpaulin { item: "tarps", sound_weeks: @sound_weeks, failing_weeks: @failing_weeks }
 }
 
 // The seed's digits in base 3, so that any five houses in a row can come in any order of scores.
 fn score_of(seed: u8, house: Int) -> Int { Int(seed) / [1, 3, 9, 27, 81][house % 5] % 3 }
 
-fn SmallWeek.real(self, houses: Size) -> Week {
+pub fn SmallWeek.real(self, houses: Size) -> Week {
   Week {
     shipments: lots_of(@shipped) + lots_of(@shipped),
     builders: Trade.all.map(trade => Lot { item: trade.name, quantity: @builders[Int(trade)] }),
@@ -75,7 +83,7 @@ fn SmallWeek.real(self, houses: Size) -> Week {
   }
 }
 
-fn SmallOutlook.real(self, houses: Size) -> Outlook {
+pub fn SmallOutlook.real(self, houses: Size) -> Outlook {
   Outlook {
     rain_mm: @rain_mm.first_items(520).map(mm => u16(mm)),
     coming: lots_of(@coming),
