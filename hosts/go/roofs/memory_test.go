@@ -3,6 +3,7 @@ package roofs
 import (
 	"errors"
 	"slices"
+	"strconv"
 	"testing"
 
 	"recovery/internal/cmemory"
@@ -30,8 +31,13 @@ func statuses(recovery *Recovery) error {
 	return err
 }
 
+func order(recovery *Recovery) error {
+	_, err := recovery.Order(Outlook{RainMM: []int{40}, Coming: stuckWeek.Shipments, Scores: stuckWeek.Policy.Scores})
+	return err
+}
+
 func TestACallThatStopsClosesItsRecoveryAlone(t *testing.T) {
-	for _, call := range []func(*Recovery) error{advance, statuses} {
+	for _, call := range []func(*Recovery) error{advance, statuses, order} {
 		recovery, other := start(t, stuckHouses...), start(t, stuckHouses...)
 		err := stop(recovery, call)
 		expect(t, errors.Is(err, ErrClosed), true)
@@ -40,6 +46,7 @@ func TestACallThatStopsClosesItsRecoveryAlone(t *testing.T) {
 		// These are ErrClosed itself, with no reason added, since the library isn't called again.
 		expect(t, advance(recovery), ErrClosed)
 		expect(t, statuses(recovery), ErrClosed)
+		expect(t, order(recovery), ErrClosed)
 		expect(t, advance(other), nil)
 	}
 }
@@ -67,6 +74,22 @@ func TestTheLibrarysHeapDoesNotGrowWithTheWeeks(t *testing.T) {
 	expect(t, sizeAfter(50), settled)
 }
 
+// The lines are many, so that a list that wasn't freed would soon outgrow the heap.
+func TestTheLibrarysHeapDoesNotGrowWithTheOrders(t *testing.T) {
+	recovery, coming := start(t), Goods{}
+	for i := range 1000 {
+		coming[strconv.Itoa(i)] = 1
+	}
+	sizeAfter := func(orders int) int {
+		for range orders {
+			must(recovery.Order(Outlook{Coming: coming}))
+		}
+		return int(recovery.heap.size)
+	}
+	settled := sizeAfter(3)
+	expect(t, sizeAfter(50), settled)
+}
+
 func TestARecoveryLeavesNothingInCsMemory(t *testing.T) {
 	if _, known := cmemory.InUse(); !known {
 		t.Skip("measuring C's memory needs glibc 2.33")
@@ -82,6 +105,7 @@ func TestARecoveryLeavesNothingInCsMemory(t *testing.T) {
 		{"closed", 100, func() {
 			recovery := must(New(stuckHouses, tarps))
 			must(recovery.Advance(stuckWeek))
+			expect(t, order(recovery), nil)
 			recovery.Close()
 		}},
 		{"stopped", 100, func() { stop(must(New(stuckHouses, tarps)), advance) }},

@@ -75,8 +75,7 @@ func (r *Recovery) Advance(week Week) (Report, error) {
 		return Report{}, err
 	}
 	if result.kind != C.roofs_ReportOrWrongScoreCount_ok {
-		wrong := (*C.roofs_WrongScoreCount)(unsafe.Pointer(&result.anon0))
-		return Report{}, fmt.Errorf("roofs: %d scores for %d houses", wrong.scores, wrong.houses)
+		return Report{}, decodeWrongScoreCount((*C.roofs_WrongScoreCount)(unsafe.Pointer(&result.anon0)))
 	}
 
 	output := (*C.roofs_Report)(unsafe.Pointer(&result.anon0))
@@ -100,6 +99,45 @@ func (r *Recovery) Statuses() ([]Status, error) {
 	return statuses, r.call(func() C.roofs_TryStatus {
 		return C.roofs_try_drop_StatusList(r.heap, &list)
 	})
+}
+
+// Order says what to order and how much, with a line for each item that has a number above 0. The
+// line with the most Homes comes first, and a tie goes to the first name in byte order. Asking
+// changes nothing.
+func (r *Recovery) Order(outlook Outlook) ([]Line, error) {
+	var in encoder
+	defer in.free()
+	input := in.outlook(outlook)
+	if in.err != nil {
+		return nil, fmt.Errorf("roofs: %w", in.err)
+	}
+
+	r.mutex.Lock()
+	defer r.mutex.Unlock()
+	var result C.roofs_LineListOrTooLargeOrWrongScoreCount
+	err := r.call(func() C.roofs_TryStatus {
+		return C.roofs_try_Recovery_order(r.heap, r.state, &input, &result)
+	})
+	if err != nil {
+		return nil, err
+	}
+	if result.kind != C.roofs_LineListOrTooLargeOrWrongScoreCount_ok {
+		return nil, r.refusal((*C.roofs_TooLargeOrWrongScoreCount)(unsafe.Pointer(&result.anon0)))
+	}
+
+	list := (*C.roofs_LineList)(unsafe.Pointer(&result.anon0))
+	lines := decodeList(list.data, list.size, decodeLine)
+	return lines, r.call(func() C.roofs_TryStatus { return C.roofs_try_drop_LineList(r.heap, list) })
+}
+
+// refusal says why the library refused an order, and frees what it said.
+func (r *Recovery) refusal(why *C.roofs_TooLargeOrWrongScoreCount) error {
+	if why.kind == C.roofs_TooLargeOrWrongScoreCount_WrongScoreCount {
+		return decodeWrongScoreCount((*C.roofs_WrongScoreCount)(unsafe.Pointer(&why.anon0)))
+	}
+	large := (*C.roofs_TooLarge)(unsafe.Pointer(&why.anon0))
+	err := fmt.Errorf("roofs: the need for %s is too large to count", decodeText(large.item))
+	return errors.Join(err, r.call(func() C.roofs_TryStatus { return C.roofs_try_drop_TooLarge(r.heap, large) }))
 }
 
 // Close frees the recovery. It may be called more than once, and earlier reports stay valid.
@@ -244,19 +282,37 @@ func (e *encoder) tarpaulin(kind Tarpaulin) C.roofs_Tarpaulin {
 	}
 }
 
-func (e *encoder) week(week Week) C.roofs_Week {
-	scores := allocate[C.int64_t](e, len(week.Policy.Scores))
-	for i, score := range week.Policy.Scores {
-		scores[i] = C.int64_t(score)
+func (e *encoder) scores(scores []int) C.roofs_IntList {
+	list := allocate[C.int64_t](e, len(scores))
+	for i, score := range scores {
+		list[i] = C.int64_t(score)
 	}
+	return C.roofs_IntList{data: unsafe.SliceData(list), size: C.size_t(len(list))}
+}
+
+func (e *encoder) week(week Week) C.roofs_Week {
 	return C.roofs_Week{
 		shipments: e.lots("a shipment", week.Shipments),
 		builders:  e.lots("a crew", week.Builders),
 		rain_mm:   e.short("RainMM", week.RainMM, 0),
 		policy: C.roofs_Policy{
-			scores:     C.roofs_IntList{data: unsafe.SliceData(scores), size: C.size_t(len(scores))},
+			scores:     e.scores(week.Policy.Scores),
 			sets_aside: C.bool(week.Policy.SetAside),
 		},
+	}
+}
+
+func (e *encoder) outlook(outlook Outlook) C.roofs_Outlook {
+	e.number("the forecast's length", len(outlook.RainMM), 0, MaxForecastWeeks)
+	rain := allocate[C.uint16_t](e, len(outlook.RainMM))
+	for i, mm := range outlook.RainMM {
+		rain[i] = e.short("RainMM", mm, 0)
+	}
+	return C.roofs_Outlook{
+		rain_mm:    C.roofs_U16List{data: unsafe.SliceData(rain), size: C.size_t(len(rain))},
+		coming:     e.lots("a shipment", outlook.Coming),
+		scores:     e.scores(outlook.Scores),
+		is_covered: C.bool(outlook.Covered),
 	}
 }
 
@@ -348,4 +404,23 @@ func decodeReport(report *C.roofs_Report) Report {
 		Stranded:   decodeGoods(&report.stranded),
 		Bottleneck: decodeBottleneck(&report.bottleneck),
 	}
+}
+
+func decodeLine(line *C.roofs_Line) Line {
+	return Line{
+		Item:      decodeText(line.item),
+		ForReturn: int(line.for_return),
+		ForLater:  int(line.for_later),
+		ForCover:  int(line.for_cover),
+		InStore:   int(line.in_store),
+		Coming:    int(line.coming),
+		Buy:       int(line.buy),
+		Urgent:    int(line.urgent),
+		Homes:     int(line.homes),
+		Spare:     int(line.spare),
+	}
+}
+
+func decodeWrongScoreCount(wrong *C.roofs_WrongScoreCount) error {
+	return fmt.Errorf("roofs: %d scores for %d houses", wrong.scores, wrong.houses)
 }

@@ -120,3 +120,39 @@ type Bottleneck struct {
 	Item  string
 	Homes int
 }
+
+// MaxForecastWeeks is the length of the longest forecast.
+const MaxForecastWeeks = 520
+
+// Outlook is what an order assumes about the coming weeks.
+type Outlook struct {
+	RainMM []int // A forecast for each of the next 0 to MaxForecastWeeks weeks.
+	Coming Goods // Already ordered, but not yet arrived.
+	Scores []int // One for each house, as in a Policy.
+
+	// Covered counts on new tarpaulins going up whenever they are due, which keeps rain out and jobs
+	// small. The order is then enough only if it and Coming arrive in the very next week.
+	Covered bool
+}
+
+// Line is what an order says about one item. Its needs suppose that no work is done during the
+// forecast, so each stage that hasn't started is at its size after that rain.
+type Line struct {
+	Item string
+
+	ForReturn int // For each house's stages up to and including its last unfinished one that isn't Livable.
+	ForLater  int // For the other stages.
+	ForCover  int // The tarpaulins that would be due in the forecast's weeks and the week after.
+
+	InStore int // Including anything set aside.
+	Coming  int // With InStore, this is the supply.
+
+	Buy    int // How far the supply falls short of all three needs.
+	Urgent int // How far it falls short of ForReturn and ForCover together.
+
+	// The supply is counted out in order of priority, for each house's share of ForReturn and
+	// ForCover together. This is how many have a share that is more than is left.
+	Homes int
+
+	Spare int // How much of InStore no house could ever need, whatever the outlook.
+}

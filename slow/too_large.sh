@@ -1,0 +1,8 @@
+#!/bin/sh
+# Asks for an order that Go's int can't hold, which takes over four million houses and about 4 GB.
+# Run it in the package's folder.
+set -eu
+
+stet build --lib c roofs.stet -o hosts/go/roofs/lib
+cd hosts/go
+go test -tags slow -count=1 -run TooLarge ./roofs
