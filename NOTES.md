@@ -2,8 +2,8 @@
 
 ## Open questions about the spec
 - Should `Coming` allow more than one shipment does? It is refused as in a week, above 4,294,967,295
-  of an item, but it adds up many weeks. So the planner's `-order 520` fails on an island of more than
-  about 460,000 houses.
+  of an item, but it adds up many weeks. So the planner's `-order 520` can fail on an island of more
+  than about 460,000 houses.
 
 ## Rules that must always hold
 1. Work on my house never starts before the earlier stages are finished, or without every material.

@@ -7,10 +7,11 @@ cd hosts/go
 go vet ./...
 go test -race -count=1 ./...
 
-# The largest island that README.md mentions, through the built planner.
-year=$(go run ./planner -houses 100000 -weeks 52)
+# The largest island that README.md mentions, through the built planner, with the longest forecast.
+year=$(go run ./planner -houses 100000 -weeks 52 -order 520)
 test "$(echo "$year" | grep -c '^Week ')" = 52
 echo "$year" | grep -q '^Week 1: 22 mm of rain, 100000 displaced'
+test "$(echo "$year" | grep -A 9 '^Order for week 573:$' | grep -c ': buy ')" = 7
 
 # README.md's example, in a module of the user's own that vendors its dependencies. Go copies only
 # the files that it knows a package needs, so this fails if the build reads any other.

@@ -58,6 +58,35 @@ func TestACountThatWouldWrapIsRefused(t *testing.T) {
 	expectRefusal(t, "-weeks 9223372036854775808")
 }
 
+func TestAnOrderFollowsTheLastWeek(t *testing.T) {
+	want := outcome{stdout: plan("-weeks 18").stdout + `Order for week 23:
+  tarpaulins: buy 167, urgent 167, homes 78, spare 0
+  screws: buy 27000, urgent 27000, homes 75, spare 0
+  plywood: buy 514, urgent 514, homes 38, spare 0
+  timber: buy 64, urgent 64, homes 4, spare 0
+  gutters: buy 1060, urgent 0, homes 0, spare 0
+  sheets: buy 0, urgent 0, homes 0, spare 20
+  straps: buy 0, urgent 0, homes 0, spare 0
+`}
+	if got := plan("-weeks 18 -order 4"); got != want {
+		t.Errorf("got %+v, want %+v", got, want)
+	}
+}
+
+func TestAnOrderLooks0To520WeeksAhead(t *testing.T) {
+	for line, want := range map[string]string{
+		"-houses 0 -weeks 0 -order 0":   "Order for week 1:\n",
+		"-houses 0 -weeks 0 -order 520": "Order for week 521:\n",
+	} {
+		if got := plan(line); got != (outcome{stdout: want}) {
+			t.Errorf("%q gave %+v", line, got)
+		}
+	}
+	for _, weeks := range []string{"-1", "521", "521 -order 4", "1.5", "18446744073709551616", ""} {
+		expectRefusal(t, "-order "+weeks)
+	}
+}
+
 // scenario is what a command line asks for.
 type scenario struct {
 	houses, weeks int
@@ -137,9 +166,9 @@ func TestAFullDiskIsAFailure(t *testing.T) {
 }
 
 func TestThePlannerSucceedsOnlyIfItsWholeReportIsWritten(t *testing.T) {
-	const line = "-houses 40 -weeks 4"
+	const line = "-houses 40 -weeks 4 -order 2"
 	whole := plan(line).stdout
-	for _, kindOfLine := range []string{"waiting for", "stranded", "passed over"} {
+	for _, kindOfLine := range []string{"waiting for", "stranded", "passed over", "urgent"} {
 		if !strings.Contains(whole, kindOfLine) {
 			t.Fatalf("the report has no %q to cut short", kindOfLine)
 		}

@@ -1,4 +1,4 @@
-// Planner runs an invented island's recovery, and prints a line for each week.
+// Planner runs an invented island's recovery, and prints a line for each week, and an order if asked.
 package main
 
 import (
@@ -25,6 +25,14 @@ func command(args []string, stdout, stderr io.Writer) int {
 	flags.Var(&houses, "houses", "the `number` of damaged houses to invent")
 	flags.Var(&weeks, "weeks", "the `number` of weeks to run")
 	setAside := flags.Bool("set-aside", false, "keep materials and tarpaulins for households that wait")
+	var forecast *count // Nil unless an order is asked for.
+	flags.Func("order", "end with an order, for a forecast of this `number` of weeks", func(text string) error {
+		forecast = new(count)
+		if forecast.Set(text) != nil || *forecast > roofs.MaxForecastWeeks {
+			return fmt.Errorf("it has to be from 0 to %d", roofs.MaxForecastWeeks)
+		}
+		return nil
+	})
 	if err := flags.Parse(args); err == flag.ErrHelp {
 		return 0
 	} else if err != nil {
@@ -37,9 +45,15 @@ func command(args []string, stdout, stderr io.Writer) int {
 	}
 
 	island := inventIsland(int(houses))
+	var after []func(*roofs.Recovery) error
+	if forecast != nil {
+		after = append(after, func(recovery *roofs.Recovery) error {
+			return island.order(stdout, recovery, int(weeks), int(*forecast))
+		})
+	}
 	err := island.run(int(weeks), *setAside, func(number int, week roofs.Week, report roofs.Report) error {
 		return island.print(stdout, number, week, report)
-	})
+	}, after...)
 	if err != nil {
 		fmt.Fprintln(stderr, err)
 		return 1
@@ -58,7 +72,9 @@ func (c *count) Set(text string) error {
 	return err
 }
 
-func (i island) run(weeks int, setAside bool, show func(int, roofs.Week, roofs.Report) error) error {
+// run shows each week, and then passes the recovery to each of after.
+func (i island) run(weeks int, setAside bool, show func(int, roofs.Week, roofs.Report) error,
+	after ...func(*roofs.Recovery) error) error {
 	recovery, err := roofs.New(i.houses, tarpaulin)
 	if err != nil {
 		return err
@@ -80,7 +96,40 @@ func (i island) run(weeks int, setAside bool, show func(int, roofs.Week, roofs.R
 			return err
 		}
 	}
+	for _, step := range after {
+		if err := step(recovery); err != nil {
+			return err
+		}
+	}
 	return nil
+}
+
+// order prints an order, with the island's own rain and shipments after its last week as the outlook.
+func (i island) order(to io.Writer, recovery *roofs.Recovery, lastWeek, forecast int) error {
+	statuses, err := recovery.Statuses()
+	if err != nil {
+		return err
+	}
+	outlook := roofs.Outlook{Coming: roofs.Goods{}, Scores: i.scores(statuses)}
+	for ahead := range forecast {
+		week := i.week(lastWeek + 1 + ahead)
+		outlook.RainMM = append(outlook.RainMM, week.RainMM)
+		for item, quantity := range week.Shipments {
+			outlook.Coming[item] += quantity
+		}
+	}
+	lines, err := recovery.Order(outlook)
+	if err != nil {
+		return err
+	}
+
+	out := bufio.NewWriter(to)
+	fmt.Fprintf(out, "Order for week %d:\n", lastWeek+forecast+1)
+	for _, line := range lines {
+		fmt.Fprintf(out, "  %s: buy %d, urgent %d, homes %d, spare %d\n",
+			line.Item, line.Buy, line.Urgent, line.Homes, line.Spare)
+	}
+	return out.Flush()
 }
 
 func (i island) print(to io.Writer, number int, week roofs.Week, report roofs.Report) error {
