@@ -74,6 +74,10 @@ pub fn remove(edit stock: Goods, bill: Goods) {
 
 // Removes as much of the bill as the stock can fill.
 pub fn use_up(edit stock: Goods, bill: Goods) {
+  claim every item: Text {
+    count(stock, item) == max(count(old stock, item) - count(bill, item), 0)
+  }
+
   for item, wanted in bill { stock[item] = max(count(stock, item) - wanted, 0) }
 }
 

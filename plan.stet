@@ -46,6 +46,13 @@ pub spec fn needed(stage: Stage, water_mm: Size, ruin_mm: RuinDepth, item: Str) 
   })
 }
 
+// The same for several stages together.
+pub spec fn needed_by(stages: [Stage], water_mm: Size, ruin_mm: RuinDepth, item: Str) -> Int {
+  claim result >= 0
+
+  stages.sum(stage => needed(stage, water_mm, ruin_mm, item))
+}
+
 pub fn Stage.bill(self, water_mm: Size, ruin_mm: RuinDepth) -> Goods {
   claim every item: Text { count(result, item) == needed(self, water_mm, ruin_mm, item) }
   claim goods.has_no_zeros(result)

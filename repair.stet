@@ -94,6 +94,8 @@ pub fn Repair.is_open(self) -> Bool {
 
 // The stages that have yet to take their materials.
 pub fn Repair.unstarted(self) -> [Stage] {
+  claim identical(result, @house.stages[@stage + Int(@weeks_left > 0)..])
+
   unfinished = @house.stages[@stage..]
   if @weeks_left > 0 { unfinished[1..] } else { unfinished }
 }
