@@ -3,7 +3,7 @@ import ./repair { Depot }
 import ./samples { flooring, framing, goods_of, house_with, lots, painting, sheeting, tarps }
 
 fn needs_of(repair: Repair, rain_mm: Forecast = []) -> Needs {
-  of_house(repair, tarps(), rain_mm, false)
+  of_house(repair, Prospect { kind: tarps(), rain_mm, is_covered: false })
 }
 
 test "a livable stage is needed for the return only if one that isn't comes after it" {
@@ -34,8 +34,9 @@ test "tarpaulins for a stage are kept apart from those for cover" {
 }
 
 test "needs add up as far as an Int goes, and are then refused" {
-  nearly: Needs = Map.of_pairs([("tarps", Need { for_cover: Int.max_value() - 1 })])
+  var needs: Needs = Map.of_pairs([("tarps", Need { for_cover: Int.max_value() - 1 })])
   one: Needs = Map.of_pairs([("tarps", Need { for_later: 1 })])
-  expect need_for(sum([nearly, one]), "tarps").total() == Int.max_value()
-  expect sum([nearly, one, one]) fails TooLarge { item: "tarps" }
+  add_all(edit needs, one)
+  expect need_for(needs, "tarps").total() == Int.max_value()
+  expect add_all(edit needs, one) fails TooLarge { item: "tarps" }
 }

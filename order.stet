@@ -2,7 +2,7 @@
 
 import ./forecast { Forecast }
 import ./goods { Goods, Lot, count }
-import ./needs { Amount, Needs, TooLarge, need_for }
+import ./needs { Amount, Needs, Prospect, TooLarge, need_for }
 import ./queue { queue_for }
 import ./repair { Repair }
 import ./spare
@@ -16,6 +16,10 @@ pub data Outlook {
   scores: List<Int>,
   // Whether to count on new tarpaulins going up whenever they are due.
   is_covered: Bool = false,
+}
+
+pub fn Outlook.prospect(self, kind: Tarpaulin) -> Prospect {
+  Prospect { kind, rain_mm: @rain_mm, is_covered: @is_covered }
 }
 
 pub data Line {
@@ -64,18 +68,17 @@ pub fn lines(repairs: [Repair], kind: Tarpaulin, stock: Goods, outlook: Outlook)
 
   var coming = Goods()
   goods.add_lots(edit coming, outlook.coming)
-  houses = repairs.map(repair => needs.of_house(repair, kind, outlook.rain_mm, outlook.is_covered))
-  all_needs = needs.sum(houses)
-  short = count_short(houses, queue_for(repairs, outlook.scores), stock, coming)
+  survey = needs.survey(repairs, outlook.prospect(kind))
+  short = count_short(survey.houses, queue_for(repairs, outlook.scores), stock, coming)
   spares = spare.spare(stock, repairs, kind)
 
-  var items = Set.of(all_needs.keys())
+  var items = Set.of(survey.total.keys())
   items.extend(stock.keys())
   items.extend(coming.keys())
 
   var found = List<Line>()
   for item in items {
-    need = need_for(all_needs, item)
+    need = need_for(survey.total, item)
     supply = count(stock, item) + count(coming, item)
     line = Line {
       item,
