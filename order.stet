@@ -40,16 +40,113 @@ pub data Line {
   spare: Size = 0,
 }
 
+// What is left of a supply, once each of these houses that it covers has had its share deducted.
+spec fn left_after(queue: [Size], shares: [Int], supply: Int) -> Int {
+  claim result >= min(supply, 0)
+
+  last = queue.last() else return supply
+  left = left_after(queue[..queue.size - 1], shares, supply)
+  share = shares.get(last) else 0
+  if share <= left { left - share } else { left }
+}
+
+// How many of these houses a supply doesn't cover, when each is measured against what is left.
+spec fn homes_short(queue: [Size], shares: [Int], supply: Int) -> Int {
+  last = queue.last() else return 0
+  ahead = queue[..queue.size - 1]
+  homes_short(ahead, shares, supply)
+    + Int((shares.get(last) else 0) > left_after(ahead, shares, supply))
+}
+
+// Each house's share of what is needed of an item for return and cover.
+spec fn shares(repairs: [Repair], prospect: Prospect, item: Str) -> [Int] {
+  repairs.map(repair => prospect.for_return(repair, item) + prospect.for_cover(repair, item))
+}
+
+// True if each number but `homes` is as README.md defines it.
+pub spec fn Line.is_right(
+  self,
+  repairs: [Repair],
+  kind: Tarpaulin,
+  stock: Goods,
+  outlook: Outlook,
+) -> Bool {
+  prospect = outlook.prospect(kind)
+  supply = @in_store + @coming
+  @for_return == repairs.sum(repair => prospect.for_return(repair, @item))
+    and @for_later == repairs.sum(repair => prospect.for_later(repair, @item))
+    and @for_cover == repairs.sum(repair => prospect.for_cover(repair, @item))
+    and @in_store == count(stock, @item)
+    and @coming == goods.total(outlook.coming, @item)
+    and @buy == max(prospect.total(repairs, @item) - supply, 0)
+    and @urgent == max(@for_return + @for_cover - supply, 0)
+    and @spare == spare.unneeded(@in_store, repairs, kind, @item)
+}
+
+pub spec fn Line.counts_homes(self, queue: [Size], repairs: [Repair], prospect: Prospect) -> Bool {
+  @homes == homes_short(queue, shares(repairs, prospect, @item), @in_store + @coming)
+}
+
+// True if the items with a line are exactly those that are needed, in store or coming.
+pub spec fn lists_every_item(
+  lines: [Line],
+  repairs: [Repair],
+  kind: Tarpaulin,
+  stock: Goods,
+  outlook: Outlook,
+) -> Bool {
+  every item: Text {
+    supply = count(stock, item) + goods.total(outlook.coming, item)
+    (any line in lines { line.item == item })
+      == (outlook.prospect(kind).total(repairs, item) > 0 or supply > 0)
+  }
+}
+
+pub spec fn is_in_order(lines: [Line]) -> Bool {
+  every at, line in lines {
+    every ahead in lines[..at] {
+      ahead.homes > line.homes or (ahead.homes == line.homes and ahead.item < line.item)
+    }
+  }
+}
+
 // The other numbers are 0 if these are.
 fn Line.is_blank(self) -> Bool {
   @for_return == 0 and @for_later == 0 and @for_cover == 0 and @in_store == 0 and @coming == 0
 }
 
+spec fn urgent_needs(houses: [Needs], item: Str) -> [Int] {
+  houses.map(house => need_for(house, item).urgent())
+}
+
 // Counts, for each item on its own, the homes whose share is more than is left of the supply.
 fn count_short(houses: [Needs], queue: [Size], stock: Goods, coming: Goods) -> Goods {
+  proved require every house in queue { house < houses.size }
+  claim every item: Text {
+    count(result, item)
+      == homes_short(queue, urgent_needs(houses, item), count(stock, item) + count(coming, item))
+  }
+
   var left = Map<Text, Amount>(), short = Goods()
-  for house in queue {
-    for item, need in houses[house] {
+  for at, house in queue {
+    invariant every item: Text {
+      supply = count(stock, item) + count(coming, item)
+      (left.get(item) else supply) == left_after(queue[..at], urgent_needs(houses, item), supply)
+        and count(short, item) == homes_short(queue[..at], urgent_needs(houses, item), supply)
+    }
+
+    spec left_before = left
+    spec short_before = short
+    its_needs = houses[house]
+    for item, need in its_needs {
+      invariant every name: Text {
+        supply = count(stock, name) + count(coming, name)
+        was_left = left_before.get(name) else supply
+        share = if _rest.has(name) { 0 } else { need_for(its_needs, name).urgent() }
+        (left.get(name) else supply) == was_left - (if share > was_left { 0 } else { share })
+          and count(short, name) == count(short_before, name) + Int(share > was_left)
+      }
+
       on_hand = left.get(item) else (count(stock, item) + count(coming, item))
       if need.urgent() <= on_hand {
         left[item] = on_hand - need.urgent()
@@ -62,22 +159,78 @@ fn count_short(houses: [Needs], queue: [Size], stock: Goods, coming: Goods) -> G
   short
 }
 
+// Each item that any of these names, once.
+fn items_in(total: Needs, stock: Goods, coming: Goods) -> List<Text> {
+  claim every item: Text {
+    result.has(item) == (total.has(item) or stock.has(item) or coming.has(item))
+  }
+
+  claim every at, item in result { not result[..at].has(item) }
+
+  var items = Set.of(total.keys())
+  items.extend(stock.keys())
+  items.extend(coming.keys())
+  items.keys()
+}
+
+spec fn are_for_different_items(lines: [Line]) -> Bool {
+  every i in 0..lines.size {
+    every j in 0..i { lines[j].item != lines[i].item }
+  }
+}
+
+fn in_order(lines: [Line]) -> List<Line> {
+  proved require are_for_different_items(lines)
+  claim is_permutation(result, lines) and is_in_order(result)
+
+  lines.sorted_by(line => (-line.homes, line.item[..]))
+}
+
 pub fn lines(repairs: [Repair], kind: Tarpaulin, stock: Goods, outlook: Outlook) -> List<Line>
     fails TooLarge {
   require outlook.scores.size == repairs.size
+  claim if succeeds {
+    every line in result { line.is_right(repairs, kind, stock, outlook) }
+  }
+
+  claim if succeeds {
+    queue = queue_for(repairs, outlook.scores)
+    every line in result { line.counts_homes(queue, repairs, outlook.prospect(kind)) }
+  }
+
+  claim if succeeds { lists_every_item(result, repairs, kind, stock, outlook) }
+  claim if succeeds { is_in_order(result) }
+  claim if fails TooLarge(large) {
+    outlook.prospect(kind).total(repairs, large.item) > Int.max_value()
+  }
 
   var coming = Goods()
   goods.add_lots(edit coming, outlook.coming)
-  survey = needs.survey(repairs, outlook.prospect(kind))
-  short = count_short(survey.houses, queue_for(repairs, outlook.scores), stock, coming)
+  prospect = outlook.prospect(kind)
+  survey = needs.survey(repairs, prospect)
+  queue = queue_for(repairs, outlook.scores)
+  short = count_short(survey.houses, queue, stock, coming)
   spares = spare.spare(stock, repairs, kind)
 
-  var items = Set.of(survey.total.keys())
-  items.extend(stock.keys())
-  items.extend(coming.keys())
+  prove every item: Text {
+    urgent_needs(survey.houses, item) == shares(repairs, prospect, item)
+  }
 
+  items = items_in(survey.total, stock, coming)
   var found = List<Line>()
-  for item in items {
+  for at, item in items {
+    invariant every line in found {
+      line.is_right(repairs, kind, stock, outlook) and line.counts_homes(queue, repairs, prospect)
+    }
+
+    invariant are_for_different_items(found)
+    invariant every line in found { items[..at].has(line.item) and not line.is_blank() }
+    invariant every name in items[..at] {
+      if need_for(survey.total, name).total() + count(stock, name) + count(coming, name) > 0 {
+        any line in found { line.item == name }
+      }
+    }
+
     need = need_for(survey.total, item)
     supply = count(stock, item) + count(coming, item)
     line = Line {
@@ -96,6 +249,5 @@ pub fn lines(repairs: [Repair], kind: Tarpaulin, stock: Goods, outlook: Outlook)
     if not line.is_blank() { found.push(line) }
   }
 
-  found.sort_by(line => (-line.homes, line.item[..]))
-  found
+  in_order(found)
 }

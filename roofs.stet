@@ -103,6 +103,35 @@ export fn Recovery.statuses(self) -> List<Status> {
 
 // Says what to order, and how much. The item that holds up the most homes comes first.
 export fn Recovery.order(self, outlook: Outlook) -> List<Line> fails WrongScoreCount | TooLarge {
+  spec prospect = outlook.prospect(@tarpaulin)
+
+  // A panic would cost the planner its recovery. Here goods.add only makes up one stage's bill,
+  // adds up the lots that are coming, and counts homes.
+  claim never panics except [goods.add]
+  claim terminates
+
+  claim (fails WrongScoreCount) == (outlook.scores.size != @repairs.size)
+  claim if fails WrongScoreCount(wrong) {
+    wrong.houses == @repairs.size and wrong.scores == outlook.scores.size
+  }
+
+  claim if fails TooLarge(large) { prospect.total(@repairs, large.item) > Int.max_value() }
+
+  claim if succeeds {
+    every line in result { line.is_right(@repairs, @tarpaulin, @stock, outlook) }
+  }
+
+  claim if succeeds {
+    houses = queue_for(@repairs, outlook.scores)
+    every line in result { line.counts_homes(houses, @repairs, prospect) }
+  }
+
+  claim if succeeds {
+    order.lists_every_item(result, @repairs, @tarpaulin, @stock, outlook)
+  }
+
+  claim if succeeds { order.is_in_order(result) }
+
   if outlook.scores.size != @repairs.size {
     fail WrongScoreCount { houses: @repairs.size, scores: outlook.scores.size }
   }
