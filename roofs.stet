@@ -47,7 +47,11 @@ pub data Status {
   tarpaulin_age: Size?,
 }
 
-pub type Recovery { repairs: List<Repair>, tarpaulin: Tarpaulin, stock: Goods = Goods() }
+pub type Recovery {
+  pub readonly repairs: List<Repair>,
+  pub readonly tarpaulin: Tarpaulin,
+  pub readonly stock: Goods = Goods(),
+}
   // Between weeks, only an open house has tarpaulins up.
   claim every repair in @repairs {
     if repair.has_roof() { repair.tarpaulin_age is none }
@@ -362,7 +366,7 @@ export fn Recovery.advance(edit self, week: Week) -> Report fails WrongScoreCoun
 }
 
 // The depot as the week's work begins.
-fn open_depot(stock: Goods, week: Week) -> Depot {
+pub fn open_depot(stock: Goods, week: Week) -> Depot {
   claim every item: Text {
     count(result.stock, item) == count(stock, item) + goods.total(week.shipments, item)
   }

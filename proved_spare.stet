@@ -1,0 +1,78 @@
+// Why nobody misses what is spare: each week lowers the most that the houses could need by at least
+// what it takes from the store.
+
+part of proved
+
+spec fn spare_in(recovery: Recovery, item: Str) -> Int {
+  spare.unneeded(count(recovery.stock, item), recovery.repairs, recovery.tarpaulin, item)
+}
+
+fn advance_past_spare(edit recovery: Recovery, week: Week) -> Report {
+  spec before = old recovery
+  spec kind = before.tarpaulin
+  claim identical(recovery.tarpaulin, kind)
+  claim if succeeds {
+    every item: Text {
+      was_spare = spare_in(before, item)
+      was_spare == 0
+        or (was_spare <= spare_in(recovery, item) and leaves(result, item, was_spare, kind))
+    }
+  }
+
+  outcome = advance(edit recovery, week)
+  prove every item: Text {
+    if spare_in(before, item) > 0 {
+      wanted(before.repairs, item, kind) <= most(before.repairs, item)
+        and most(recovery.repairs, item) + taken(outcome.turns, item, kind)
+          <= most(before.repairs, item)
+    }
+  } by {
+    if spare_in(before, item) > 0 {
+      the_most_needed_falls(
+        before.repairs, outcome.turns, recovery.repairs, kind, week.rain_mm, item,
+      )
+    }
+  }
+
+  outcome
+}
+
+spec fn most(repairs: [Repair], item: Str) -> Int { repairs.sum(repair => at_most(repair, item)) }
+
+proof fn the_most_needed_falls(
+  before: [Repair],
+  turns: [Turn],
+  after: [Repair],
+  kind: Tarpaulin,
+  rain_mm: u16,
+  item: Str,
+) {
+  require is_a_week(before, turns, after, kind, rain_mm)
+  require item != kind.item or not may_need_cover(before)
+  claim wanted(before, item, kind) <= most(before, item)
+  claim most(after, item) + taken(turns, item, kind) <= most(before, item)
+
+  prove every repair in before { wants(repair, item, kind) <= at_most(repair, item) } by {
+    next_stage_is_counted(repair, worst_mm(repair), item)
+  }
+
+  sum_le(before, repair => wants(repair, item, kind), repair => at_most(repair, item))
+  prove every turn in turns {
+    at_most(after[turn.house], item) + turn.taken(item, kind.item)
+      <= at_most(before[turn.house], item)
+  } by {
+    (was, now) = (before[turn.house], after[turn.house])
+    stages_need_less(was, turn, now, kind, rain_mm, worst_mm(was), worst_mm(now), item)
+  }
+
+  falls_by_turns(
+    before.map(repair => at_most(repair, item)),
+    turns,
+    after.map(repair => at_most(repair, item)),
+    turn => turn.taken(item, kind.item),
+  )
+}
+
+spec fn worst_mm(repair: Repair) -> Size {
+  if repair.has_roof() { min(repair.water_mm, repair.house.ruin_mm) } else { repair.house.ruin_mm }
+}
