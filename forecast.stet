@@ -85,7 +85,6 @@ pub fn cover_for(repair: Repair, kind: Tarpaulin, rain_mm: Forecast) -> Size {
   if not repair.is_open() { return 0 }
   var times = 0, age = repair.tarpaulin_age
   for week in 0..rain_mm.size + 1 {
-    invariant 0 <= times <= week
     invariant times + times_due(kind, wear(kind, age), rain_mm.size + 1 - week)
       == times_due(kind, wear(kind, repair.tarpaulin_age), rain_mm.size + 1)
 

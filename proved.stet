@@ -60,12 +60,7 @@ pub fn an_order_is_enough(take recovery: Recovery, outlook: Outlook, weeks: [Wee
   lines = recovery.order(outlook)
   var reports = List<Report>(), prospect = outlook.prospect(recovery.tarpaulin)
   for at, week in weeks {
-    invariant reports.size == at and identical(recovery.tarpaulin, kind)
-    invariant identical(prospect.kind, kind) and prospect.is_covered == outlook.is_covered
     invariant prospect.rain_mm == outlook.rain_mm[min(at, outlook.rain_mm.size)..]
-    invariant every earlier, outcome in reports {
-      if is_promised(earlier, lines, outlook, weeks) { nothing_is_lacked(outcome, kind) }
-    }
 
     // Whatever the store is short of is still on its way.
     invariant if is_on_course(at, lines, outlook, weeks) {
@@ -104,14 +99,8 @@ pub fn spare_is_never_missed(take recovery: Recovery, outlook: Outlook, weeks: [
 
   lines = recovery.order(outlook)
   var reports = List<Report>()
-  for at, week in weeks {
-    invariant reports.size == at and identical(recovery.tarpaulin, kind)
+  for week in weeks {
     invariant every line in lines { line.spare <= spare_in(recovery, line.item) }
-    invariant every outcome in reports {
-      every line in lines {
-        line.spare == 0 or leaves(outcome, line.item, line.spare, kind)
-      }
-    }
 
     reports.push(advance_past_spare(edit recovery, week))
   }

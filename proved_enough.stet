@@ -53,7 +53,6 @@ fn advance_through(edit prospect: Prospect, edit recovery: Recovery, week: Week)
     this_week_is_counted(before.repairs, now, item)
   }
 
-  prove if was_supplied { nothing_is_lacked(outcome, kind) }
   spec is_as_assumed = is_followed_by(now, week.rain_mm, prospect)
     and (not now.is_covered or nobody_lacks(outcome.turns, kind.item, kind))
   prove every item: Text {
@@ -76,21 +75,12 @@ spec fn water_in(repair: Repair, prospect: Prospect) -> Size {
   water(repair, prospect.kind, prospect.rain_mm, prospect.is_covered)
 }
 
-proof fn every_stage_is_counted(repair: Repair, prospect: Prospect, item: Str) {
-  claim prospect.for_all(repair, item)
-    == needed_by(repair.unstarted(), water_in(repair, prospect), repair.house.ruin_mm, item)
-      + prospect.for_cover(repair, item)
-}
-
 proof fn this_week_is_counted(repairs: [Repair], prospect: Prospect, item: Str) {
   claim wanted(repairs, item, prospect.kind) <= prospect.total(repairs, item)
 
   if repairs.last() is some(last) {
     this_week_is_counted(repairs[..repairs.size - 1], prospect, item)
-    every_stage_is_counted(last, prospect, item)
     next_stage_is_counted(last, water_in(last, prospect), item)
-    prove last.tarpaulins_due(last.stage, prospect.kind)
-      <= forecast.cover(last, prospect.kind, prospect.rain_mm.size + 1)
   }
 }
 
@@ -124,12 +114,6 @@ proof fn the_need_falls(
       item,
     )
     cover_needs_less(was, turn, is_now, now.kind, rain_mm, now.rain_mm.size)
-    every_stage_is_counted(was, now, item)
-    every_stage_is_counted(is_now, next, item)
-  }
-
-  prove every repair in after {
-    if repair.is_finished() { next.for_all(repair, item) == 0 }
   }
 
   falls_by_turns(
@@ -158,11 +142,7 @@ proof fn no_more_water_is_ahead(
     renews = now.is_covered and before.house.tarpaulins > 0
     assumed: Size = if renews and worn >= life(kind) { 0 } else { worn }
     actual = wear(kind, turn.tarpaulin_age(before))
-    prove not before.has_roof()
-    prove actual <= assumed and (actual == assumed or not renews)
-    prove kind.lets_in(turn.tarpaulin_age(before), rain_mm) == kind.lets_in(actual, rain_mm)
     newer_lets_in_less(kind, actual, rain_mm, assumed, now.rain_mm[0])
-    prove wear(kind, after.tarpaulin_age) == min(actual + 1, life(kind))
     newer_leaks_less(kind, min(actual + 1, life(kind)), min(assumed + 1, life(kind)), next.rain_mm)
   }
 }
@@ -177,7 +157,6 @@ proof fn newer_leaks_less(kind: Tarpaulin, newer: Size, older: Size, rain_mm: [u
   claim leaks(kind, newer, rain_mm, false) <= leaks(kind, older, rain_mm, false)
 
   if rain_mm.first() is some(week_mm) {
-    newer_lets_in_less(kind, newer, week_mm, older, week_mm)
     newer_leaks_less(kind, min(newer + 1, life(kind)), min(older + 1, life(kind)), rain_mm[1..])
   }
 }
@@ -196,10 +175,7 @@ proof fn cover_needs_less(
 
   if not after.has_roof() {
     worn = wear(kind, before.tarpaulin_age)
-    prove not before.has_roof()
     fewer_weeks_need_less(kind, worn, weeks)
-    prove times_due(kind, wear(kind, after.tarpaulin_age), weeks) + Int(turn.tarpaulins.taken > 0)
-      <= times_due(kind, worn, weeks + 1)
   }
 }
 

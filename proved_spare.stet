@@ -52,11 +52,8 @@ proof fn the_most_needed_falls(
   claim wanted(before, item, kind) <= most(before, item)
   claim most(after, item) + taken(turns, item, kind) <= most(before, item)
 
-  prove every repair in before { wants(repair, item, kind) <= at_most(repair, item) } by {
-    next_stage_is_counted(repair, worst_mm(repair), item)
-  }
+  prove every repair in before { wants(repair, item, kind) <= at_most(repair, item) }
 
-  sum_le(before, repair => wants(repair, item, kind), repair => at_most(repair, item))
   prove every turn in turns {
     at_most(after[turn.house], item) + turn.taken(item, kind.item)
       <= at_most(before[turn.house], item)

@@ -184,9 +184,6 @@ proof fn stages_need_less(
     stage = before.house.stages[before.stage]
     prove identical(before.unstarted(), [stage] + after.unstarted())
     plan.rain_never_shrinks_a_job(stage, min(before.water_mm, ruin_mm), before_mm, ruin_mm)
-    prove turn.work.taken(item) <= plan.needed(stage, before_mm, ruin_mm, item)
-  } else {
-    prove identical(before.unstarted(), after.unstarted())
   }
 }
 

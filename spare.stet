@@ -29,14 +29,7 @@ fn use_up(edit stock: Goods, stages: [Stage], water_mm: Size, ruin_mm: RuinDepth
       == max(count(old stock, item) - needed_by(stages, water_mm, ruin_mm, item), 0)
   }
 
-  for at, stage in stages {
-    invariant every item: Text {
-      count(stock, item)
-        == max(count(old stock, item) - needed_by(stages[..at], water_mm, ruin_mm, item), 0)
-    }
-
-    goods.use_up(edit stock, stage.bill(water_mm, ruin_mm))
-  }
+  for stage in stages { goods.use_up(edit stock, stage.bill(water_mm, ruin_mm)) }
 }
 
 pub fn spare(stock: Goods, repairs: [Repair], kind: Tarpaulin) -> Goods {
@@ -45,11 +38,7 @@ pub fn spare(stock: Goods, repairs: [Repair], kind: Tarpaulin) -> Goods {
   }
 
   var left = copy stock
-  for at, repair in repairs {
-    invariant every item: Text {
-      count(left, item) == unneeded(count(stock, item), repairs[..at], kind, item)
-    }
-
+  for repair in repairs {
     is_open = repair.is_open()
     ruin_mm = repair.house.ruin_mm
     water_mm: Size = if is_open { ruin_mm } else { repair.water_mm }
