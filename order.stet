@@ -19,6 +19,11 @@ pub data Outlook {
 }
 
 pub fn Outlook.prospect(self, kind: Tarpaulin) -> Prospect {
+  // The claims about an order call this too, so they wouldn't see a slip in it.
+  claim identical(result.kind, kind)
+    and result.rain_mm == @rain_mm
+    and result.is_covered == @is_covered
+
   Prospect { kind, rain_mm: @rain_mm, is_covered: @is_covered }
 }
 
