@@ -22,7 +22,8 @@
    arrived, my turn lacks no material and no cover, up to and including the week after the forecast.
    With `Covered`, they have to arrive in the very next week.
 10. My house would never miss what an order calls spare, whatever the rain, builders and policy.
-11. Asking for an order changes nothing, even if it is refused.
+11. Asking for an order changes nothing, even if it is refused. Only running out of memory closes the
+    recovery, as in any call.
 
 ## Other rules
 - A house gets at most one builder and one stage in a week, so its next stage starts the week after.

@@ -3,7 +3,8 @@
 A library, called from Go, that follows an island's damaged houses as tarpaulins age, rain worsens
 the damage and shipments bring only some of what each repair needs. Your planner supplies the houses,
 and each week's shipments, builders, rain and priorities. It gets back the households still
-displaced, the stranded supplies and the missing item that holds up the most homes.
+displaced, the stranded supplies and the missing item that holds up the most homes. At any
+point, it can also ask what to order.
 
 ## Build it and try it
 You need Stet, Go 1.24 or later and a C compiler.
@@ -12,6 +13,7 @@ You need Stet, Go 1.24 or later and a C compiler.
     cd hosts/go
     go run ./planner                       # an invented island, week by week
     go run ./planner -set-aside -weeks 52  # the same island under another policy
+    go run ./planner -weeks 18 -order 4    # and then what to order for four more weeks
     go test ./...
 
 To use it from your own module, add `require recovery v0.0.0` to go.mod, with a `replace` that points
@@ -61,10 +63,65 @@ The bottleneck is the item that holds up the most homes. With `SetAside`, those 
 turns lacked it. Without it, they are the waiting homes that what is stranded doesn't stretch to, so
 it shows a shortage even while the houses wait only for builders.
 
-NOTES.md has the finer rules. A year of 100,000 houses takes the planner about 5 seconds and 750 MB.
+## An order
+`Order` says what to buy, before or after any week, and changes nothing. Suppose that the two houses
+above each take 2 tarpaulins, and that no week has been run:
+
+```go
+lines, err := recovery.Order(roofs.Outlook{
+	RainMM: []int{40, 10, 90},
+	Coming: roofs.Goods{"sheets": 500, "screws": 250},
+	Scores: []int{1, 5},
+})
+if err != nil {
+	log.Fatal(err)
+}
+for _, line := range lines {
+	fmt.Println(line.Item, line.Buy, line.Homes)
+}
+// Output:
+// tarpaulins 4 2
+// screws 150 1
+// sheets 0 0
+```
+
+An order assumes that no work is done during the forecast, which is of 0 to 520 weeks.
+- A house needs the materials of every stage that hasn't started, at their size after the forecast's
+  rain. A stage under way needs nothing.
+- That rain gets in as today's tarpaulins age. No new ones go up, since the ship may be late. With
+  `Covered`, they go up whenever they are due.
+- Either way, an open house needs tarpaulins each time that it would be due them if it always got them
+  at once, in the forecast's weeks and the week after.
+
+| In a line | What it counts |
+|-|-|
+| `ForReturn` | The needs of each house's stages, up to and including its last unfinished one that isn't livable |
+| `ForLater` | The needs of the other stages |
+| `ForCover` | The tarpaulins needed for cover |
+| `InStore`, `Coming` | The supply. `InStore` includes anything set aside |
+| `Buy` | How far the supply falls short of all three needs |
+| `Urgent` | How far it falls short of `ForReturn` and `ForCover` together |
+| `Homes` | The homes whose share of those two is more than is left, when the supply is counted out in order of priority. Nothing is deducted for them |
+| `Spare` | What is in store beyond all that the unstarted stages could need, if every open house were ruined. No tarpaulin is spare while an open house takes any |
+
+An item has a line if any of these is above 0. The most `Homes` come first, and then names in byte
+order. The planner's `-order N` takes the island's next N weeks of rain and shipments as its outlook,
+with the office's scores and without `Covered`. `-weeks 18 -order 4` ends with:
+
+    Order for week 23:
+      tarpaulins: buy 167, urgent 167, homes 78, spare 0
+      screws: buy 27000, urgent 27000, homes 75, spare 0
+      plywood: buy 514, urgent 514, homes 38, spare 0
+      timber: buy 64, urgent 64, homes 4, spare 0
+      gutters: buy 1060, urgent 0, homes 0, spare 0
+      sheets: buy 0, urgent 0, homes 0, spare 20
+      straps: buy 0, urgent 0, homes 0, spare 0
+
+NOTES.md has the finer rules. A year of 100,000 houses takes the planner about 5 seconds and 750 MB,
+and an order for them takes about half a second.
 
 ## What's proved
-These hold for every week that the library completes. The claims are on the three exports in
+These hold for every week that the library completes. The claims are on the exports in
 roofs.stet, except that those about a job's size are in plan.stet.
 - A recovery starts with the houses and tarpaulins that it was given, an empty store, no work done
   and no water in. A house with no roof stage starts with no tarpaulins up.
@@ -98,8 +155,21 @@ roofs.stet, except that those about a job's size are in plan.stet.
 - A week that passes Go's checks is refused only for the wrong number of scores. Then nothing changes,
   and the error gives the true numbers of houses and scores.
 
-It's also proved that every call ends, given enough memory. One whose arguments are in range can't
-panic, except in `goods.add` and `Repair.weather`, which add to counts.
+These hold for every order. The first two are in proved.stet, where a real order is followed by any
+number of real weeks.
+- If no week's rain is worse than forecast, then once `Buy` and `Coming` have all arrived, no turn
+  lacks a material or cover, up to and including the week after the forecast. With `Covered`, they
+  have to arrive in the very next week.
+- If some of an item is spare, no turn ever lacks that item, and that much of it is never taken or set
+  aside, whatever the rain, builders and policy.
+- Each number is exactly as described above. The items with a line are exactly those that are needed,
+  in store or coming, once each and in the order described.
+- An order that passes Go's checks is refused only for the wrong number of scores, or because an item's
+  needs add up to more than 2^63 - 1. It only reads the recovery, which the compiler enforces.
+
+It's also proved that each of the library's four calls ends, given enough memory. One whose arguments
+are in range can't panic, except in `goods.add` and `Repair.weather`, which add to counts. An order
+doesn't use either to add up the houses' needs.
 
 The proofs stop where the library meets C. They cover what it is handed and what it hands back, and
 not the Go code on either side or the generated C between. They take std's word that its sort
@@ -113,10 +183,12 @@ compares only the items that it's given.
   test for leaks outside the library's heap needs glibc 2.33, and is skipped without it.
 - That `goods.add` and `Repair.weather` work for counts right up to 2^56.
 
-As a check on the claims themselves, tests/model.tests compares the reports and `Statuses` of
-generated recoveries with a plain model. `stet test --scripts` runs the Go tests too.
+As a check on the claims themselves, tests/model.tests compares the reports, `Statuses` and orders of
+generated recoveries with a plain model, and tests/promises.tests runs weeks after an order.
+`stet test --scripts` runs the Go tests too. slow/too_large.sh asks for an order that an `int` can't
+hold, and has to be run by hand.
 
 ## What's checked at run time
 The ranges of what Go passes in, and that no count passes 2^56. The store can get there first, in
 week 16,777,217 of the largest shipments. That, or a failed allocation inside the library, ends the
-recovery with `ErrClosed`.
+recovery with `ErrClosed`. An order's needs may pass 2^56.
