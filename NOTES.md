@@ -1,6 +1,9 @@
 # Notes
 
 ## Open questions about the spec
+- With `KeepBuilders`, which stages go on when a trade has fewer builders than stages under way? They
+  can't all get their week's work, by rule 4. For now the highest scores do, even if that moves a
+  builder to a stage that stood idle last week. Should those that were worked on last week come first?
 - Should `Coming` allow more than one shipment does? It is refused as in a week, above 4,294,967,295
   of an item, but it adds up many weeks. So the planner's `-order 520` can fail on an island of more
   than about 460,000 houses.
@@ -24,16 +27,24 @@
 10. My house would never miss what an order calls spare, whatever the rain, builders and policy.
 11. Asking for an order changes nothing, even if it is refused. Only running out of memory closes the
     recovery, as in any call.
+12. With `KeepBuilders`, my half-done stage never stands idle while another house starts a stage of
+    the same trade.
 
 ## Other rules
 - A house gets at most one builder and one stage in a week, so its next stage starts the week after.
-- A stage under way keeps its materials, but not its builder, who goes to a higher priority if one
-  needs that trade.
+- A stage under way keeps its materials. Without `KeepBuilders` it doesn't keep its builder, who goes
+  to a higher priority if one needs that trade.
+- With `KeepBuilders`, a trade's builders go first to the stages that are under way as the week begins,
+  even those that stood idle last week. Only the rest can start a stage. If there are too few, they go
+  to those stages in order of priority, and the others wait and lack a builder.
+- A builder is kept for a stage, and not for a house. One who finishes a stage is free from the next
+  week. The policy chooses each week whether builders are kept.
 - A stage's size is settled on the day that it starts. Rain doesn't undo a stage that has started.
 - The store is dry. Rain spoils only houses.
 - The policy chooses each week whether anything is set aside. What is set aside is shared out afresh
   each week, so a change of priorities frees it.
-- Materials are set aside for a house that lacks only a builder too. Builders are never set aside.
+- Materials are set aside for a house that lacks only a builder too. No builder is kept for a stage
+  that hasn't started.
 - With `SetAside`, a house that is due tarpaulins and can't get enough keeps those that are free from
   all the houses behind it, for their cover and their stages alike. Its own stage takes or sets aside
   first. `TarpaulinsSetAside` is what was kept for its cover, and `Lack.SetAside` is the stage's alone.
