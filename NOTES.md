@@ -4,9 +4,6 @@
 - With `KeepBuilders`, which stages go on when a trade has fewer builders than stages under way? They
   can't all get their week's work, by rule 4. For now the highest scores do, even if that moves a
   builder to a stage that stood idle last week. Should those that were worked on last week come first?
-- Should `Coming` allow more than one shipment does? It is refused as in a week, above 4,294,967,295
-  of an item, but it adds up many weeks. So the planner's `-order 520` can fail on an island of more
-  than about 460,000 houses.
 
 ## Rules that must always hold
 1. Work on my house never starts before the earlier stages are finished, or without every material.

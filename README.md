@@ -117,6 +117,9 @@ with the office's scores and without `Covered`. `-weeks 18 -order 4` ends with:
       sheets: buy 0, urgent 0, homes 0, spare 20
       straps: buy 0, urgent 0, homes 0, spare 0
 
+`Coming` may hold up to 4,294,967,295 of an item, and an order with more is refused. The planner's
+`-order 520` passes that limit only on an island of more than about 460,000 houses.
+
 NOTES.md has the finer rules. A year of 100,000 houses takes the planner about 5 seconds and 750 MB,
 and an order for them takes about half a second.
 
