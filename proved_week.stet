@@ -79,7 +79,7 @@ fn advance(edit recovery: Recovery, week: Week) -> Report {
     }
   }
 
-  opening = roofs.open_depot(recovery.stock, week)
+  opening = roofs.open_depot(recovery.stock, recovery.repairs, week)
   outcome = recovery.advance(week)
   prove every item: Text {
     taken(outcome.turns, item, kind) + kept(outcome.turns, item, kind)

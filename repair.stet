@@ -8,6 +8,9 @@ pub data Depot {
   // What is left for the houses that haven't had their turn this week.
   stock: Goods,
   builders: Goods,
+  // How many builders of each trade are owed to stages under way that haven't had their turn. It
+  // may be more than there are, and is empty unless the policy keeps builders.
+  owed: Goods = Goods(),
   // What is being kept for houses that waited or lacked cover. It all goes back into stock when the
   // week ends.
   set_aside: Goods = Goods(),
@@ -190,7 +193,10 @@ pub fn Repair.take_turn(edit self, edit depot: Depot, sets_aside: Bool = false) 
   stage = @house.stages[@stage]
   bill = @bill()
   short = goods.shortfall(depot.stock, bill)
-  has_builder = count(depot.builders, stage.trade) > 0
+  is_starting = @weeks_left == 0
+  owed = count(depot.owed, stage.trade)
+  has_builder = count(depot.builders, stage.trade) > if is_starting { owed } else { 0 }
+  if not is_starting and owed > 0 { depot.owed[stage.trade] = owed - 1 }
   if not short.is_empty() or not has_builder {
     set_aside = if sets_aside { goods.overlap(depot.stock, bill) } else { Goods() }
     goods.remove(edit depot.stock, set_aside)
@@ -201,7 +207,6 @@ pub fn Repair.take_turn(edit self, edit depot: Depot, sets_aside: Bool = false) 
 
   depot.builders[stage.trade] = count(depot.builders, stage.trade) - 1
   goods.remove(edit depot.stock, bill)
-  is_starting = @weeks_left == 0
   if is_starting { @weeks_left = stage.duration(@water_mm, @house.ruin_mm) }
   @weeks_left -= 1
   if @weeks_left == 0 { @stage += 1 }

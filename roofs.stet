@@ -19,6 +19,9 @@ pub data Policy {
   // it, so that a large repair can save up, and one that lacks cover keeps the free tarpaulins.
   // If false, those behind may use them.
   sets_aside: Bool = false,
+  // If true, builders go first to the stages that are under way, whatever their houses' scores, and
+  // only the rest can start a stage.
+  keeps_builders: Bool = false,
 }
 
 pub data Week {
@@ -188,7 +191,7 @@ export fn Recovery.advance(edit self, week: Week) -> Report fails WrongScoreCoun
       is_fair(
         turn,
         result.turns[..at],
-        open_depot(old @stock, week),
+        open_depot(old @stock, before, week),
         before,
         week.policy.sets_aside,
         @tarpaulin,
@@ -202,7 +205,7 @@ export fn Recovery.advance(edit self, week: Week) -> Report fails WrongScoreCoun
       is_covered_fairly(
         turn,
         result.turns[..at],
-        open_depot(old @stock, week),
+        open_depot(old @stock, before, week),
         before,
         week.policy.sets_aside,
         @tarpaulin,
@@ -319,7 +322,7 @@ export fn Recovery.advance(edit self, week: Week) -> Report fails WrongScoreCoun
     fail WrongScoreCount { houses: @repairs.size, scores: scores.size }
   }
 
-  var depot = open_depot(@stock, week)
+  var depot = open_depot(@stock, @repairs, week)
   turns = serve(
     edit @repairs,
     queue_for(@repairs, scores),
@@ -366,7 +369,7 @@ export fn Recovery.advance(edit self, week: Week) -> Report fails WrongScoreCoun
 }
 
 // The depot as the week's work begins.
-pub fn open_depot(stock: Goods, week: Week) -> Depot {
+pub fn open_depot(stock: Goods, repairs: [Repair], week: Week) -> Depot {
   claim every item: Text {
     count(result.stock, item) == count(stock, item) + goods.total(week.shipments, item)
   }
@@ -380,6 +383,14 @@ pub fn open_depot(stock: Goods, week: Week) -> Depot {
   var depot = Depot { stock, builders: Goods() }
   goods.add_lots(edit depot.stock, week.shipments)
   goods.add_lots(edit depot.builders, week.builders)
+  if week.policy.keeps_builders {
+    for repair in repairs {
+      if repair.weeks_left > 0 {
+        goods.add(edit depot.owed, repair.house.stages[repair.stage].trade, 1)
+      }
+    }
+  }
+
   depot
 }
 

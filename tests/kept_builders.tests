@@ -1,0 +1,140 @@
+// Weeks in which the policy keeps builders on the stages that they started.
+
+import /goods { Goods }
+import /plan { House, Stage }
+import /repair { Cover, Lack, Work }
+import /report { Bottleneck, Report }
+import /roofs { Policy, Recovery, Week }
+import /samples { goods_of, lots, tarps }
+
+fn job(weeks: plan.Weeks, trade: Str = "roofer", screws: u32 = 0) -> Stage {
+  Stage { materials: lots([("screws", screws)]), trade, weeks }
+}
+
+fn recovery_of(jobs: [List<Stage>], tarpaulins: u32 = 0) -> Recovery {
+  Recovery.new(jobs.map(stages => House { stages, ruin_mm: 100, tarpaulins }), tarps())
+}
+
+fn week_of(
+  take scores: List<Int>,
+  roofers: u32 = 1,
+  carpenters: u32 = 0,
+  shipments: [(Str, u32)] = [],
+  keeps_builders: Bool = true,
+  sets_aside: Bool = false,
+) -> Week {
+  Week {
+    shipments: lots(shipments),
+    builders: lots([("roofer", roofers), ("carpenter", carpenters)]),
+    policy: Policy { scores, sets_aside, keeps_builders },
+  }
+}
+
+// Each turn in words, in the report's order.
+fn told(outcome: Report) -> List<Text> {
+  outcome.turns.map(turn => match turn.work {
+    :started(_) => "{turn.house} starts"
+    :continued => if turn.finishes_stage {
+      "{turn.house} finishes"
+    } else {
+      "{turn.house} continues"
+    }
+    :waited(lack) => "{turn.house} lacks {lack.builder else "materials"}"
+  })
+}
+
+test "a stage under way keeps its builder from a higher score" {
+  var recovery = recovery_of([[job(1)], [job(3)]])
+  expect told(recovery.advance(week_of([0, 1]))) == ["1 starts", "0 lacks roofer"]
+  second = recovery.advance(week_of([1, 0]))
+  expect told(second) == ["0 lacks roofer", "1 continues"] and second.passed_over == [0]
+  third = recovery.advance(week_of([1, 0]))
+  expect told(third) == ["0 lacks roofer", "1 finishes"] and third.passed_over == [0]
+  expect told(recovery.advance(week_of([1, 0]))) == ["0 starts"]
+}
+
+test "the same stage loses its builder if the policy doesn't keep them" {
+  var recovery = recovery_of([[job(1)], [job(3)]])
+  _ = recovery.advance(week_of([0, 1], keeps_builders: false))
+  later = week_of([1, 0], keeps_builders: false)
+  expect told(recovery.advance(later)) == ["0 starts", "1 lacks roofer"]
+  expect told(recovery.advance(later)) == ["1 continues"]
+  expect told(recovery.advance(later)) == ["1 finishes"]
+}
+
+test "the trade's other builders go by priority" {
+  var recovery = recovery_of(List.filled(3, [job(2)]))
+  expect told(recovery.advance(week_of([1, 2, 3])))[0] == "2 starts"
+  second = recovery.advance(week_of([3, 2, 1], roofers: 2))
+  expect told(second) == ["0 starts", "1 lacks roofer", "2 finishes"] and second.passed_over == [1]
+}
+
+test "a stage under way keeps no builder of another trade" {
+  var recovery = recovery_of([[job(1, "carpenter")], [job(3)]])
+  _ = recovery.advance(week_of([0, 1]))
+  second = recovery.advance(week_of([1, 0], carpenters: 1))
+  expect told(second) == ["0 starts", "1 continues"] and second.passed_over == []
+}
+
+test "a builder is kept for a stage, and not for a house" {
+  var recovery = recovery_of([[job(1)], [job(2), job(1)]])
+  _ = recovery.advance(week_of([0, 1]))
+  expect told(recovery.advance(week_of([1, 0]))) == ["0 lacks roofer", "1 finishes"]
+  expect told(recovery.advance(week_of([1, 0]))) == ["0 starts", "1 lacks roofer"]
+}
+
+test "a house that finds no builder free is told of its materials too, and may set them aside" {
+  sets_aside = each(false, true)
+  var recovery = recovery_of([[job(1, screws: 10)], [job(3)], [job(1, "carpenter", 6)]])
+  _ = recovery.advance(week_of([1, 2, 0]))
+  second = recovery.advance(
+    week_of([2, 1, 0], carpenters: 1, shipments: [("screws", 6)], sets_aside: sets_aside)
+  )
+  six = goods_of([("screws", 6)])
+  lack = Lack { materials: goods_of([("screws", 4)]), builder: "roofer" }
+  expected: List<Work> = if sets_aside {
+    [
+      :waited(Lack { ..lack, set_aside: six }),
+      :continued,
+      :waited(Lack { materials: six, builder: none }),
+    ]
+  } else {
+    [:waited(lack), :continued, :started(six)]
+  }
+
+  expect second.turns.map(turn => turn.work) == expected
+  expect second.bottleneck == Bottleneck { item: "screws", homes: if sets_aside { 2 } else { 1 } }
+}
+
+test "tarpaulins still go by priority" {
+  roofs = [1, 3].map(weeks => List.filled(1, Stage { ..job(u16(weeks)), is_roof: true }))
+  var recovery = recovery_of(roofs, tarpaulins: 2)
+  _ = recovery.advance(week_of([0, 1]))
+  second = recovery.advance(week_of([1, 0], shipments: [("tarps", 2)]))
+  expect told(second) == ["0 lacks roofer", "1 continues"]
+  expect second.turns.map(turn => turn.tarpaulins) == [Cover { taken: 2 }, Cover { lacked: 2 }]
+  expect second.passed_over_for_cover == []
+}
+
+test "a stage that stood idle last week gets its builder back" {
+  var recovery = recovery_of([[job(1), job(1)], [job(3)]])
+  _ = recovery.advance(week_of([0, 1]))
+  expect told(recovery.advance(week_of([1, 0], keeps_builders: false)))
+    == ["0 starts", "1 lacks roofer"]
+  expect told(recovery.advance(week_of([1, 0]))) == ["0 lacks roofer", "1 continues"]
+  expect told(recovery.advance(week_of([1, 0]))) == ["0 lacks roofer", "1 finishes"]
+  expect told(recovery.advance(week_of([1, 0]))) == ["0 starts"]
+}
+
+test "too few builders go to the stages under way by priority, and none starts a stage" {
+  var recovery = recovery_of([[job(1)], [job(3)], [job(3)]])
+  _ = recovery.advance(week_of([0, 1, 1], roofers: 2))
+  second = recovery.advance(week_of([3, 1, 2]))
+  expect told(second) == ["0 lacks roofer", "2 continues", "1 lacks roofer"]
+  expect second.turns[2].work == :waited(Lack { materials: Goods(), builder: "roofer" })
+  expect second.passed_over == [0]
+  expect told(recovery.advance(week_of([0, 0, 0])))
+    == ["0 lacks roofer", "1 continues", "2 lacks roofer"]
+  expect told(recovery.advance(week_of([0, 0, 0], roofers: 0)))
+    == ["0 lacks roofer", "1 lacks roofer", "2 lacks roofer"]
+}
