@@ -6,6 +6,7 @@ import /repair { Cover, Lack, Work }
 import /report { Bottleneck, Report }
 import /roofs { Policy, Recovery, Week }
 import /samples { goods_of, lots, tarps }
+import ./model { SmallHouse, SmallTarp, SmallWeek, Trade }
 
 fn job(weeks: plan.Weeks, trade: Str = "roofer", screws: u32 = 0) -> Stage {
   Stage { materials: lots([("screws", screws)]), trade, weeks }
@@ -137,4 +138,24 @@ test "too few builders go to the stages under way by priority, and none starts a
     == ["0 lacks roofer", "1 continues", "2 lacks roofer"]
   expect told(recovery.advance(week_of([0, 0, 0], roofers: 0)))
     == ["0 lacks roofer", "1 lacks roofer", "2 lacks roofer"]
+}
+
+test "a half-done stage stands idle only if every builder of its trade is on another" (
+  houses: List<SmallHouse>,
+  tarp: SmallTarp,
+  weeks: List<SmallWeek>,
+) {
+  var recovery = Recovery.new(houses.map(house => house.real()), tarp.real())
+  for week in weeks + weeks {
+    before = recovery.statuses()
+    outcome = recovery.advance(week.real(houses.size))
+    if not week.keeps_builders { continue }
+    for trade in Trade.all {
+      turns = outcome.turns.filter(turn => houses[turn.house].stages[turn.stage].trade == trade)
+      if turns.any(turn => before[turn.house].weeks_left > 0 and turn.work is :waited(_)) {
+        expect not turns.any(turn => turn.work is :started(_))
+        expect turns.count(turn => turn.work is :continued) == week.builders[Int(trade)]
+      }
+    }
+  }
 }

@@ -34,6 +34,7 @@ pub data SmallWeek {
   builders: [Few; 2],
   seed: u8,
   sets_aside: Bool,
+  keeps_builders: Bool,
   rain_mm: u8,
 }
 
@@ -78,6 +79,7 @@ pub fn SmallWeek.real(self, houses: Size) -> Week {
     policy: Policy {
       scores: List.filled_by(houses, house => score_of(@seed, house)),
       sets_aside: @sets_aside,
+      keeps_builders: @keeps_builders,
     },
     rain_mm: @rain_mm,
   }
@@ -170,6 +172,23 @@ fn Island.live(edit self, week: SmallWeek) -> List<Text> {
   var lines = List<Text>(), kept = [0, 0, 0], held_up = [0, 0, 0], busy = [0, 0]
   var waiting = List<Int>(), passed_over = List<Int>(), unmet_needs = List<List<Int>>()
   var uncovered = List<Int>(), passed_over_for_cover = List<Int>()
+
+  // Builders who are kept are sent out before any house has its turn.
+  var staffed = List<Int>()
+  for score in reverse 0..3 {
+    for house, home in @homes {
+      if not week.keeps_builders or score_of(week.seed, house) != score or home.work_left == 0 {
+        continue
+      }
+
+      trade = Int(home.todo[0].trade)
+      if busy[trade] < week.builders[trade] {
+        busy[trade] += 1
+        staffed.push(house)
+      }
+    }
+  }
+
   for score in reverse 0..3 {
     for house in 0..@homes.size {
       edit home = @homes[house]
@@ -182,7 +201,7 @@ fn Island.live(edit self, week: SmallWeek) -> List<Text> {
         if week.sets_aside and lack[i] > 0 { held_up[i] += 1 }
       }
 
-      has_builder = busy[Int(stage.trade)] < week.builders[Int(stage.trade)]
+      has_builder = staffed.has(house) or busy[Int(stage.trade)] < week.builders[Int(stage.trade)]
       if has_builder and lack.sum() == 0 {
         lines.push(
           if home.work_left > 0 { "{house} continues" } else { "{house} starts with {need}" }
@@ -192,7 +211,7 @@ fn Island.live(edit self, week: SmallWeek) -> List<Text> {
         }
 
         for i in 0..3 { @store[i] -= need[i] }
-        busy[Int(stage.trade)] += 1
+        if not staffed.has(house) { busy[Int(stage.trade)] += 1 }
         passed_over = waiting
         home.work_left -= 1
         if home.work_left == 0 {
@@ -297,6 +316,7 @@ fn Island.idle(self, rain_mm: [u8], has_tarps: Bool) -> Island {
       builders: [0, 0],
       seed: 0,
       sets_aside: false,
+      keeps_builders: false,
       rain_mm: mm,
     })
   }
