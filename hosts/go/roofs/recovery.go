@@ -296,8 +296,9 @@ func (e *encoder) week(week Week) C.roofs_Week {
 		builders:  e.lots("a crew", week.Builders),
 		rain_mm:   e.short("RainMM", week.RainMM, 0),
 		policy: C.roofs_Policy{
-			scores:     e.scores(week.Policy.Scores),
-			sets_aside: C.bool(week.Policy.SetAside),
+			scores:         e.scores(week.Policy.Scores),
+			sets_aside:     C.bool(week.Policy.SetAside),
+			keeps_builders: C.bool(week.Policy.KeepBuilders),
 		},
 	}
 }

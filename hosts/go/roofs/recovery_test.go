@@ -209,6 +209,24 @@ func TestTarpaulinsAreSetAside(t *testing.T) {
 	expect(t, report.Stranded, Goods{"tarps": math.MaxUint32 - 1})
 }
 
+func TestBuildersAreKept(t *testing.T) {
+	noCarpenter := &Lack{Builder: "carpenter"}
+	for keep, want := range map[bool][]Turn{
+		false: {{House: 0, Work: Started, Taken: framing.Materials}, {House: 1, Work: Waited, Lack: noCarpenter}},
+		true:  {{House: 0, Work: Waited, Lack: noCarpenter}, {House: 1, Work: Continued, FinishesStage: true}},
+	} {
+		recovery := start(t, houseWith(framing), houseWith(framing))
+		week := Week{
+			Shipments: framing.Materials,
+			Builders:  Goods{"carpenter": 1},
+			Policy:    Policy{Scores: []int{0, 1}, KeepBuilders: keep},
+		}
+		must(recovery.Advance(week))
+		week.Policy.Scores = []int{1, 0}
+		expect(t, must(recovery.Advance(week)).Turns, want)
+	}
+}
+
 func TestTheLargestNumbers(t *testing.T) {
 	most := Goods{"nails": math.MaxUint32}
 	huge := Stage{Materials: most, ExtraMaterials: most, Trade: "roofer", Weeks: 65535, ExtraWeeks: 65535, Roof: true}

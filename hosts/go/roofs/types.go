@@ -56,6 +56,11 @@ type Policy struct {
 	// those behind it, so that a large repair can save up. A house that lacks cover keeps the free
 	// tarpaulins in the same way. Otherwise those behind may use them.
 	SetAside bool
+
+	// KeepBuilders gives a trade's builders first to the stages that are under way as the week begins,
+	// whatever their houses' scores, and only the rest can start a stage. If there are too few for
+	// those stages, the highest scores get them. Otherwise builders go by score alone.
+	KeepBuilders bool
 }
 
 // Status is where a house stands between two weeks.
