@@ -12,6 +12,7 @@ year=$(go run ./planner -houses 100000 -weeks 52 -order 520)
 test "$(echo "$year" | grep -c '^Week ')" = 52
 echo "$year" | grep -q '^Week 1: 22 mm of rain, 100000 displaced'
 test "$(echo "$year" | grep -A 9 '^Order for week 573:$' | grep -c ': buy ')" = 7
+test "$(go run ./planner -houses 100000 -weeks 52 -keep-builders | grep -c '^Week ')" = 52
 
 # README.md's example, in a module of the user's own that vendors its dependencies. Go copies only
 # the files that it knows a package needs, so this fails if the build reads any other.

@@ -38,6 +38,20 @@ func TestWeek18BlamesScrews(t *testing.T) {
 	}
 }
 
+func TestWeek16DependsOnThePolicy(t *testing.T) {
+	for options, want := range map[string]string{
+		"":                          "160 displaced, 112",
+		"-keep-builders":            "161 displaced, 120",
+		"-keep-builders -set-aside": "161 displaced, 119",
+		"-keep-builders -order 4":   "161 displaced, 120",
+	} {
+		got := plan(options + " -weeks 52")
+		if got.code != 0 || !strings.Contains(got.stdout, "Week 16: 27 mm of rain, "+want+" waiting for screws\n") {
+			t.Errorf("%q gave %+v", options, got)
+		}
+	}
+}
+
 func TestHelpNamesTheOptions(t *testing.T) {
 	if got := plan("-h"); got.code != 0 || got.stdout != "" || !strings.Contains(got.stderr, "-set-aside") {
 		t.Errorf("got %+v", got)
@@ -90,14 +104,14 @@ func TestAnOrderLooks0To520WeeksAhead(t *testing.T) {
 // scenario is what a command line asks for.
 type scenario struct {
 	houses, weeks int
-	setAside      bool
+	policy        roofs.Policy
 }
 
 // story is what the planner has to print for a scenario. It doesn't go through the command line.
 func (s scenario) story(t *testing.T) string {
 	var out strings.Builder
 	island := inventIsland(s.houses)
-	err := island.run(s.weeks, s.setAside, func(number int, week roofs.Week, report roofs.Report) error {
+	err := island.run(s.weeks, s.policy, func(number int, week roofs.Week, report roofs.Report) error {
 		return island.print(&out, number, week, report)
 	})
 	if err != nil {
@@ -113,8 +127,9 @@ func TestACommandLineIsObeyedInFullOrRefused(t *testing.T) {
 		"-houses=40":       func(s *scenario) { s.houses = 40 },
 		"-weeks 0":         func(s *scenario) { s.weeks = 0 },
 		"--weeks 3":        func(s *scenario) { s.weeks = 3 },
-		"-set-aside":       func(s *scenario) { s.setAside = true },
-		"-set-aside=false": func(s *scenario) { s.setAside = false },
+		"-set-aside":       func(s *scenario) { s.policy.SetAside = true },
+		"-set-aside=false": func(s *scenario) { s.policy.SetAside = false },
+		"-keep-builders":   func(s *scenario) { s.policy.KeepBuilders = true },
 		"false":            nil,
 		"52":               nil,
 		"-":                nil,

@@ -24,7 +24,9 @@ func command(args []string, stdout, stderr io.Writer) int {
 	houses, weeks := count(200), count(30)
 	flags.Var(&houses, "houses", "the `number` of damaged houses to invent")
 	flags.Var(&weeks, "weeks", "the `number` of weeks to run")
-	setAside := flags.Bool("set-aside", false, "keep materials and tarpaulins for households that wait")
+	var policy roofs.Policy
+	flags.BoolVar(&policy.SetAside, "set-aside", false, "keep materials and tarpaulins for households that wait")
+	flags.BoolVar(&policy.KeepBuilders, "keep-builders", false, "let builders finish the stage that they started")
 	var forecast *count // Nil unless an order is asked for.
 	flags.Func("order", "end with an order, for a forecast of this `number` of weeks", func(text string) error {
 		forecast = new(count)
@@ -51,7 +53,7 @@ func command(args []string, stdout, stderr io.Writer) int {
 			return island.order(stdout, recovery, int(weeks), int(*forecast))
 		})
 	}
-	err := island.run(int(weeks), *setAside, func(number int, week roofs.Week, report roofs.Report) error {
+	err := island.run(int(weeks), policy, func(number int, week roofs.Week, report roofs.Report) error {
 		return island.print(stdout, number, week, report)
 	}, after...)
 	if err != nil {
@@ -72,8 +74,8 @@ func (c *count) Set(text string) error {
 	return err
 }
 
-// run shows each week, and then passes the recovery to each of after.
-func (i island) run(weeks int, setAside bool, show func(int, roofs.Week, roofs.Report) error,
+// run shows each week, and then passes the recovery to each of after. It fills in the policy's scores.
+func (i island) run(weeks int, policy roofs.Policy, show func(int, roofs.Week, roofs.Report) error,
 	after ...func(*roofs.Recovery) error) error {
 	recovery, err := roofs.New(i.houses, tarpaulin)
 	if err != nil {
@@ -87,7 +89,8 @@ func (i island) run(weeks int, setAside bool, show func(int, roofs.Week, roofs.R
 			return err
 		}
 		week := i.week(number)
-		week.Policy = roofs.Policy{Scores: i.scores(statuses), SetAside: setAside}
+		week.Policy = policy
+		week.Policy.Scores = i.scores(statuses)
 		report, err := recovery.Advance(week)
 		if err != nil {
 			return err

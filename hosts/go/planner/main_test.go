@@ -50,7 +50,7 @@ func TestThePolicyReachesTheLibrary(t *testing.T) {
 		house := roofs.House{RuinMM: 900, Stages: stagesFor(2, false)}
 		island := island{houses: []roofs.House{house, house}, frail: []bool{false, true}}
 		var turns []roofs.Turn
-		err := island.run(1, setAside, func(_ int, _ roofs.Week, report roofs.Report) error {
+		err := island.run(1, roofs.Policy{SetAside: setAside}, func(_ int, _ roofs.Week, report roofs.Report) error {
 			turns = report.Turns
 			return nil
 		})
@@ -63,12 +63,34 @@ func TestThePolicyReachesTheLibrary(t *testing.T) {
 	}
 }
 
+func TestKeptBuildersLeaveNoStageHalfDone(t *testing.T) {
+	for keep, want := range map[bool]int{false: 8, true: 0} {
+		halfDone, left := map[int]bool{}, map[int]bool{}
+		policy := roofs.Policy{KeepBuilders: keep}
+		err := inventIsland(200).run(52, policy, func(_ int, _ roofs.Week, report roofs.Report) error {
+			for _, turn := range report.Turns {
+				if turn.Work != roofs.Waited {
+					halfDone[turn.House] = !turn.FinishesStage
+				} else if halfDone[turn.House] {
+					left[turn.House] = true
+				}
+			}
+			return nil
+		})
+		if err != nil || len(left) != want {
+			t.Errorf("with KeepBuilders %v, %d houses were left, with the error %v", keep, len(left), err)
+		}
+	}
+}
+
 // An auditor who has only the shipments and the reports can balance the books.
 func TestTheBooksBalanceOnALargeIsland(t *testing.T) {
-	for _, setAside := range []bool{false, true} {
+	for _, policy := range []roofs.Policy{
+		{}, {SetAside: true}, {KeepBuilders: true}, {SetAside: true, KeepBuilders: true},
+	} {
 		island := inventIsland(5000)
 		store, finished, displaced := roofs.Goods{}, make([]int, len(island.houses)), 0
-		err := island.run(104, setAside, func(number int, week roofs.Week, report roofs.Report) error {
+		err := island.run(104, policy, func(number int, week roofs.Week, report roofs.Report) error {
 			for item, quantity := range week.Shipments {
 				store[item] += quantity
 			}
