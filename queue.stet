@@ -52,6 +52,16 @@ pub spec fn at_work(turns: [Turn], repairs: [Repair], trade: Str) -> Int {
   )
 }
 
+// How many of these turns were for a stage of this trade that was under way as the week began.
+pub spec fn under_way(turns: [Turn], repairs: [Repair], trade: Str) -> Int {
+  turns.count(turn => repairs.get(turn.house) is some(repair) and repair.is_under_way(trade))
+}
+
+// How many builders of a trade are still owed to stages under way, after these turns.
+spec fn still_owed(opening: Depot, turns: [Turn], repairs: [Repair], trade: Str) -> Int {
+  max(count(opening.owed, trade) - under_way(turns, repairs, trade), 0)
+}
+
 // True if this is what is left of the opening depot after these turns.
 spec fn is_left(
   depot: Depot,
@@ -68,12 +78,13 @@ spec fn is_left(
   })
     and every trade: Text {
       count(depot.builders, trade)
-        == count(opening.builders, trade) - at_work(turns, repairs, trade)
+          == count(opening.builders, trade) - at_work(turns, repairs, trade)
+        and count(depot.owed, trade) == still_owed(opening, turns, repairs, trade)
     }
 }
 
 // True if a house went ahead exactly when the earlier turns had left all that it needed, and
-// otherwise its turn says exactly what was missing.
+// otherwise its turn says exactly what was missing. A builder who is owed can't start a stage.
 pub spec fn is_fair(
   turn: Turn,
   earlier: [Turn],
@@ -84,7 +95,8 @@ pub spec fn is_fair(
 ) -> Bool {
   repair = repairs.get(turn.house) else return false
   trade = repair.trade()
-  free_builders = count(opening.builders, trade) - at_work(earlier, repairs, trade)
+  owed = if repair.weeks_left == 0 { still_owed(opening, earlier, repairs, trade) } else { 0 }
+  free_builders = count(opening.builders, trade) - at_work(earlier, repairs, trade) - owed
   turn.work.is_explained(trade, free_builders) and every item: Text {
     free =
       count(opening.stock, item) - taken(earlier, item, tarpaulin) - kept(earlier, item, tarpaulin)

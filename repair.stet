@@ -116,6 +116,9 @@ pub spec fn Repair.trade(self) -> Str {
   if @house.stages.get(@stage) is some(stage) { stage.trade } else { "" }
 }
 
+// True if a stage of this trade has started, and isn't finished.
+pub spec fn Repair.is_under_way(self, trade: Str) -> Bool { @weeks_left > 0 and @trade() == trade }
+
 // How many of an item have to be on hand for work to go on.
 pub spec fn Repair.needs(self, item: Str) -> Int {
   stage = @house.stages.get(@stage) else return 0
@@ -177,7 +180,11 @@ pub fn Repair.take_turn(edit self, edit depot: Depot, sets_aside: Bool = false) 
     result.accounts_for(item, (old self).needs(item), count(old depot.stock, item), sets_aside)
   }
 
-  claim result.is_explained((old self).trade(), count(old depot.builders, (old self).trade()))
+  claim result.is_explained(
+    (old self).trade(),
+    count(old depot.builders, (old self).trade())
+      - if old @weeks_left == 0 { count(old depot.owed, (old self).trade()) } else { 0 },
+  )
   claim every item: Text {
     count(depot.stock, item)
         == count(old depot.stock, item) - result.taken(item) - result.kept(item)
@@ -188,6 +195,11 @@ pub fn Repair.take_turn(edit self, edit depot: Depot, sets_aside: Bool = false) 
     count(depot.builders, trade)
       == count(old depot.builders, trade)
         - Int(result is not :waited(_) and trade == (old self).trade())
+  }
+
+  claim every trade: Text {
+    count(depot.owed, trade)
+      == max(count(old depot.owed, trade) - Int((old self).is_under_way(trade)), 0)
   }
 
   stage = @house.stages[@stage]
@@ -242,7 +254,7 @@ pub fn Repair.cover(edit self, kind: Tarpaulin, edit depot: Depot, sets_aside: B
       and count(depot.set_aside, item) == count(old depot.set_aside, item) + kept
   }
 
-  claim identical(depot.builders, old depot.builders)
+  claim identical(depot.builders, old depot.builders) and identical(depot.owed, old depot.owed)
 
   if not @wants_cover(kind) { return Cover {} }
   on_hand = count(depot.stock, kind.item)

@@ -378,6 +378,15 @@ pub fn open_depot(stock: Goods, repairs: [Repair], week: Week) -> Depot {
     count(result.builders, trade) == goods.total(week.builders, trade)
   }
 
+  claim every trade: Text {
+    count(result.owed, trade)
+      == if week.policy.keeps_builders {
+        repairs.count(repair => repair.is_under_way(trade))
+      } else {
+        0
+      }
+  }
+
   claim result.set_aside.is_empty()
 
   var depot = Depot { stock, builders: Goods() }
