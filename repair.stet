@@ -41,6 +41,8 @@ pub spec fn Work.lacked(self, item: Str) -> Int {
   if self is :waited(lack) { count(lack.materials, item) } else { 0 }
 }
 
+pub spec fn Work.lacks_builder(self) -> Bool { self is :waited(lack) and lack.builder is not none }
+
 // True if each item that the work names really was taken, lacked or set aside.
 pub spec fn Work.has_no_zeros(self) -> Bool {
   match self {

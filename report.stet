@@ -16,6 +16,11 @@ pub spec fn Turn.kept(self, item: Str, tarpaulin_item: Str) -> Int {
   @work.kept(item) + if item == tarpaulin_item { @tarpaulins.set_aside } else { 0 }
 }
 
+// True if this turn was for a stage of this trade, given the repairs as the week began.
+pub spec fn Turn.is_for(self, trade: Str, repairs: [Repair]) -> Bool {
+  repairs.get(@house) is some(repair) and repair.trade() == trade
+}
+
 // True if the turn tells the truth about a repair's stages, and nothing else happened to them.
 pub spec fn Turn.describes(self, before: Repair, after: Repair) -> Bool {
   @stage == before.stage

@@ -1,6 +1,7 @@
 // Follows an island's damaged houses, week by week, as they are repaired. Houses and stages are
 // known by their positions in the lists that the planner gave, counting from 0.
 
+import ./builders
 import ./goods { Goods, Lot, count }
 import ./needs { TooLarge }
 import ./order { Line, Outlook }
@@ -241,6 +242,22 @@ export fn Recovery.advance(edit self, week: Week) -> Report fails WrongScoreCoun
     }
   }
 
+  // If builders are kept, the stages under way have the first call on them...
+  claim if succeeds and week.policy.keeps_builders {
+    every trade: Text {
+      builders.are_kept(result.turns, before, trade, goods.total(week.builders, trade))
+    }
+  }
+
+  // ...so no half-done stage stands idle for a new one, and no builder does while a house lacks
+  // one.
+  claim if succeeds and week.policy.keeps_builders {
+    every trade: Text {
+      builders.none_is_abandoned(result.turns, before, trade)
+        and builders.none_is_wasted(result.turns, before, trade, goods.total(week.builders, trade))
+    }
+  }
+
   // The rain meets the tarpaulins that the turn took, or else last week's, and they age by a week.
   claim if succeeds {
     every turn in result.turns {
@@ -323,6 +340,7 @@ export fn Recovery.advance(edit self, week: Week) -> Report fails WrongScoreCoun
   }
 
   var depot = open_depot(@stock, @repairs, week)
+  spec opening = depot
   turns = serve(
     edit @repairs,
     queue_for(@repairs, scores),
@@ -330,6 +348,24 @@ export fn Recovery.advance(edit self, week: Week) -> Report fails WrongScoreCoun
     @tarpaulin,
     edit depot,
   )
+  prove every trade: Text {
+    supplied = goods.total(week.builders, trade)
+    if week.policy.keeps_builders {
+      builders.are_kept(turns, before, trade, supplied)
+        and builders.none_is_abandoned(turns, before, trade)
+        and builders.none_is_wasted(turns, before, trade, supplied)
+    }
+  } by {
+    if week.policy.keeps_builders {
+      builders.each_is_counted_once(
+        turns,
+        before.map(repair => repair.is_under_way(trade)),
+        turn => before.get(turn.house) is some(repair) and repair.is_under_way(trade),
+      )
+      builders.owing_keeps_them(turns, opening, before, week.policy.sets_aside, @tarpaulin, trade)
+    }
+  }
+
   goods.add_all(edit depot.stock, depot.set_aside)
   @stock = goods.on_hand(depot.stock)
   prove every item: Text {

@@ -1,0 +1,108 @@
+// Who gets a builder in a week that keeps them, and why serving the turns in order brings that
+// about. Only claims use this module.
+
+import ./goods { count }
+import ./queue { at_work, is_fair, under_way }
+import ./repair { Depot, Repair }
+import ./report { Turn }
+import ./tarpaulin { Tarpaulin }
+
+// How many stages of a trade were started in these turns, given the repairs as the week began.
+spec fn started(turns: [Turn], repairs: [Repair], trade: Str) -> Int {
+  turns.count(turn => turn.work is :started(_) and turn.is_for(trade, repairs))
+}
+
+// True if a trade's builders went to its stages under way, in order of priority, and only those
+// that no such stage needs were free to start one.
+pub spec fn are_kept(turns: [Turn], repairs: [Repair], trade: Str, supplied: Int) -> Bool {
+  others = supplied - repairs.count(repair => repair.is_under_way(trade))
+  every at, turn in turns {
+    if turn.is_for(trade, repairs) {
+      if repairs[turn.house].weeks_left > 0 {
+        (turn.work is :continued) == (under_way(turns[..at], repairs, trade) < supplied)
+      } else {
+        turn.work.lacks_builder() == (started(turns[..at], repairs, trade) >= others)
+      }
+    }
+  }
+}
+
+// True if no half-done stage of this trade stood idle while another was started.
+pub spec fn none_is_abandoned(turns: [Turn], repairs: [Repair], trade: Str) -> Bool {
+  every idle in turns {
+    if idle.work is :waited(_)
+        and repairs.get(idle.house) is some(repair)
+        and repair.is_under_way(trade) {
+      every other in turns {
+        not (other.work is :started(_) and other.is_for(trade, repairs))
+      }
+    }
+  }
+}
+
+// True if a house was told that it lacked this trade only when all its builders worked.
+pub spec fn none_is_wasted(turns: [Turn], repairs: [Repair], trade: Str, supplied: Int) -> Bool {
+  every turn in turns {
+    if turn.work.lacks_builder() and turn.is_for(trade, repairs) {
+      at_work(turns, repairs, trade) == supplied
+    }
+  }
+}
+
+pub proof fn owing_keeps_them(
+  turns: [Turn],
+  opening: Depot,
+  repairs: [Repair],
+  sets_aside: Bool,
+  kind: Tarpaulin,
+  trade: Str,
+) {
+  spec supplied = count(opening.builders, trade)
+  spec owed = count(opening.owed, trade)
+
+  require owed == repairs.count(repair => repair.is_under_way(trade))
+  require under_way(turns, repairs, trade) <= owed
+  require every at, turn in turns {
+    is_fair(turn, turns[..at], opening, repairs, sets_aside, kind)
+  }
+
+  require every turn in turns {
+    turn.house < repairs.size and match turn.work {
+      :started(_) => repairs[turn.house].weeks_left == 0
+      :continued => repairs[turn.house].weeks_left > 0
+      :waited(_) => repairs[turn.house].weeks_left == 0
+        or every item: Text { turn.work.lacked(item) == 0 }
+    }
+  }
+
+  claim at_work(turns, repairs, trade)
+    == started(turns, repairs, trade) + min(under_way(turns, repairs, trade), supplied)
+  claim started(turns, repairs, trade) <= max(supplied - owed, 0)
+  claim are_kept(turns, repairs, trade, supplied)
+  claim none_is_abandoned(turns, repairs, trade)
+  claim if under_way(turns, repairs, trade) == owed {
+    none_is_wasted(turns, repairs, trade, supplied)
+  }
+
+  if turns.size > 0 {
+    owing_keeps_them(turns[..turns.size - 1], opening, repairs, sets_aside, kind, trade)
+  }
+}
+
+// If each marked house has exactly one turn, then as many turns are marked as houses.
+pub proof fn each_is_counted_once(turns: [Turn], marks: [Bool], is_marked: fn(Turn) -> Bool) {
+  require every i in 0..turns.size {
+    turns[i].house < marks.size and every j in 0..i { turns[j].house != turns[i].house }
+  }
+
+  require every turn in turns { is_marked(turn) == marks[turn.house] }
+  require every house, mark in marks {
+    not mark or any turn in turns { turn.house == house }
+  }
+
+  claim turns.count(is_marked) == marks.count(mark => mark)
+
+  if turns.last() is some(last) {
+    each_is_counted_once(turns[..turns.size - 1], marks.with_item_at(last.house, false), is_marked)
+  }
+}
