@@ -13,6 +13,7 @@ You need Stet, Go 1.24 or later and a C compiler.
     cd hosts/go
     go run ./planner                       # an invented island, week by week
     go run ./planner -set-aside -weeks 52  # the same island under another policy
+    go run ./planner -keep-builders        # or with builders who finish what they start
     go run ./planner -weeks 18 -order 4    # and then what to order for four more weeks
     go test ./...
 
@@ -62,6 +63,20 @@ the nth week after those, they let in `RainMM × n / (FailingWeeks + 1)`, rounde
 The bottleneck is the item that holds up the most homes. With `SetAside`, those are the homes whose
 turns lacked it. Without it, they are the waiting homes that what is stranded doesn't stretch to, so
 it shows a shortage even while the houses wait only for builders.
+
+## Keeping builders
+Ordinarily a builder leaves a half-done stage whenever a house with a higher score wants that trade.
+If your builders are hired by the job, set `KeepBuilders` in the policy, which is chosen afresh each
+week. The planner's `-keep-builders` sets it for every week, and works with its other options.
+- Each stage that is under way as the week begins keeps its builder, whatever its house's score, even
+  if it stood idle last week.
+- The trade's other builders go to the houses that can start a stage, in order of priority. A house
+  that finds none free waits, and its turn names the trade and any materials that it lacked.
+- A builder is kept for a stage, and not for a house. One who finishes a stage is free from the next week.
+- If a trade has fewer builders than stages under way, the highest scores among those get them. The
+  others wait, and no stage of that trade starts.
+
+Turns are still listed in order of priority, and materials and tarpaulins still go in that order.
 
 ## An order
 `Order` says what to buy, before or after any week, and changes nothing. Suppose that the two houses
@@ -135,9 +150,13 @@ roofs.stet, except that those about a job's size are in plan.stet.
   the shipments is exactly what the houses took plus what is reported as stranded.
 - No more builders of a trade work than were supplied.
 - Each unfinished house has one turn, in order of priority. It waits only if something is missing
-  after the turns ahead of it, and the report gives each missing item, how many, and the missing
-  builder. The passed-over list is exactly those who waited while someone behind was worked on, in
-  order. No item is listed with a quantity of 0.
+  after the turns ahead of it or, with `KeepBuilders`, the builders who are left are kept for stages
+  behind it. The report gives each missing item, how many, and the missing builder. The passed-over
+  list is exactly those who waited while someone behind was worked on, in order. No item is listed
+  with a quantity of 0.
+- With `KeepBuilders`, a trade's builders go to its stages under way, in order of priority, and only
+  the rest are free to start one. No half-done stage stands idle while another house starts a stage of
+  its trade, and a house lacks a builder only if all of that trade worked. Without it, none is kept.
 - An open house with no tarpaulins, or worn-out ones, gets all that it needs if that many are left
   after its work, and otherwise gets none and is told how many it lacked. No other house gets any.
 - With `SetAside`, a house that lacks cover keeps all the tarpaulins that are free, and no house
