@@ -62,7 +62,8 @@ the nth week after those, they let in `RainMM × n / (FailingWeeks + 1)`, rounde
 
 The bottleneck is the item that holds up the most homes. With `SetAside`, those are the homes whose
 turns lacked it. Without it, they are the waiting homes that what is stranded doesn't stretch to, so
-it shows a shortage even while the houses wait only for builders.
+it shows a shortage even while the houses wait only for builders. Only a stage's materials count, so
+a lack of cover never makes tarpaulins the bottleneck.
 
 ## Keeping builders
 Ordinarily a builder leaves a half-done stage whenever a house with a higher score wants that trade.
@@ -139,63 +140,75 @@ NOTES.md has the finer rules. A year of 100,000 houses takes the planner about 5
 and an order for them takes about half a second.
 
 ## What's proved
-These hold for every week that the library completes. The claims are on the exports in
-roofs.stet, except that those about a job's size are in plan.stet.
+The proofs cover the library itself, from what it is handed to what it hands back. They don't cover
+the Go code that you call, or the generated C between the two. They rely on Stet's standard library,
+and assume that its sort compares only the items that it's given.
+
+These hold for every week that the library completes. The claims are in roofs.stet, except that those
+about a job's size are in plan.stet.
+
+**Repairs**
 - A recovery starts with the houses and tarpaulins that it was given, an empty store, no work done
   and no water in. A house with no roof stage starts with no tarpaulins up.
 - A stage starts only when the earlier ones are finished, and takes all of its materials. It finishes
-  only when all its weeks have been worked. Both include exactly what rain has added, and more rain
-  never makes a job smaller. A finished house never changes.
+  only when all its weeks have been worked. A finished house never changes.
+- Rain adds exactly its share of a stage's extra materials and weeks, and never makes a job smaller.
+- The displaced are exactly the households with an unfinished stage that isn't livable, in order.
+- Each field of `Statuses` is true of its house, and only an open house shows tarpaulins.
+
+**Materials and builders**
 - No item, tarpaulins included, goes to two houses or is set aside for two. Last week's store plus
   the shipments is exactly what the houses took plus what is reported as stranded.
 - No more builders of a trade work than were supplied.
-- Each unfinished house has one turn, in order of priority. It waits only if something is missing
-  after the turns ahead of it or, with `KeepBuilders`, the builders who are left are kept for stages
-  behind it. The report gives each missing item, how many, and the missing builder. The passed-over
-  list is exactly those who waited while someone behind was worked on, in order. No item is listed
-  with a quantity of 0.
-- With `KeepBuilders`, a trade's builders go to its stages under way, in order of priority, and only
-  the rest are free to start one. No half-done stage stands idle while another house starts a stage of
-  its trade, and a house lacks a builder only if all of that trade worked. Without it, none is kept.
+- Each unfinished house has one turn, in order of priority. It waits only if, when its turn comes,
+  a material is short or no builder is free for it. Its turn says exactly what was missing.
+- The passed-over list is exactly those who waited while someone behind was worked on, in order.
+- A report lists no item with a quantity of 0.
+- With `KeepBuilders`, a trade's builders go first to its stages under way, in order of priority, and
+  only the rest are free to start one. Without it, no builder is kept.
+- So with it, no half-done stage stands idle while another house starts a stage of its trade, and a
+  house lacks a builder only if every builder of that trade worked. If builders are too few, a
+  half-done stage can still lose its builder to another half-done stage.
+
+**Tarpaulins and rain**
 - An open house with no tarpaulins, or worn-out ones, gets all that it needs if that many are left
-  after its work, and otherwise gets none and is told how many it lacked. No other house gets any.
+  after its work. Otherwise it gets none, and is told how many it lacked. No other house gets cover.
 - With `SetAside`, a house that lacks cover keeps all the tarpaulins that are free, and no house
-  behind it takes one, for cover or for a stage. Without it, none are kept. The list of those passed
-  over for cover is exactly those who lacked it while someone behind took some for cover, in order.
+  behind it takes one, for cover or for a stage. Without it, none are kept.
+- Those listed as passed over for cover are exactly those who lacked it while someone behind got it,
+  in order.
 - Tarpaulins are new in the week that a turn takes them, age by one week each week, and are gone
   once the roof is finished.
-- The rain that gets into an open house is exactly what the formula above gives for that age, or all
-  of it if there are no tarpaulins. None gets in under a finished roof or sound tarpaulins.
-- The displaced are exactly the households with an unfinished stage that can't be lived with, in order.
-- Counting as NOTES.md says, no item holds up more homes than the bottleneck, whose count is right,
-  and a tie goes to the first name. There is none only if no item holds up a home. A home whose turn
-  lacked an item is always counted for it.
-- If there is no bottleneck, what is stranded covers the stages that all the waiting houses wait to
-  start, at their size before the week's rain. Without `SetAside`, there really is too little of the
-  blamed item for them.
-- Each field of `Statuses` is true of its house, and only an open house shows tarpaulins.
-- A week that passes Go's checks is refused only for the wrong number of scores. Then nothing changes,
-  and the error gives the true numbers of houses and scores.
+- The rain that gets into an open house is exactly what the formula above gives, or all of it if
+  there are no tarpaulins. None gets in under a finished roof or sound tarpaulins.
 
-These hold for every order. The first two are in proved.stet, where a real order is followed by any
-number of real weeks.
-- If no week's rain is worse than forecast, then once `Buy` and `Coming` have all arrived, no turn
+**The bottleneck**, which counts only the stages' materials, and never a lack of cover
+- No item holds up more homes than the bottleneck, counting as NOTES.md says. Its number of homes is
+  right, and a tie goes to the first name. There is none only if no item holds up a home.
+- A home whose stage lacked a material is always counted for that material.
+- If there is no bottleneck, the store has enough for every waiting house's next stage at once, at
+  its size before the week's rain.
+- Without `SetAside`, the store really has too little of the blamed item for those stages.
+
+These hold for every order. The first two are claimed in proved.stet, and the rest in roofs.stet.
+- If no week's rain is worse than forecast, then once all of `Buy` and `Coming` have arrived, no turn
   lacks a material or cover, up to and including the week after the forecast. With `Covered`, they
-  have to arrive in the very next week.
-- If some of an item is spare, no turn ever lacks that item, and that much of it is never taken or set
-  aside, whatever the rain, builders and policy.
+  have to arrive in the very next week. Nothing is promised if you buy only what is `Urgent`, since
+  a livable stage ahead in the queue may take it.
+- If some of an item is spare, no turn ever lacks that item, and the spare amount is never taken or
+  set aside, whatever the rain, builders and policy. The library can't be told that you gave it away,
+  so later orders still count it as in store and spare.
 - Each number is exactly as described above. The items with a line are exactly those that are needed,
   in store or coming, once each and in the order described.
-- An order that passes Go's checks is refused only for the wrong number of scores, or because an item's
-  needs add up to more than 2^63 - 1. It only reads the recovery, which the compiler enforces.
+- Asking for an order changes nothing, which the compiler enforces.
 
-It's also proved that each of the library's four calls ends, given enough memory. One whose arguments
-are in range can't panic, except in `goods.add` and `Repair.weather`, which add to counts. An order
-doesn't use either to add up the houses' needs.
-
-The proofs stop where the library meets C. They cover what it is handed and what it hands back, and
-not the Go code on either side or the generated C between. They take std's word that its sort
-compares only the items that it's given.
+These hold for any call whose arguments pass Go's checks.
+- A week is refused only for the wrong number of scores. Then nothing changes, and the error gives the
+  true numbers of houses and scores.
+- An order is refused only for the wrong number of scores, or because an item's needs add up to more
+  than 2^63 - 1.
+- Each of the library's four calls ends, given enough memory. It can panic only in two functions that
+  add to counts, `goods.add` and `Repair.weather`, whose limit is given below.
 
 ## What's only tested
 - All of the Go code: its copying of each field in and out, both ends of each range, its checks of
