@@ -39,3 +39,59 @@ Each of these follows the rules as they are written. The worst comes first.
 5. **A shortage of cover is never the bottleneck.** A bare house that has its screws and no roofer
    lacks 2 tarpaulins, and is ruined by that week's rain. `Bottleneck` is nil and nobody is passed over
    for cover, so only its turn, or an order, shows the shortage. An earlier ticket chose this.
+
+## 2027-01-09, at e397cf6
+**No bug found.** This review looked where the one above didn't, mostly at the boundary between Go
+and C. It adds gaps 6 to 13 for the owner to decide.
+
+### What was tried
+All of it ran from Go against the released library, with a caller that isn't committed.
+- Each call at 1,500 depths of a goroutine's stack, with empty and full answers, and one recovery
+  passed through 20,000 short-lived threads. These also ran with `-race`, `-asan`, `cgocheck2`, no
+  optimizing, static and PIE linking, the profiler on and 128 KB stacks. In each of 1,000 fresh
+  processes, 16 goroutines made the first calls at once.
+- Every Unicode character in a name, at eight offsets. All came back exactly, and in byte order.
+- Stores drawn from 1 to over 60,000 items, which ran out and came back, against a ledger. 200,000
+  long names that differ only at the end or in the middle took about a second a call.
+- 30,000 islands with no cover, whose forecast came true. `Buy` finished every house with nothing
+  left over, and one fewer of any item never did.
+- 10,000 islands with their houses shuffled and sent through JSON, their scores stretched, and their
+  arguments overwritten after `New`. The reports and orders were the same.
+- Memory running out at each allocation of each call. Inside the library, it always gave `ErrClosed`.
+- 400 weeks of changing reports, and 100 large recoveries in turn. Memory levelled off. After `Close`,
+  glibc keeps some for each thread's arena: 21 threads that each ran 100,000 houses held 1.3 GB, or
+  100 MB with `MALLOC_ARENA_MAX=1`.
+
+### For the owner to decide
+None of these breaks a written rule. The worst comes first. Each house has a `RuinMM` of 100, and
+tarpaulins are sound for 12 weeks and fail for 8.
+
+6. **`SetAside` doesn't protect a house's later stages.** House 0 has a carpenter's week and then a
+   roof of 100 screws. House 1, behind it, has only that roof. 100 screws arrive, with a builder of
+   each trade. House 1 takes them and goes home, and from week 2 house 0 lacks all 100. It is never
+   listed as passed over. Should a house keep materials for all the stages before its return?
+7. **`SetAside` can keep a house's tarpaulins from its own cover.** A bare house takes 2, and its roof
+   needs 2 as a material, and screws. 2 tarpaulins arrive, with no screws, and 100 mm falls. Both stay
+   in the store for a stage that can't start, and the house is ruined. Without `SetAside` it stays
+   dry. An earlier ticket put the stage first. Should cover come first when the stage has to wait?
+8. **A name spelled two ways is both bought and called spare.** A roof needs 20 `tôles`, and 20 arrive
+   with the accent as a separate character (U+0302). The order has two lines that look alike, one with
+   `Buy` 20 and one with `Spare` 20. Only types.go says that names have to match exactly. Should a
+   report point out a shipped item that no house names?
+9. **A house can be ruined under leaking tarpaulins beside a full store.** Its 2 are 19 weeks old, 50
+   are in store, and 120 mm falls. 106 mm gets in, and its turn lacks no cover. An earlier ticket
+   chose to replace them only once they are worn out.
+10. **Buying a whole order may not finish a repair.** A bare house has a roof of 3 weeks, and then a
+    floor of 10 plywood with 50 extra. For a forecast of one week of 20 mm, the order has 20 plywood.
+    It arrives at once, builders are free, and 20 mm falls every week. In week 4 the floor lacks 10.
+    README.md's promise ends with the week after the forecast, but nothing says that a forecast is
+    too short for the roofs to go on.
+11. **The bottleneck can send nobody home.** One displaced household lacks screws, and two that are at
+    home lack gutters. The report blames gutters. An earlier ticket chose this.
+12. **Running out of memory while Go copies the arguments is a panic.** With `calloc` made to fail,
+    `New`, `Advance` and `Order` panic with `unsafe.Slice: ptr is nil and len is not zero`, and an
+    existing recovery stays open. README.md promises `ErrClosed` only inside the library. Should this
+    be an error too?
+13. **README.md's build has two snags.** In a folder named `roofs (2)`, Go refuses it with `malformed
+    #cgo argument`, though spaces and accents work. And test/hosts.sh, which `stet test --scripts`
+    runs, replaces the released library with an unproved build, so release again before shipping.
