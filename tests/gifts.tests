@@ -1,0 +1,58 @@
+// Giving away what an order calls spare.
+
+import /order { Line, Outlook }
+import /plan { House, Stage }
+import /roofs { NotSpare, Policy, Recovery, Week }
+import /samples { goods_of, lots, screwing_down, tarps }
+
+fn week_of(shipments: [(Str, u32)] = [], roofers: u32 = 0) -> Week {
+  Week {
+    shipments: lots(shipments),
+    builders: lots([("roofer", roofers)]),
+    policy: Policy { scores: [0] },
+  }
+}
+
+fn order_of(recovery: Recovery) -> List<Line> { recovery.order(Outlook { scores: [0] }) }
+
+fn one_job() -> Recovery {
+  job = Stage { ..screwing_down(), is_roof: false }
+  Recovery.new([House { stages: [job], ruin_mm: 100 }], tarps())
+}
+
+test "what was given away isn't called spare again" {
+  var recovery = one_job()
+  _ = recovery.advance(week_of([("screws", 150)]))
+  expect recovery.give_away(lots([("screws", 51)])) fails NotSpare { item: "screws", spare: 50 }
+  recovery.give_away(lots([("screws", 50)]))
+  expect order_of(recovery) == [Line { item: "screws", for_return: 100, in_store: 100 }]
+  expect recovery.give_away(lots([("screws", 1)])) fails NotSpare { item: "screws", spare: 0 }
+
+  second = recovery.advance(week_of(roofers: 1))
+  expect second.turns[0].work is :started(_) and second.stranded.is_empty()
+}
+
+test "a gift with too much of any item is refused whole, and names the first" {
+  roof = Stage { ..screwing_down(), extra_materials: lots([("screws", 30)]) }
+  var recovery = Recovery.new([House { stages: [roof], ruin_mm: 100, tarpaulins: 2 }], tarps())
+  _ = recovery.advance(week_of([("screws", 150), ("tarps", 5), ("paint", 7)]))
+  before = order_of(recovery)
+  too_much = lots([("tarps", 1), ("paint", 7), ("screws", 21)])
+  expect recovery.give_away(too_much) fails NotSpare { item: "screws", spare: 20 }
+  expect order_of(recovery) == before
+
+  recovery.give_away(lots([("paint", 7), ("screws", 20), ("tarps", 0)]))
+  expect order_of(recovery).map(line => line.item) == ["screws", "tarps"]
+  expect recovery.advance(week_of()).stranded == goods_of([("screws", 130), ("tarps", 3)])
+}
+
+test "before the first week, only nothing can be given away" {
+  var recovery = one_job()
+  recovery.give_away([])
+  recovery.give_away(lots([("paint", 0)]))
+  expect recovery.stock.is_empty()
+  expect recovery.give_away(lots([("é", 1), ("a", 1), ("Z", 1), ("A", 0)])) fails NotSpare {
+    item: "Z",
+    spare: 0,
+  }
+}
