@@ -1,9 +1,12 @@
 // Giving away what an order calls spare.
 
+import /goods { Goods, Lot, count }
 import /order { Line, Outlook }
 import /plan { House, Stage }
+import /report { Report }
 import /roofs { NotSpare, Policy, Recovery, Week }
 import /samples { goods_of, lots, screwing_down, tarps }
+import ./model { Few, SmallHouse, SmallTarp, SmallWeek }
 
 fn week_of(shipments: [(Str, u32)] = [], roofers: u32 = 0) -> Week {
   Week {
@@ -54,5 +57,40 @@ test "before the first week, only nothing can be given away" {
   expect recovery.give_away(lots([("é", 1), ("a", 1), ("Z", 1), ("A", 0)])) fails NotSpare {
     item: "Z",
     spare: 0,
+  }
+}
+
+test "giving away changes no later turn, and the books still balance" (
+  houses: List<SmallHouse>,
+  tarp: SmallTarp,
+  steps: List<(SmallWeek, Few)>,
+) {
+  var keeper = Recovery.new(houses.map(house => house.real()), tarp.real())
+  var giver = copy keeper, books = Goods()
+  for (small_week, thirds) in steps + steps {
+    week = small_week.real(houses.size)
+    outcome = giver.advance(week)
+    expect Report { ..outcome, stranded: Goods() }
+      == Report { ..keeper.advance(week), stranded: Goods() }
+    expect giver.statuses() == keeper.statuses()
+
+    goods.add_lots(edit books, week.shipments)
+    for turn in outcome.turns {
+      if turn.work is :started(materials) { goods.remove(edit books, materials) }
+      books["tarps"] = count(books, "tarps") - turn.tarpaulins.taken
+    }
+
+    expect outcome.stranded == goods.on_hand(books)
+
+    // The office believes each order, and asks again straight away.
+    outlook = Outlook { scores: week.policy.scores }
+    for _ in 0..2 {
+      for line in giver.order(outlook) {
+        expect line.in_store == count(books, line.item)
+        quantity = line.spare * thirds / 3
+        giver.give_away([Lot { item: line.item, quantity: u32(quantity) }])
+        books[line.item] = line.in_store - quantity
+      }
+    }
   }
 }

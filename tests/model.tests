@@ -1,11 +1,11 @@
-// Compares the library with a slow, plain model of README.md's week and order, which calls none of
+// Compares the library with a slow, plain model of README.md's week, order and gift, which calls none of
 // its code. There are few names and small numbers, so that houses often compete.
 
 import /goods { Goods, Lot }
 import /order { Line, Outlook }
 import /plan { House, Stage }
 import /report { Report }
-import /roofs { Policy, Recovery, Status, Week }
+import /roofs { NotSpare, Policy, Recovery, Status, Week }
 import /tarpaulin { Tarpaulin }
 
 // In byte order. A stage may use tarps as a material.
@@ -385,5 +385,31 @@ test "an order agrees with the model, before and after each week" (
   for week in weeks {
     expect story(recovery.advance(week.real(houses.size))) == island.live(week)
     expect recovery.order(outlook.real(houses.size)) == island.order(outlook)
+  }
+}
+
+test "a gift agrees with the model, before and after each week" (
+  houses: List<SmallHouse>,
+  tarp: SmallTarp,
+  steps: List<([Few; 3], [Few; 3], SmallWeek)>,
+  outlook: SmallOutlook,
+) {
+  var recovery = Recovery.new(houses.map(house => house.real()), tarp.real())
+  var island = Island.new(houses, tarp)
+  for (first, second, week) in steps + steps {
+    gift = lots_of(first).reversed() + lots_of(second)
+    given = List.filled_by(3, i => Int(first[i]) + second[i])
+    if Item.all.first_where(item => given[Int(item)] > island.spare(Int(item))) is some(refused) {
+      expect recovery.give_away(gift) fails NotSpare {
+        item: refused.name,
+        spare: island.spare(Int(refused)),
+      }
+    } else {
+      recovery.give_away(gift)
+      for i in 0..3 { island.store[i] -= given[i] }
+    }
+
+    expect recovery.order(outlook.real(houses.size)) == island.order(outlook)
+    expect story(recovery.advance(week.real(houses.size))) == island.live(week)
   }
 }
