@@ -7,8 +7,8 @@
 
 ## Rules that must always hold
 1. Work on my house never starts before the earlier stages are finished, or without every material.
-2. Nothing is promised both to me and to a neighbour, and nothing that was shipped goes missing. That
-   goes for tarpaulins too, whether they are given or kept.
+2. Nothing is promised both to me and to a neighbour, and nothing that was shipped goes missing: it has
+   been taken, is in store or was given away. That goes for tarpaulins too, whether they are taken or kept.
 3. If I am passed over, the report says what my repair lacked, and it really was lacking.
 4. No builder is sent to two houses in one week.
 5. Rain never harms a house that is covered, by a finished roof or by sound tarpaulins, and never
@@ -26,6 +26,7 @@
     recovery, as in any call.
 12. With `KeepBuilders`, my half-done stage never stands idle while another house starts a stage of
     the same trade.
+13. Giving away changes no later turn, and a gift that is refused changes nothing.
 
 ## Other rules
 - A house gets at most one builder and one stage in a week, so its next stage starts the week after.

@@ -11,6 +11,7 @@ import ./queue {
 }
 import ./repair { Depot, Repair }
 import ./report { Report }
+import ./spare
 import ./tarpaulin { Tarpaulin }
 
 pub data Policy {
@@ -36,6 +37,9 @@ pub data Week {
 }
 
 pub data WrongScoreCount { houses: Size, scores: Size }
+
+// A gift had more of this item than is spare.
+pub data NotSpare { item: Text, spare: Size }
 
 // Where a house stands between two weeks.
 pub data Status {
@@ -145,6 +149,49 @@ export fn Recovery.order(self, outlook: Outlook) -> List<Line> fails WrongScoreC
   }
 
   order.lines(@repairs, @tarpaulin, @stock, outlook)
+}
+
+// Takes spare goods out of the store. A gift that is refused changes nothing.
+export fn Recovery.give_away(edit self, gift: [Lot]) fails NotSpare {
+  spec before = old self
+
+  // Here goods.add only adds up the gift's lots, and makes up one stage's bill.
+  claim never panics except [goods.add]
+  claim terminates
+
+  claim succeeds == every item: Text { goods.total(gift, item) <= before.spare_of(item) }
+  claim if fails { identical(self, before) }
+  claim if fails NotSpare(first) {
+    first.spare == before.spare_of(first.item) < goods.total(gift, first.item)
+      and every item: Text {
+        first.item <= item or goods.total(gift, item) <= before.spare_of(item)
+      }
+  }
+
+  claim identical(@repairs, before.repairs) and identical(@tarpaulin, before.tarpaulin)
+
+  // What was given is gone from the store, and is never called spare again.
+  claim if succeeds {
+    every item: Text {
+      count(@stock, item) == count(before.stock, item) - goods.total(gift, item)
+        and @spare_of(item) == before.spare_of(item) - goods.total(gift, item)
+    }
+  }
+
+  var given = Goods()
+  goods.add_lots(edit given, gift)
+  spares = spare.spare(@stock, @repairs, @tarpaulin)
+  if goods.shortfall(spares, given).keys().min() is some(item) {
+    fail NotSpare { item, spare: count(spares, item) }
+  }
+
+  goods.remove(edit @stock, given)
+  @stock = goods.on_hand(@stock)
+}
+
+// What an order would call spare.
+pub spec fn Recovery.spare_of(self, item: Str) -> Int {
+  spare.unneeded(count(@stock, item), @repairs, @tarpaulin, item)
 }
 
 // Runs one week. A week that is refused changes nothing.

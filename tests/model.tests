@@ -1,5 +1,5 @@
-// Compares the library with a slow, plain model of README.md's week, order and gift, which calls none of
-// its code. There are few names and small numbers, so that houses often compete.
+// Compares the library with a slow, plain model of README.md's week, order and gift, which calls
+// none of its code. There are few names and small numbers, so that houses often compete.
 
 import /goods { Goods, Lot }
 import /order { Line, Outlook }
