@@ -4,7 +4,7 @@ A library, called from Go, that follows an island's damaged houses as tarpaulins
 the damage and shipments bring only some of what each repair needs. Your planner supplies the houses,
 and each week's shipments, builders, rain and priorities. It gets back the households still
 displaced, the stranded supplies and the missing item that holds up the most homes. At any
-point, it can also ask what to order.
+point, it can also ask what to order, and give away what is spare.
 
 ## Build it and try it
 You need Stet, Go 1.24 or later and a C compiler.
@@ -136,6 +136,18 @@ with the office's scores and without `Covered`. `-weeks 18 -order 4` ends with:
 `Coming` may hold up to 4,294,967,295 of an item, and an order with more is refused. The planner's
 `-order 520` passes that limit only on an island of more than about 460,000 houses.
 
+## Giving away
+`GiveAway` records that spare goods have left the store, before or after any week:
+
+```go
+err := recovery.GiveAway(roofs.Goods{"sheets": 20})
+```
+
+- The goods leave at once, so later orders and reports count only what is left.
+- No quantity may be more than that item's `Spare`. Otherwise the whole gift is refused and nothing
+  changes. The error names the first such item in byte order, and how much of it is spare.
+- Names and quantities are checked as a shipment's are. A quantity of 0 does nothing.
+
 NOTES.md has the finer rules. A year of 100,000 houses takes the planner about 5 seconds and 750 MB,
 and an order for them takes about half a second.
 
@@ -196,8 +208,7 @@ These hold for every order. The first two are claimed in proved.stet, and the re
   have to arrive in the very next week. Nothing is promised if you buy only what is `Urgent`, since
   a livable stage ahead in the queue may take it.
 - If some of an item is spare, no turn ever lacks that item, and the spare amount is never taken or
-  set aside, whatever the rain, builders and policy. The library can't be told that you gave it away,
-  so later orders still count it as in store and spare.
+  set aside, whatever the rain, builders and policy.
 - Each number is exactly as described above. The items with a line are exactly those that are needed,
   in store or coming, once each and in the order described.
 - Asking for an order changes nothing, which the compiler enforces.

@@ -4,6 +4,7 @@ import (
 	"errors"
 	"slices"
 	"strconv"
+	"strings"
 	"testing"
 
 	"recovery/internal/cmemory"
@@ -36,6 +37,8 @@ func order(recovery *Recovery) error {
 	return err
 }
 
+func giveAway(recovery *Recovery) error { return recovery.GiveAway(Goods{"screws": 0}) }
+
 func TestACallThatStopsClosesItsRecoveryAlone(t *testing.T) {
 	for _, call := range []func(*Recovery) error{advance, statuses, order} {
 		recovery, other := start(t, stuckHouses...), start(t, stuckHouses...)
@@ -47,6 +50,7 @@ func TestACallThatStopsClosesItsRecoveryAlone(t *testing.T) {
 		expect(t, advance(recovery), ErrClosed)
 		expect(t, statuses(recovery), ErrClosed)
 		expect(t, order(recovery), ErrClosed)
+		expect(t, giveAway(recovery), ErrClosed)
 		expect(t, advance(other), nil)
 	}
 }
@@ -83,6 +87,19 @@ func TestTheLibrarysHeapDoesNotGrowWithTheOrders(t *testing.T) {
 	sizeAfter := func(orders int) int {
 		for range orders {
 			must(recovery.Order(Outlook{Coming: coming}))
+		}
+		return int(recovery.heap.size)
+	}
+	settled := sizeAfter(3)
+	expect(t, sizeAfter(50), settled)
+}
+
+// The name is long, so that a refusal that wasn't freed would soon outgrow the heap.
+func TestTheLibrarysHeapDoesNotGrowWithRefusedGifts(t *testing.T) {
+	recovery, gift := start(t), Goods{strings.Repeat("nails", 10_000): 1}
+	sizeAfter := func(gifts int) int {
+		for range gifts {
+			expectRefusal(t, recovery.GiveAway(gift), "with 0 spare")
 		}
 		return int(recovery.heap.size)
 	}

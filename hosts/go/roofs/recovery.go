@@ -140,6 +140,31 @@ func (r *Recovery) refusal(why *C.roofs_TooLargeOrWrongScoreCount) error {
 	return errors.Join(err, r.call(func() C.roofs_TryStatus { return C.roofs_try_drop_TooLarge(r.heap, large) }))
 }
 
+// GiveAway takes goods out of the store at once. No quantity may be more than an order's Spare for
+// that item. Otherwise nothing changes, and the error names the first such item in byte order.
+func (r *Recovery) GiveAway(goods Goods) error {
+	var in encoder
+	defer in.free()
+	lots := in.lots("a gift", goods)
+	if in.err != nil {
+		return fmt.Errorf("roofs: %w", in.err)
+	}
+
+	r.mutex.Lock()
+	defer r.mutex.Unlock()
+	var result C.roofs_NothingOrNotSpare
+	err := r.call(func() C.roofs_TryStatus {
+		return C.roofs_try_Recovery_give_away(r.heap, r.state, C.roofs_LotSlice{data: lots.data, size: lots.size}, &result)
+	})
+	if err != nil || result.kind == C.roofs_NothingOrNotSpare_ok {
+		return err
+	}
+
+	first := (*C.roofs_NotSpare)(unsafe.Pointer(&result.anon0))
+	err = fmt.Errorf("roofs: can't give away that much of %s, with %d spare", decodeText(first.item), first.spare)
+	return errors.Join(err, r.call(func() C.roofs_TryStatus { return C.roofs_try_drop_NotSpare(r.heap, first) }))
+}
+
 // Close frees the recovery. It may be called more than once, and earlier reports stay valid.
 func (r *Recovery) Close() {
 	r.mutex.Lock()

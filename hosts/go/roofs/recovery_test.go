@@ -330,7 +330,7 @@ func TestGoroutinesShareARecovery(t *testing.T) {
 func TestARecoveryMayBeClosedWhileItIsInUse(t *testing.T) {
 	recovery := start(t, stuckHouses...)
 	var running, finished sync.WaitGroup
-	for _, call := range slices.Repeat([]func(*Recovery) error{advance, statuses, order}, 4) {
+	for _, call := range slices.Repeat([]func(*Recovery) error{advance, statuses, order, giveAway}, 4) {
 		running.Add(1)
 		finished.Add(1)
 		go func() {

@@ -159,5 +159,5 @@ type Line struct {
 	// ForCover together. This is how many have a share that is more than is left.
 	Homes int
 
-	Spare int // How much of InStore no house could ever need, whatever the outlook.
+	Spare int // How much of InStore no house could ever need, whatever the outlook. GiveAway takes it.
 }
