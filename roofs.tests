@@ -335,6 +335,44 @@ test "a house's own stage takes or sets aside tarpaulins before its cover does" 
     }
 }
 
+// It takes 2 tarpaulins for cover, and its roof needs 2 more.
+fn lined_house() -> Recovery {
+  roof = Stage { ..sheeting(), materials: lots([("screws", 100), ("tarps", 2)]), weeks: 2 }
+  recovery_of([House { stages: [roof], ruin_mm: 100, tarpaulins: 2 }])
+}
+
+test "a stage that waits sets aside only the tarpaulins that its house's cover leaves" {
+  (arrive, lacked, kept, cover, water_mm) = each(
+    (2, 0, 0, Cover { taken: 2 }, 0),
+    (3, 0, 1, Cover { taken: 2 }, 0),
+    (1, 1, 0, Cover { lacked: 1, set_aside: 1 }, 100),
+  )
+
+  var recovery = lined_house()
+  week = even_week(1, [("tarps", u32(arrive))], roofers: 1, sets_aside: true, rain_mm: 100)
+  turn = recovery.advance(week).turns[0]
+  expect turn.tarpaulins == cover and recovery.statuses()[0].water_mm == water_mm
+  expect turn.work == :waited(Lack {
+    materials: goods.on_hand(goods_of([("screws", 100), ("tarps", lacked)])),
+    builder: none,
+    set_aside: goods.on_hand(goods_of([("tarps", kept)])),
+  })
+}
+
+test "a stage takes its house's only tarpaulins if it starts, and not if it lacks a builder" {
+  shipments: List<(Str, u32)> = [("screws", 100), ("tarps", 2)]
+  week = even_week(1, shipments, roofers: 1, sets_aside: true, rain_mm: 100)
+  var busy = lined_house(), idle = lined_house()
+  started = busy.advance(week).turns[0]
+  expect started.work == :started(goods_of([("screws", 100), ("tarps", 2)]))
+  expect started.tarpaulins == Cover { lacked: 2 }
+
+  waited = idle.advance(Week { ..week, builders: [] }).turns[0]
+  screws = goods_of([("screws", 100)])
+  expect waited.work == :waited(Lack { materials: Goods(), builder: "roofer", set_aside: screws })
+  expect waited.tarpaulins == Cover { taken: 2 } and idle.statuses()[0].water_mm == 0
+}
+
 test "the store holds 2^56 of an item, and one more stops the call" {
   var full = Recovery { ..recovery_of([]), stock: goods_of([("nails", (1 << 56) - 1)]) }
   week = week_with([("nails", 1)], [])
