@@ -264,6 +264,13 @@ export fn Recovery.advance(edit self, week: Week) -> Report fails WrongScoreCoun
   // If things are set aside, no tarpaulin goes to a house behind one that lacked cover.
   claim if succeeds and week.policy.sets_aside { is_covered_in_order(result.turns, @tarpaulin) }
 
+  // What is set aside for a house's own stage never keeps it from cover.
+  claim if succeeds {
+    every turn in result.turns {
+      turn.tarpaulins.lacked == 0 or turn.work.kept(@tarpaulin.item) == 0
+    }
+  }
+
   // No tarpaulin is wasted on a house that would have stayed dry without it.
   claim if succeeds {
     every turn in result.turns {

@@ -167,6 +167,10 @@ fn Home.status(self) -> Status {
 fn SmallTarp.parts(self) -> Int { Int(@failing_weeks) + 1 }
 fn SmallTarp.torn(self, age: Int) -> Int { (age + 1 - @sound_weeks).clamp(0, @parts()) }
 
+fn Home.is_due_tarps(self, tarp: SmallTarp) -> Bool {
+  @todo.any(stage => stage.is_roof) and tarp.torn(@age) == tarp.parts() and @tarps > 0
+}
+
 fn Island.live(edit self, week: SmallWeek) -> List<Text> {
   for i in 0..3 { @store[i] += 2 * Int(week.shipped[i]) }
   var lines = List<Text>(), kept = [0, 0, 0], held_up = [0, 0, 0], busy = [0, 0]
@@ -220,7 +224,10 @@ fn Island.live(edit self, week: SmallWeek) -> List<Text> {
           home.done += 1
         }
       } else {
-        keeps = List.filled_by(3, i => if week.sets_aside { need[i] - lack[i] } else { 0 })
+        // It gets only the tarps that its own cover will leave.
+        var free = List.filled_by(3, i => @store[i] - kept[i])
+        if home.is_due_tarps(@tarp) { free[2] = max(free[2] - home.tarps, 0) }
+        keeps = List.filled_by(3, i => if week.sets_aside { min(need[i], free[i]) } else { 0 })
         for i in 0..3 { kept[i] += keeps[i] }
         builder = if has_builder { "nobody" } else { stage.trade.name }
         lines.push("{house} lacks {lack} and {builder}, keeps {keeps}")
@@ -228,8 +235,7 @@ fn Island.live(edit self, week: SmallWeek) -> List<Text> {
         unmet_needs.push(need)
       }
 
-      is_bare = @tarp.torn(home.age) == @tarp.parts()
-      if home.todo.any(later => later.is_roof) and is_bare and home.tarps > 0 {
+      if home.is_due_tarps(@tarp) {
         if @store[2] - kept[2] >= home.tarps {
           @store[2] -= home.tarps
           home.age = 0
