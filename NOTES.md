@@ -27,6 +27,7 @@
 12. With `KeepBuilders`, my half-done stage never stands idle while another house starts a stage of
     the same trade.
 13. Giving away changes no later turn, and a gift that is refused changes nothing.
+14. What is set aside for my waiting stage never keeps me from cover.
 
 ## Other rules
 - A house gets at most one builder and one stage in a week, so its next stage starts the week after.
@@ -44,8 +45,8 @@
 - Materials are set aside for a house that lacks only a builder too. No builder is kept for a stage
   that hasn't started.
 - With `SetAside`, a house that is due tarpaulins and can't get enough keeps those that are free from
-  all the houses behind it, for their cover and their stages alike. Its own stage takes or sets aside
-  first. `TarpaulinsSetAside` is what was kept for its cover, and `Lack.SetAside` is the stage's alone.
+  all the houses behind it, for their cover and their stages alike. Its own stage goes first only if it
+  starts. `TarpaulinsSetAside` is what was kept for its cover, and `Lack.SetAside` is the stage's alone.
 - `PassedOverForCover` lists, in order of priority, the turns that lacked tarpaulins while a house
   behind took some for cover, whether or not they got work. The planner prints how many there are, in
   a week that has any.

@@ -48,12 +48,13 @@ fmt.Println(report.Displaced, report.Stranded, *report.Bottleneck)
 1. Shipments go into the store.
 2. Each unfinished house has a turn, highest score first. It gets a week's work on its earliest
    unfinished stage if a builder of that trade is free and, for a stage that is starting, all the
-   materials are there. Otherwise it waits, and its turn says what it lacked. With `SetAside`, what
-   there is of its materials is then kept from the houses behind it.
+   materials are there. Otherwise it waits, and its turn says what it lacked.
 3. In the same turn, a house that is still open to the rain gets new tarpaulins if it has none or
    they are worn out, and there are enough to cover it. If there are too few, `SetAside` keeps those
    that are free from the houses behind it.
-4. Rain gets into open houses, less what their tarpaulins keep out. Each stage that hasn't started
+4. Last in its turn, with `SetAside`, a house that waits keeps what is left of its stage's materials
+   from the houses behind it. So its cover comes before a stage that waits, and after one that starts.
+5. Rain gets into open houses, less what their tarpaulins keep out. Each stage that hasn't started
    grows toward its extra materials and weeks, which it reaches when `RuinMM` of rain has got in.
 
 Tarpaulins let in nothing for their first `SoundWeeks` weeks, counting the week that they go up. In

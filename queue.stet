@@ -84,7 +84,8 @@ spec fn is_left(
 }
 
 // True if a house went ahead exactly when the earlier turns had left all that it needed, and
-// otherwise its turn says exactly what was missing. A builder who is owed can't start a stage.
+// otherwise its turn says exactly what was missing. A builder who is owed can't start a stage, and
+// a stage that waits sets aside only from what its house's cover left.
 pub spec fn is_fair(
   turn: Turn,
   earlier: [Turn],
@@ -100,12 +101,20 @@ pub spec fn is_fair(
   turn.work.is_explained(trade, free_builders) and every item: Text {
     free =
       count(opening.stock, item) - taken(earlier, item, tarpaulin) - kept(earlier, item, tarpaulin)
-    turn.work.accounts_for(item, repair.needs(item), free, sets_aside)
+    for_cover = if item == tarpaulin.item {
+      turn.tarpaulins.taken + turn.tarpaulins.set_aside
+    } else {
+      0
+    }
+
+    keeps = sets_aside and turn.work is :waited(_)
+    turn.work.accounts_for(item, repair.needs(item), free)
+      and turn.work.kept(item) == if keeps { min(repair.needs(item), free - for_cover) } else { 0 }
   }
 }
 
 // True if a house got the tarpaulins that it was due exactly when they were left, after the earlier
-// turns and its own work, and otherwise its turn says how many were missing and how many kept.
+// turns and any stage that it started, and otherwise its turn says how many were missing and kept.
 pub spec fn is_covered_fairly(
   turn: Turn,
   earlier: [Turn],
@@ -120,7 +129,7 @@ pub spec fn is_covered_fairly(
     count(opening.stock, item) - taken(earlier, item, tarpaulin) - kept(earlier, item, tarpaulin)
   turn.tarpaulins.accounts_for(
     repair.tarpaulins_due(turn.stage + Int(turn.finishes_stage), tarpaulin),
-    left - turn.work.taken(item) - turn.work.kept(item),
+    left - turn.work.taken(item),
     sets_aside,
   )
 }
@@ -200,8 +209,14 @@ pub fn serve(
     }
 
     stage = repairs[house].stage
-    work = repairs[house].take_turn(edit depot, sets_aside)
+    var work = repairs[house].take_turn(edit depot)
     tarpaulins = repairs[house].cover(tarpaulin, edit depot, sets_aside)
+
+    // This comes last, since rain won't wait as the stage does.
+    if sets_aside and edit work is :waited(lack) {
+      lack.set_aside = depot.keep(repairs[house].bill())
+    }
+
     finishes_stage = repairs[house].stage > stage
     turns.push(Turn { house, stage, work, finishes_stage, tarpaulins })
   }

@@ -147,10 +147,9 @@ pub spec fn progresses(before: Repair, work: Work, after: Repair) -> Bool {
 
 // True if a repair that needs this many of an item, with this many free, went ahead with all of
 // them, or waited and reported exactly how many it lacked.
-pub spec fn Work.accounts_for(self, item: Str, needed: Int, free: Int, sets_aside: Bool) -> Bool {
+pub spec fn Work.accounts_for(self, item: Str, needed: Int, free: Int) -> Bool {
   if self is :waited(_) {
     @lacked(item) == max(needed - free, 0)
-      and @kept(item) == if sets_aside { min(needed, free) } else { 0 }
   } else {
     @taken(item) == needed <= free
   }
@@ -173,13 +172,13 @@ pub fn Repair.bill(self) -> Goods {
 }
 
 // Does a week's work on the earliest unfinished stage, if the depot has all that it needs.
-pub fn Repair.take_turn(edit self, edit depot: Depot, sets_aside: Bool = false) -> Work {
+pub fn Repair.take_turn(edit self, edit depot: Depot) -> Work {
   require not @is_finished()
   claim progresses(old self, result, self)
   claim result.has_no_zeros()
   claim identical(self, Repair { ..old self, stage: @stage, weeks_left: @weeks_left })
   claim every item: Text {
-    result.accounts_for(item, (old self).needs(item), count(old depot.stock, item), sets_aside)
+    result.accounts_for(item, (old self).needs(item), count(old depot.stock, item))
   }
 
   claim result.is_explained(
@@ -188,11 +187,11 @@ pub fn Repair.take_turn(edit self, edit depot: Depot, sets_aside: Bool = false) 
       - if old @weeks_left == 0 { count(old depot.owed, (old self).trade()) } else { 0 },
   )
   claim every item: Text {
-    count(depot.stock, item)
-        == count(old depot.stock, item) - result.taken(item) - result.kept(item)
-      and count(depot.set_aside, item) == count(old depot.set_aside, item) + result.kept(item)
+    count(depot.stock, item) == count(old depot.stock, item) - result.taken(item)
+      and result.kept(item) == 0
   }
 
+  claim identical(depot.set_aside, old depot.set_aside)
   claim every trade: Text {
     count(depot.builders, trade)
       == count(old depot.builders, trade)
@@ -212,11 +211,8 @@ pub fn Repair.take_turn(edit self, edit depot: Depot, sets_aside: Bool = false) 
   has_builder = count(depot.builders, stage.trade) > if is_starting { owed } else { 0 }
   if not is_starting and owed > 0 { depot.owed[stage.trade] = owed - 1 }
   if not short.is_empty() or not has_builder {
-    set_aside = if sets_aside { goods.overlap(depot.stock, bill) } else { Goods() }
-    goods.remove(edit depot.stock, set_aside)
-    goods.add_all(edit depot.set_aside, set_aside)
     builder: Text? = if has_builder { none } else { stage.trade }
-    return :waited(Lack { materials: short, builder, set_aside })
+    return :waited(Lack { materials: short, builder })
   }
 
   depot.builders[stage.trade] = count(depot.builders, stage.trade) - 1
@@ -225,6 +221,23 @@ pub fn Repair.take_turn(edit self, edit depot: Depot, sets_aside: Bool = false) 
   @weeks_left -= 1
   if @weeks_left == 0 { @stage += 1 }
   if is_starting { :started(bill) } else { :continued }
+}
+
+// Keeps what there is of a bill from the houses that haven't had their turn, and returns it.
+pub fn Depot.keep(edit self, bill: Goods) -> Goods {
+  claim goods.has_no_zeros(result)
+  claim every item: Text {
+    count(result, item) == min(count(bill, item), count(old @stock, item))
+      and count(@stock, item) == count(old @stock, item) - count(result, item)
+      and count(@set_aside, item) == count(old @set_aside, item) + count(result, item)
+  }
+
+  claim identical(self, Depot { ..old self, stock: @stock, set_aside: @set_aside })
+
+  kept = goods.overlap(@stock, bill)
+  goods.remove(edit @stock, kept)
+  goods.add_all(edit @set_aside, kept)
+  kept
 }
 
 // How many tarpaulins the house is due, once this many of its stages are finished.

@@ -320,19 +320,18 @@ test "tarpaulins kept for cover are kept from a stage behind, until priorities c
   expect second.stranded == goods_of([("tarps", 1)])
 }
 
-test "a house's own stage takes or sets aside tarpaulins before its cover does" {
+test "a house's own stage has tarpaulins before its cover does only if it starts" {
   roofers: u32 = each(0, 1)
-  needed = goods_of([("tarps", 1)])
   lining = Stage { ..sheeting(), materials: lots([("tarps", 1)]), weeks: 2 }
   var recovery = recovery_of([bare_house(3, lining)])
   turn = recovery.advance(even_week(1, [("tarps", 3)], roofers, sets_aside: true)).turns[0]
-  expect turn.tarpaulins == Cover { lacked: 1, set_aside: 2 }
-  expect turn.work
-    == if roofers > 0 {
-      :started(needed)
-    } else {
-      :waited(Lack { materials: Goods(), builder: "roofer", set_aside: needed })
-    }
+  if roofers > 0 {
+    expect turn.work == :started(goods_of([("tarps", 1)]))
+    expect turn.tarpaulins == Cover { lacked: 1, set_aside: 2 }
+  } else {
+    expect turn.work == :waited(Lack { materials: Goods(), builder: "roofer" })
+    expect turn.tarpaulins == Cover { taken: 3 }
+  }
 }
 
 // It takes 2 tarpaulins for cover, and its roof needs 2 more.

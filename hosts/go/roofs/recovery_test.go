@@ -202,9 +202,9 @@ func TestTarpaulinsAreSetAside(t *testing.T) {
 	}))
 	expect(t, report.Turns, []Turn{{
 		Work:               Waited,
-		Lack:               &Lack{Builder: "roofer", SetAside: Goods{"tarps": 3}},
-		TarpaulinsLacked:   4,
-		TarpaulinsSetAside: math.MaxUint32 - 4,
+		Lack:               &Lack{Builder: "roofer"},
+		TarpaulinsLacked:   1,
+		TarpaulinsSetAside: math.MaxUint32 - 1,
 	}})
 	expect(t, report.Stranded, Goods{"tarps": math.MaxUint32 - 1})
 }

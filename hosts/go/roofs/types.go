@@ -54,7 +54,8 @@ type Policy struct {
 
 	// SetAside makes a house that waits keep what there is of its next stage's materials from
 	// those behind it, so that a large repair can save up. A house that lacks cover keeps the free
-	// tarpaulins in the same way. Otherwise those behind may use them.
+	// tarpaulins in the same way. Otherwise those behind may use them. A house's cover comes before
+	// what its own waiting stage keeps.
 	SetAside bool
 
 	// KeepBuilders gives a trade's builders first to the stages that are under way as the week begins,
@@ -100,7 +101,7 @@ type Turn struct {
 type Lack struct {
 	Materials Goods  // How many more of each item the stage needed.
 	Builder   string // The stage's trade, if none of its builders was free.
-	SetAside  Goods  // What was kept for the stage this week. It still counts as stranded.
+	SetAside  Goods  // What was kept for the stage this week, after cover. It still counts as stranded.
 }
 
 // Report describes one week.
