@@ -1,6 +1,10 @@
 # Notes
 
 ## Open questions about the spec
+- With `SetAside`, should tarpaulins hold up a home whose waiting stage found them in store, and then
+  lost them to its own cover? A house takes 2, its stage needs 2 more, 2 arrive and there's no builder.
+  Its turn lacks no material, so for now there's no bottleneck, though the store is 2 short. They are
+  blamed from the next week, and an order shows the shortage at once.
 - With `KeepBuilders`, which stages go on when a trade has fewer builders than stages under way? They
   can't all get their week's work, by rule 4. For now the highest scores do, even if that moves a
   builder to a stage that stood idle last week. Should those that were worked on last week come first?

@@ -185,7 +185,10 @@ about a job's size are in plan.stet.
 
 **Tarpaulins and rain**
 - An open house with no tarpaulins, or worn-out ones, gets all that it needs if that many are left
-  after its work. Otherwise it gets none, and is told how many it lacked. No other house gets cover.
+  after any stage that it starts. Otherwise it gets none, and is told how many it lacked. No other
+  house gets cover.
+- What is set aside for a waiting stage never keeps its house from cover. The stage keeps as much of
+  its materials as the cover leaves.
 - With `SetAside`, a house that lacks cover keeps all the tarpaulins that are free, and no house
   behind it takes one, for cover or for a stage. Without it, none are kept.
 - Those listed as passed over for cover are exactly those who lacked it while someone behind got it,
@@ -200,7 +203,8 @@ about a job's size are in plan.stet.
   right, and a tie goes to the first name. There is none only if no item holds up a home.
 - A home whose stage lacked a material is always counted for that material.
 - If there is no bottleneck, the store has enough for every waiting house's next stage at once, at
-  its size before the week's rain.
+  its size before the week's rain. With `SetAside`, that leaves out any tarpaulins that a waiting
+  stage found in store and then lost to its own house's cover, since its turn didn't lack them.
 - Without `SetAside`, the store really has too little of the blamed item for those stages.
 
 These hold for every order. The first two are claimed in proved.stet, and the rest in roofs.stet.

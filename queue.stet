@@ -43,6 +43,11 @@ pub spec fn kept(turns: [Turn], item: Str, tarpaulin: Tarpaulin) -> Int {
   turns.sum(turn => turn.kept(item, tarpaulin.item))
 }
 
+// The most of an item that the waiting stages can have lost to their own houses' cover.
+pub spec fn lost_to_cover(turns: [Turn], item: Str, repairs: [Repair], kind: Tarpaulin) -> Int {
+  turns.sum(turn => min(turn.awaits(item, repairs), turn.taken(item, kind.item)))
+}
+
 // How many builders of a trade worked in these turns, given the repairs as the week began.
 pub spec fn at_work(turns: [Turn], repairs: [Repair], trade: Str) -> Int {
   turns.count(
@@ -190,7 +195,8 @@ pub fn serve(
   claim every item: Text {
     if sets_aside {
       report.homes_lacking(result, item) > 0
-        or report.awaited(result, item, before) <= kept(result, item, tarpaulin)
+        or report.awaited(result, item, before)
+          <= kept(result, item, tarpaulin) + lost_to_cover(result, item, before, tarpaulin)
     } else {
       kept(result, item, tarpaulin) == 0
     }

@@ -374,10 +374,13 @@ export fn Recovery.advance(edit self, week: Week) -> Report fails WrongScoreCoun
     }
   }
 
-  // However homes are counted, a shortage never goes unreported...
+  // A shortage never goes unreported, unless things are set aside and a house's own cover made it
+  // after its stage's lack was settled...
   claim if succeeds and result.bottleneck is none {
     every item: Text {
-      report.awaited(result.turns, item, before) <= count(result.stranded, item)
+      lost = queue.lost_to_cover(result.turns, item, before, @tarpaulin)
+      report.awaited(result.turns, item, before)
+        <= count(result.stranded, item) + if week.policy.sets_aside { lost } else { 0 }
     }
   }
 

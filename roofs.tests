@@ -372,6 +372,14 @@ test "a stage takes its house's only tarpaulins if it starts, and not if it lack
   expect waited.tarpaulins == Cover { taken: 2 } and idle.statuses()[0].water_mm == 0
 }
 
+test "tarpaulins that a stage lost to its house's cover are blamed from the next week" {
+  var recovery = lined_house()
+  first = recovery.advance(even_week(1, [("screws", 100), ("tarps", 2)], sets_aside: true))
+  expect first.bottleneck is none and first.stranded == goods_of([("screws", 100)])
+  expect recovery.advance(even_week(1, [], sets_aside: true)).bottleneck
+    == Bottleneck { item: "tarps", homes: 1 }
+}
+
 test "the store holds 2^56 of an item, and one more stops the call" {
   var full = Recovery { ..recovery_of([]), stock: goods_of([("nails", (1 << 56) - 1)]) }
   week = week_with([("nails", 1)], [])
