@@ -140,6 +140,38 @@ test "too few builders go to the stages under way by priority, and none starts a
     == ["0 lacks roofer", "1 lacks roofer", "2 lacks roofer"]
 }
 
+test "a builder stays on a half-done stage when the scores swap" {
+  var recovery = recovery_of([[job(5)], [job(5)]])
+  _ = recovery.advance(week_of([1, 2], roofers: 2))
+  expect told(recovery.advance(week_of([1, 2]))) == ["1 continues", "0 lacks roofer"]
+  for week in 3..=5 {
+    outcome = recovery.advance(week_of([2, 1]))
+    expect told(outcome) == ["0 lacks roofer", if week < 5 { "1 continues" } else { "1 finishes" }]
+    expect outcome.passed_over == [0]
+  }
+
+  for _ in 6..=8 {
+    expect told(recovery.advance(week_of([2, 1]))) == ["0 continues"]
+  }
+
+  expect told(recovery.advance(week_of([2, 1]))) == ["0 finishes"]
+}
+
+test "last week's stages come first, whatever its policy, and a refused week doesn't count" {
+  var recovery = recovery_of(List.filled(3, [job(5)]))
+  _ = recovery.advance(week_of([0, 0, 0], roofers: 3, keeps_builders: false))
+  expect told(recovery.advance(week_of([1, 2, 3], keeps_builders: false)))
+    == ["2 continues", "1 lacks roofer", "0 lacks roofer"]
+  expect told(recovery.advance(week_of([3, 2, 1], roofers: 2)))
+    == ["0 continues", "1 lacks roofer", "2 continues"]
+  expect recovery.advance(week_of([], roofers: 0)) fails roofs.WrongScoreCount { .. }
+  expect told(recovery.advance(week_of([1, 3, 2])))
+    == ["1 lacks roofer", "2 continues", "0 lacks roofer"]
+  _ = recovery.advance(week_of([1, 3, 2], roofers: 0))
+  expect told(recovery.advance(week_of([1, 3, 2])))
+    == ["1 continues", "2 lacks roofer", "0 lacks roofer"]
+}
+
 test "a half-done stage stands idle only if every builder of its trade is on another" (
   houses: List<SmallHouse>,
   tarp: SmallTarp,
