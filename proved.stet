@@ -1,7 +1,7 @@
 // An order's promises are about the weeks that follow it. So each is claimed here, of a function
 // that asks for a real order and then runs real weeks. Nothing calls these functions.
 
-part proved_enough, proved_spare, proved_week
+part proved_builders, proved_enough, proved_spare, proved_week
 
 import ./forecast { leaks, life, times_due, water, wear }
 import ./goods { Goods, count }

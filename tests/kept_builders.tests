@@ -6,7 +6,7 @@ import /repair { Cover, Lack, Work }
 import /report { Bottleneck, Report }
 import /roofs { Policy, Recovery, Week }
 import /samples { goods_of, lots, tarps }
-import ./model { SmallHouse, SmallTarp, SmallWeek, Trade }
+import ./model { Few, SmallHouse, SmallTarp, SmallWeek, Trade }
 
 fn job(weeks: plan.Weeks, trade: Str = "roofer", screws: u32 = 0) -> Stage {
   Stage { materials: lots([("screws", screws)]), trade, weeks }
@@ -189,5 +189,26 @@ test "a half-done stage stands idle only if every builder of its trade is on ano
         expect turns.count(turn => turn.work is :continued) == week.builders[Int(trade)]
       }
     }
+  }
+}
+
+// The jobs are long and need no materials, so that there are often too few builders for them.
+test "a stage that was worked on last week never stands idle for one that wasn't" (
+  jobs: [(Trade, Few); 5],
+  weeks: List<SmallWeek>,
+) {
+  stages = jobs.map(((trade, more)) => job(3 + u16(more), trade.name))
+  var recovery = recovery_of(stages.map(stage => List.filled(2, stage)))
+  var in_hand = List<Size>()
+  for week in weeks + weeks {
+    turns = recovery.advance(week.real(jobs.size)).turns
+    busy = turns.filter(turn => turn.work is not :waited(_))
+    for house in in_hand {
+      if week.keeps_builders and not busy.any(turn => turn.house == house) {
+        expect busy.all(turn => jobs[turn.house].0 != jobs[house].0 or in_hand.has(turn.house))
+      }
+    }
+
+    in_hand = busy.filter(turn => not turn.finishes_stage).map(turn => turn.house)
   }
 }

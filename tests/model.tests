@@ -135,7 +135,13 @@ data Home {
 
 const no_tarps = 1_000_000
 
-data Island { homes: List<Home>, tarp: SmallTarp, store: List<Int> = [0, 0, 0] }
+data Island {
+  homes: List<Home>,
+  tarp: SmallTarp,
+  store: List<Int> = [0, 0, 0],
+  // The houses that waited last week.
+  idle_homes: List<Int> = [],
+}
 
 fn Island.new(houses: [SmallHouse], tarp: SmallTarp) -> Island {
   Island {
@@ -177,19 +183,14 @@ fn Island.live(edit self, week: SmallWeek) -> List<Text> {
   var waiting = List<Int>(), passed_over = List<Int>(), unmet_needs = List<List<Int>>()
   var uncovered = List<Int>(), passed_over_for_cover = List<Int>()
 
-  // Builders who are kept are sent out before any house has its turn.
+  // Builders who are kept are sent out before any house has its turn, first to last week's stages.
   var staffed = List<Int>()
-  for score in reverse 0..3 {
-    for house, home in @homes {
-      if not week.keeps_builders or score_of(week.seed, house) != score or home.work_left == 0 {
-        continue
-      }
-
-      trade = Int(home.todo[0].trade)
-      if busy[trade] < week.builders[trade] {
-        busy[trade] += 1
-        staffed.push(house)
-      }
+  half_done = List.filled_by(@homes.size, at => at).filter(house => @homes[house].work_left > 0)
+  for house in half_done.sorted_by(at => (@idle_homes.has(at), -score_of(week.seed, at))) {
+    trade = Int(@homes[house].todo[0].trade)
+    if week.keeps_builders and busy[trade] < week.builders[trade] {
+      busy[trade] += 1
+      staffed.push(house)
     }
   }
 
@@ -262,6 +263,7 @@ fn Island.live(edit self, week: SmallWeek) -> List<Text> {
     }
   }
 
+  @idle_homes = waiting
   var displaced = List<Int>()
   for house in 0..@homes.size {
     edit home = @homes[house]

@@ -1,0 +1,38 @@
+// Keeping builders promises something about one week and the next, so it too is claimed of a
+// function that runs real weeks.
+
+part of proved
+
+pub data Fortnight { first: Report, second: Report }
+
+// A half-done stage that was worked on last week stands idle only for others that were too.
+pub fn a_kept_builder_stays(take recovery: Recovery, first: Week, second: Week) -> Fortnight {
+  spec repairs = old recovery.repairs
+  claim if succeeds and second.policy.keeps_builders {
+    every idle in result.second.turns {
+      every busy in result.second.turns {
+        if idle.work is :waited(_)
+            and busy.work is not :waited(_)
+            and trade_of(idle, repairs) == trade_of(busy, repairs)
+            and was_left_half_done(idle.house, result.first) {
+          was_left_half_done(busy.house, result.first)
+        }
+      }
+    }
+  }
+
+  last_week = recovery.advance(first)
+  Fortnight { first: last_week, second: recovery.advance(second) }
+}
+
+spec fn trade_of(turn: Turn, repairs: [Repair]) -> Str {
+  repair = repairs.get(turn.house) else return ""
+  if repair.house.stages.get(turn.stage) is some(stage) { stage.trade } else { "" }
+}
+
+// True if this house's stage was worked on in that week, and not finished.
+spec fn was_left_half_done(house: Size, outcome: Report) -> Bool {
+  any turn in outcome.turns {
+    turn.house == house and turn.work is not :waited(_) and not turn.finishes_stage
+  }
+}
