@@ -5,9 +5,6 @@
   lost them to its own cover? A house takes 2, its stage needs 2 more, 2 arrive and there's no builder.
   Its turn lacks no material, so for now there's no bottleneck, though the store is 2 short. They are
   blamed from the next week, and an order shows the shortage at once.
-- With `KeepBuilders`, which stages go on when a trade has fewer builders than stages under way? They
-  can't all get their week's work, by rule 4. For now the highest scores do, even if that moves a
-  builder to a stage that stood idle last week. Should those that were worked on last week come first?
 
 ## Rules that must always hold
 1. Work on my house never starts before the earlier stages are finished, or without every material.
@@ -32,6 +29,8 @@
     the same trade.
 13. Giving away changes no later turn, and a gift that is refused changes nothing.
 14. What is set aside for my waiting stage never keeps me from cover.
+15. With `KeepBuilders`, if my half-done stage was worked on last week, it never stands idle while one
+    of its trade that stood idle goes on.
 
 ## Other rules
 - A house gets at most one builder and one stage in a week, so its next stage starts the week after.
@@ -39,7 +38,8 @@
   to a higher priority if one needs that trade.
 - With `KeepBuilders`, a trade's builders go first to the stages that are under way as the week begins,
   even those that stood idle last week. Only the rest can start a stage. If there are too few, they go
-  to those stages in order of priority, and the others wait and lack a builder.
+  first to those that were worked on last week and then to the others, each in order of priority, and
+  the rest wait and lack a builder.
 - A builder is kept for a stage, and not for a house. One who finishes a stage is free from the next
   week. The policy chooses each week whether builders are kept.
 - A stage's size is settled on the day that it starts. Rain doesn't undo a stage that has started.

@@ -75,8 +75,9 @@ week. The planner's `-keep-builders` sets it for every week, and works with its 
 - The trade's other builders go to the houses that can start a stage, in order of priority. A house
   that finds none free waits, and its turn names the trade and any materials that it lacked.
 - A builder is kept for a stage, and not for a house. One who finishes a stage is free from the next week.
-- If a trade has fewer builders than stages under way, the highest scores among those get them. The
-  others wait, and no stage of that trade starts.
+- If a trade has fewer builders than stages under way, those that were worked on last week come first,
+  and then the others, each in order of priority. The rest wait, and no stage of that trade starts.
+  It doesn't matter whether last week had `KeepBuilders`, and a refused week doesn't count.
 
 Turns are still listed in order of priority, and materials and tarpaulins still go in that order.
 

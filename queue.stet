@@ -62,9 +62,18 @@ pub spec fn under_way(turns: [Turn], repairs: [Repair], trade: Str) -> Int {
   turns.count(turn => repairs.get(turn.house) is some(repair) and repair.is_under_way(trade))
 }
 
+// How many of those were for a stage that was worked on last week.
+pub spec fn in_hand(turns: [Turn], repairs: [Repair], trade: Str) -> Int {
+  turns.count(turn => repairs.get(turn.house) is some(repair) and repair.is_in_hand(trade))
+}
+
 // How many builders of a trade are still owed to stages under way, after these turns.
 spec fn still_owed(opening: Depot, turns: [Turn], repairs: [Repair], trade: Str) -> Int {
   max(count(opening.owed, trade) - under_way(turns, repairs, trade), 0)
+}
+
+spec fn still_owed_first(opening: Depot, turns: [Turn], repairs: [Repair], trade: Str) -> Int {
+  max(count(opening.owed_first, trade) - in_hand(turns, repairs, trade), 0)
 }
 
 // True if this is what is left of the opening depot after these turns.
@@ -85,11 +94,12 @@ spec fn is_left(
       count(depot.builders, trade)
           == count(opening.builders, trade) - at_work(turns, repairs, trade)
         and count(depot.owed, trade) == still_owed(opening, turns, repairs, trade)
+        and count(depot.owed_first, trade) == still_owed_first(opening, turns, repairs, trade)
     }
 }
 
 // True if a house went ahead exactly when the earlier turns had left all that it needed, and
-// otherwise its turn says exactly what was missing. A builder who is owed can't start a stage, and
+// otherwise its turn says exactly what was missing. A builder who is owed elsewhere isn't free, and
 // a stage that waits sets aside only from what its house's cover left.
 pub spec fn is_fair(
   turn: Turn,
@@ -101,7 +111,10 @@ pub spec fn is_fair(
 ) -> Bool {
   repair = repairs.get(turn.house) else return false
   trade = repair.trade()
-  owed = if repair.weeks_left == 0 { still_owed(opening, earlier, repairs, trade) } else { 0 }
+  owed = repair.yields(
+    still_owed(opening, earlier, repairs, trade),
+    still_owed_first(opening, earlier, repairs, trade),
+  )
   free_builders = count(opening.builders, trade) - at_work(earlier, repairs, trade) - owed
   turn.work.is_explained(trade, free_builders) and every item: Text {
     free =

@@ -11,6 +11,8 @@ pub data Depot {
   // How many builders of each trade are owed to stages under way that haven't had their turn. It
   // may be more than there are, and is empty unless the policy keeps builders.
   owed: Goods = Goods(),
+  // How many of those are owed to stages that were worked on last week.
+  owed_first: Goods = Goods(),
   // What is being kept for houses that waited or lacked cover. It all goes back into stock when the
   // week ends.
   set_aside: Goods = Goods(),
@@ -70,6 +72,8 @@ pub type Repair {
   pub readonly stage: Size = 0,
   // The work that remains on that stage, or 0 if it hasn't started.
   pub readonly weeks_left: Size = 0,
+  // True if the house got work in its latest turn.
+  pub readonly was_worked_on: Bool = false,
   // All the rain that has got in.
   pub readonly water_mm: Size = 0,
   pub readonly tarpaulin_age: Size?,
@@ -121,6 +125,14 @@ pub spec fn Repair.trade(self) -> Str {
 // True if a stage of this trade has started, and isn't finished.
 pub spec fn Repair.is_under_way(self, trade: Str) -> Bool { @weeks_left > 0 and @trade() == trade }
 
+// True if that stage was also worked on last week.
+pub spec fn Repair.is_in_hand(self, trade: Str) -> Bool { @is_under_way(trade) and @was_worked_on }
+
+// How many of the builders who are owed can't work here, since other stages come first.
+pub spec fn Repair.yields(self, owed: Int, owed_first: Int) -> Int {
+  if @weeks_left == 0 { owed } else if @was_worked_on { 0 } else { owed_first }
+}
+
 // How many of an item have to be on hand for work to go on.
 pub spec fn Repair.needs(self, item: Str) -> Int {
   stage = @house.stages.get(@stage) else return 0
@@ -138,7 +150,7 @@ pub spec fn progresses(before: Repair, work: Work, after: Repair) -> Bool {
   }
 
   is_worked = after.weeks_left == weeks - 1 and after.stage == before.stage + Int(weeks == 1)
-  match work {
+  after.was_worked_on == (work is not :waited(_)) and match work {
     :started(_) => before.weeks_left == 0 and is_worked
     :continued => before.weeks_left > 0 and is_worked
     :waited(_) => after.stage == before.stage and after.weeks_left == before.weeks_left
@@ -174,17 +186,25 @@ pub fn Repair.bill(self) -> Goods {
 // Does a week's work on the earliest unfinished stage, if the depot has all that it needs.
 pub fn Repair.take_turn(edit self, edit depot: Depot) -> Work {
   require not @is_finished()
+
+  spec its_trade = (old self).trade()
   claim progresses(old self, result, self)
   claim result.has_no_zeros()
-  claim identical(self, Repair { ..old self, stage: @stage, weeks_left: @weeks_left })
+  claim identical(self, Repair {
+    ..old self,
+    stage: @stage,
+    weeks_left: @weeks_left,
+    was_worked_on: @was_worked_on,
+  })
+
   claim every item: Text {
     result.accounts_for(item, (old self).needs(item), count(old depot.stock, item))
   }
 
   claim result.is_explained(
-    (old self).trade(),
-    count(old depot.builders, (old self).trade())
-      - if old @weeks_left == 0 { count(old depot.owed, (old self).trade()) } else { 0 },
+    its_trade,
+    count(old depot.builders, its_trade)
+      - (old self).yields(count(old depot.owed, its_trade), count(old depot.owed_first, its_trade)),
   )
   claim every item: Text {
     count(depot.stock, item) == count(old depot.stock, item) - result.taken(item)
@@ -194,13 +214,14 @@ pub fn Repair.take_turn(edit self, edit depot: Depot) -> Work {
   claim identical(depot.set_aside, old depot.set_aside)
   claim every trade: Text {
     count(depot.builders, trade)
-      == count(old depot.builders, trade)
-        - Int(result is not :waited(_) and trade == (old self).trade())
+      == count(old depot.builders, trade) - Int(result is not :waited(_) and trade == its_trade)
   }
 
   claim every trade: Text {
     count(depot.owed, trade)
-      == max(count(old depot.owed, trade) - Int((old self).is_under_way(trade)), 0)
+        == max(count(old depot.owed, trade) - Int((old self).is_under_way(trade)), 0)
+      and count(depot.owed_first, trade)
+        == max(count(old depot.owed_first, trade) - Int((old self).is_in_hand(trade)), 0)
   }
 
   stage = @house.stages[@stage]
@@ -208,9 +229,16 @@ pub fn Repair.take_turn(edit self, edit depot: Depot) -> Work {
   short = goods.shortfall(depot.stock, bill)
   is_starting = @weeks_left == 0
   owed = count(depot.owed, stage.trade)
-  has_builder = count(depot.builders, stage.trade) > if is_starting { owed } else { 0 }
-  if not is_starting and owed > 0 { depot.owed[stage.trade] = owed - 1 }
-  if not short.is_empty() or not has_builder {
+  owed_first = count(depot.owed_first, stage.trade)
+  spoken_for = if is_starting { owed } else if @was_worked_on { 0 } else { owed_first }
+  has_builder = count(depot.builders, stage.trade) > spoken_for
+  if not is_starting {
+    if owed > 0 { depot.owed[stage.trade] = owed - 1 }
+    if @was_worked_on and owed_first > 0 { depot.owed_first[stage.trade] = owed_first - 1 }
+  }
+
+  @was_worked_on = short.is_empty() and has_builder
+  if not @was_worked_on {
     builder: Text? = if has_builder { none } else { stage.trade }
     return :waited(Lack { materials: short, builder })
   }
@@ -269,7 +297,7 @@ pub fn Repair.cover(edit self, kind: Tarpaulin, edit depot: Depot, sets_aside: B
       and count(depot.set_aside, item) == count(old depot.set_aside, item) + kept
   }
 
-  claim identical(depot.builders, old depot.builders) and identical(depot.owed, old depot.owed)
+  claim identical(depot, Depot { ..old depot, stock: depot.stock, set_aside: depot.set_aside })
 
   if not @wants_cover(kind) { return Cover {} }
   on_hand = count(depot.stock, kind.item)

@@ -22,7 +22,7 @@ pub data Policy {
   // If false, those behind may use them.
   sets_aside: Bool = false,
   // If true, builders go first to the stages that are under way, whatever their houses' scores, and
-  // only the rest can start a stage.
+  // only the rest can start a stage. Of those under way, last week's come first.
   keeps_builders: Bool = false,
 }
 
@@ -74,6 +74,7 @@ export fn Recovery.new(houses: [House], tarpaulin: Tarpaulin) -> Recovery {
     identical(repair.house, houses[at])
       and repair.stage == 0
       and repair.weeks_left == 0
+      and not repair.was_worked_on
       and repair.water_mm == 0
   }
 
@@ -480,6 +481,15 @@ pub fn open_depot(stock: Goods, repairs: [Repair], week: Week) -> Depot {
       }
   }
 
+  claim every trade: Text {
+    count(result.owed_first, trade)
+      == if week.policy.keeps_builders {
+        repairs.count(repair => repair.is_in_hand(trade))
+      } else {
+        0
+      }
+  }
+
   claim result.set_aside.is_empty()
 
   var depot = Depot { stock, builders: Goods() }
@@ -488,7 +498,9 @@ pub fn open_depot(stock: Goods, repairs: [Repair], week: Week) -> Depot {
   if week.policy.keeps_builders {
     for repair in repairs {
       if repair.weeks_left > 0 {
-        goods.add(edit depot.owed, repair.house.stages[repair.stage].trade, 1)
+        trade = repair.house.stages[repair.stage].trade
+        goods.add(edit depot.owed, trade, 1)
+        if repair.was_worked_on { goods.add(edit depot.owed_first, trade, 1) }
       }
     }
   }
@@ -502,6 +514,7 @@ fn weather(edit repairs: [Repair], tarpaulin: Tarpaulin, rain_mm: u16) {
     identical(repair.house, before.house)
       and repair.stage == before.stage
       and repair.weeks_left == before.weeks_left
+      and repair.was_worked_on == before.was_worked_on
       and repair.is_rained_on(before.water_mm, before.tarpaulin_age, tarpaulin, rain_mm)
   }
 

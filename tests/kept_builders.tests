@@ -128,16 +128,18 @@ test "a stage that stood idle last week gets its builder back" {
 }
 
 test "too few builders go to the stages under way by priority, and none starts a stage" {
-  var recovery = recovery_of([[job(1)], [job(3)], [job(3)]])
+  var recovery = recovery_of([[job(1)], [job(4)], [job(4)]])
   _ = recovery.advance(week_of([0, 1, 1], roofers: 2))
   second = recovery.advance(week_of([3, 1, 2]))
   expect told(second) == ["0 lacks roofer", "2 continues", "1 lacks roofer"]
   expect second.turns[2].work == :waited(Lack { materials: Goods(), builder: "roofer" })
   expect second.passed_over == [0]
   expect told(recovery.advance(week_of([0, 0, 0])))
-    == ["0 lacks roofer", "1 continues", "2 lacks roofer"]
+    == ["0 lacks roofer", "1 lacks roofer", "2 continues"]
   expect told(recovery.advance(week_of([0, 0, 0], roofers: 0)))
     == ["0 lacks roofer", "1 lacks roofer", "2 lacks roofer"]
+  expect told(recovery.advance(week_of([0, 0, 0])))
+    == ["0 lacks roofer", "1 continues", "2 lacks roofer"]
 }
 
 test "a builder stays on a half-done stage when the scores swap" {

@@ -60,7 +60,8 @@ type Policy struct {
 
 	// KeepBuilders gives a trade's builders first to the stages that are under way as the week begins,
 	// whatever their houses' scores, and only the rest can start a stage. If there are too few for
-	// those stages, the highest scores get them. Otherwise builders go by score alone.
+	// those stages, the ones that were worked on last week come first, and then the others, each by
+	// score. Without it, builders go by score alone.
 	KeepBuilders bool
 }
 
