@@ -178,11 +178,13 @@ about a job's size are in plan.stet.
   a material is short or no builder is free for it. Its turn says exactly what was missing.
 - The passed-over list is exactly those who waited while someone behind was worked on, in order.
 - A report lists no item with a quantity of 0.
-- With `KeepBuilders`, a trade's builders go first to its stages under way, in order of priority, and
-  only the rest are free to start one. Without it, no builder is kept.
+- With `KeepBuilders`, a trade's builders go first to its stages under way that were worked on last
+  week, and then to its others under way, each in order of priority. Only the rest are free to start
+  one. Without it, no builder is kept.
 - So with it, no half-done stage stands idle while another house starts a stage of its trade, and a
-  house lacks a builder only if every builder of that trade worked. If builders are too few, a
-  half-done stage can still lose its builder to another half-done stage.
+  house lacks a builder only if every builder of that trade worked. A half-done stage that was
+  worked on last week stands idle only for others that were too, which is claimed of two real weeks in
+  proved_builders.stet.
 
 **Tarpaulins and rain**
 - An open house with no tarpaulins, or worn-out ones, gets all that it needs if that many are left

@@ -3,6 +3,7 @@
 
 part proved_builders, proved_enough, proved_spare, proved_week
 
+import ./builders
 import ./forecast { leaks, life, times_due, water, wear }
 import ./goods { Goods, count }
 import ./needs { Prospect }

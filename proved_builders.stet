@@ -22,7 +22,20 @@ pub fn a_kept_builder_stays(take recovery: Recovery, first: Week, second: Week) 
   }
 
   last_week = recovery.advance(first)
-  Fortnight { first: last_week, second: recovery.advance(second) }
+  spec between = recovery.repairs
+  prove every house, repair in between {
+    identical(repair.house, repairs[house].house)
+      and was_left_half_done(house, last_week) == (repair.weeks_left > 0 and repair.was_worked_on)
+  }
+
+  this_week = recovery.advance(second)
+  prove every turn in this_week.turns { trade_of(turn, repairs) == between[turn.house].trade() }
+  prove every turn in this_week.turns {
+    trade = between[turn.house].house.stages[turn.stage].trade
+    not second.policy.keeps_builders or builders.none_is_moved(this_week.turns, between, trade)
+  }
+
+  Fortnight { first: last_week, second: this_week }
 }
 
 spec fn trade_of(turn: Turn, repairs: [Repair]) -> Str {

@@ -304,11 +304,12 @@ export fn Recovery.advance(edit self, week: Week) -> Report fails WrongScoreCoun
     }
   }
 
-  // ...so no half-done stage stands idle for a new one, and no builder does while a house lacks
-  // one.
+  // ...so no half-done stage stands idle for a new one, nor last week's for one that stood idle,
+  // and no builder does while a house lacks one.
   claim if succeeds and week.policy.keeps_builders {
     every trade: Text {
       builders.none_is_abandoned(result.turns, before, trade)
+        and builders.none_is_moved(result.turns, before, trade)
         and builders.none_is_wasted(result.turns, before, trade, goods.total(week.builders, trade))
     }
   }
@@ -411,6 +412,7 @@ export fn Recovery.advance(edit self, week: Week) -> Report fails WrongScoreCoun
     if week.policy.keeps_builders {
       builders.are_kept(turns, before, trade, supplied)
         and builders.none_is_abandoned(turns, before, trade)
+        and builders.none_is_moved(turns, before, trade)
         and builders.none_is_wasted(turns, before, trade, supplied)
     }
   } by {
@@ -419,6 +421,11 @@ export fn Recovery.advance(edit self, week: Week) -> Report fails WrongScoreCoun
         turns,
         before.map(repair => repair.is_under_way(trade)),
         turn => before.get(turn.house) is some(repair) and repair.is_under_way(trade),
+      )
+      builders.each_is_counted_once(
+        turns,
+        before.map(repair => repair.is_in_hand(trade)),
+        turn => before.get(turn.house) is some(repair) and repair.is_in_hand(trade),
       )
       builders.owing_keeps_them(turns, opening, before, week.policy.sets_aside, @tarpaulin, trade)
     }
