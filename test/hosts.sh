@@ -2,6 +2,10 @@
 # Builds the library for Go, and runs the Go tests. It runs in the package's folder.
 set -eu
 
+project=$PWD
+checksums() { (cd "$project" && find hosts -type f -exec cksum {} + | sort); }
+before=$(checksums)
+
 stet build --lib c roofs.stet -o hosts/go/roofs/lib
 cd hosts/go
 go vet ./...
@@ -21,3 +25,11 @@ trap 'rm -r "$user"' EXIT
 cp roofs/example_test.go "$user"
 printf 'module user\ngo 1.24\nrequire recovery v0.0.0\nreplace recovery => "%s"\n' "$PWD" > "$user/go.mod"
 (cd "$user" && go mod vendor && go test -mod=vendor -count=1 .)
+
+# The planner builds whatever punctuation its folder's name has.
+odd="$user/Ann's roofs (2) [a] {b} <c> & #d; \$e, é!?*|"
+cp -R . "$odd"
+(cd "$odd" && go run ./planner) | grep -q '^Week 30: '
+
+# All that has left the project's Go code as it was, with or without a released library.
+test "$(checksums)" = "$before"
