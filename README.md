@@ -239,8 +239,9 @@ These hold for any call whose arguments pass Go's checks.
 
 As a check on the claims themselves, tests/model.tests compares the reports, `Statuses` and orders of
 generated recoveries with a plain model, and tests/promises.tests runs weeks after an order.
-`stet test --scripts` runs the Go tests too. slow/too_large.sh asks for an order that an `int` can't
-hold, and has to be run by hand.
+`stet test --scripts` runs the Go tests too. The scripts in slow/ have to be run by hand: too_large.sh
+asks for an order that an `int` can't hold, and release.sh follows the build above. Each script builds
+the current source in a temporary folder, and leaves a released library as it is.
 
 ## What's checked at run time
 The ranges of what Go passes in, and that no count passes 2^56. The store can get there first, in

@@ -3,6 +3,5 @@
 # Run it in the package's folder.
 set -eu
 
-stet build --lib c roofs.stet -o hosts/go/roofs/lib
-cd hosts/go
+. hosts/scratch.sh
 go test -tags slow -count=1 -run TooLarge ./roofs

@@ -6,8 +6,7 @@ project=$PWD
 checksums() { (cd "$project" && find hosts -type f -exec cksum {} + | sort); }
 before=$(checksums)
 
-stet build --lib c roofs.stet -o hosts/go/roofs/lib
-cd hosts/go
+. hosts/scratch.sh
 go vet ./...
 go test -race -count=1 ./...
 
@@ -20,14 +19,14 @@ test "$(go run ./planner -houses 100000 -weeks 52 -keep-builders | grep -c '^Wee
 
 # README.md's example, in a module of the user's own that vendors its dependencies. Go copies only
 # the files that it knows a package needs, so this fails if the build reads any other.
-user=$(mktemp -d)
-trap 'rm -r "$user"' EXIT
+user=$scratch/user
+mkdir "$user"
 cp roofs/example_test.go "$user"
 printf 'module user\ngo 1.24\nrequire recovery v0.0.0\nreplace recovery => "%s"\n' "$PWD" > "$user/go.mod"
 (cd "$user" && go mod vendor && go test -mod=vendor -count=1 .)
 
 # The planner builds whatever punctuation its folder's name has.
-odd="$user/Ann's roofs (2) [a] {b} <c> & #d; \$e, é!?*|"
+odd="$scratch/Ann's roofs (2) [a] {b} <c> & #d; \$e, é!?*|"
 cp -R . "$odd"
 (cd "$odd" && go run ./planner) | grep -q '^Week 30: '
 

@@ -1,8 +1,9 @@
 package roofs
 
 // All use of C is in this file, since cgo can't match the header's unnamed structs across files.
+// The library's path is relative, since Go refuses a ${SRCDIR} that has parentheses or the like.
 
-// #cgo LDFLAGS: ${SRCDIR}/lib/libroofs.a
+// #cgo LDFLAGS: -Llib -lroofs
 // #include <stdlib.h>
 // #include "lib/roofs.h"
 import "C"
