@@ -23,8 +23,8 @@
    arrived, my turn lacks no material and no cover, up to and including the week after the forecast.
    With `Covered`, they have to arrive in the very next week.
 10. My house would never miss what an order calls spare, whatever the rain, builders and policy.
-11. Asking for an order changes nothing, even if it is refused. Only running out of memory closes the
-    recovery, as in any call.
+11. Asking for an order changes nothing, even if it is refused. Only running out of memory inside the
+    library closes the recovery, as in any call.
 12. With `KeepBuilders`, my half-done stage never stands idle while another house starts a stage of
     the same trade.
 13. Giving away changes no later turn, and a gift that is refused changes nothing.

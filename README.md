@@ -235,6 +235,8 @@ These hold for any call whose arguments pass Go's checks.
   from the library's positions, are only tested.
 - That Go frees each report, argument and recovery, and closes a recovery whose call stopped. The
   test for leaks outside the library's heap needs glibc 2.33, and is skipped without it.
+- That a call with no memory for its arguments returns an error, leaks nothing and changes nothing.
+  Those tests run only on Linux.
 - That `goods.add` and `Repair.weather` work for counts right up to 2^56.
 
 As a check on the claims themselves, tests/model.tests compares the reports, `Statuses` and orders of
@@ -247,3 +249,7 @@ the current source in a temporary folder, and leaves a released library as it is
 The ranges of what Go passes in, and that no count passes 2^56. The store can get there first, in
 week 16,777,217 of the largest shipments. That, or a failed allocation inside the library, ends the
 recovery with `ErrClosed`. An order's needs may pass 2^56.
+
+A call that has no memory to copy its arguments for the library returns an error that says so. That
+isn't `ErrClosed`, and the recovery stays open and unchanged. If Go runs out of its own memory, as it
+may while it builds a report, the program still crashes, since Go can't recover from that.

@@ -28,6 +28,9 @@ var _ embed.FS
 // ErrClosed is returned after Close, or after the library has stopped, as it does without memory.
 var ErrClosed = errors.New("roofs: the recovery is closed")
 
+// The library hasn't been called when this is returned, so a recovery is still open and unchanged.
+var errNoMemory = errors.New("there is no memory to copy the arguments")
+
 // Recovery is one scenario in progress. Goroutines may share it. Close frees its memory.
 type Recovery struct {
 	mutex sync.Mutex
@@ -47,6 +50,9 @@ func New(houses []House, tarpaulin Tarpaulin) (*Recovery, error) {
 	r := &Recovery{
 		heap:  (*C.roofs_Heap)(C.calloc(1, C.sizeof_roofs_Heap)),
 		state: new(C.roofs_Recovery),
+	}
+	if r.heap == nil {
+		return nil, fmt.Errorf("roofs: %w", errNoMemory)
 	}
 	err := r.call(func() C.roofs_TryStatus {
 		return C.roofs_try_Recovery_new(r.heap, list, &kind, r.state)
@@ -217,9 +223,17 @@ func (e *encoder) refuse(format string, args ...any) {
 }
 
 // allocate returns zeroed memory, so each list in it has the capacity of 0 that marks it as ours.
+// It returns nil if there is no memory, or after any other problem, and then nothing more is copied.
 func allocate[T any](e *encoder, count int) []T {
+	if e.err != nil {
+		return nil
+	}
 	var item T
 	block := C.calloc(C.size_t(max(count, 1)), C.size_t(unsafe.Sizeof(item)))
+	if block == nil {
+		e.err = errNoMemory
+		return nil
+	}
 	e.blocks = append(e.blocks, block)
 	return unsafe.Slice((*T)(block), count)
 }
@@ -247,8 +261,12 @@ func (e *encoder) name(what, name string) C.roofs_Text {
 func (e *encoder) lots(what string, goods Goods) C.roofs_LotList {
 	lots := allocate[C.roofs_Lot](e, len(goods))[:0]
 	for item, quantity := range goods {
+		name := e.name(what, item)
+		if e.err != nil {
+			break
+		}
 		lots = append(lots, C.roofs_Lot{
-			item:     e.name(what, item),
+			item:     name,
 			quantity: C.uint32_t(e.number(what+" of "+item, quantity, 0, math.MaxUint32)),
 		})
 	}
@@ -269,8 +287,8 @@ func (e *encoder) stage(stage Stage) C.roofs_Stage {
 
 func (e *encoder) house(house House) C.roofs_House {
 	stages := allocate[C.roofs_Stage](e, len(house.Stages))
-	for i, stage := range house.Stages {
-		if stages[i] = e.stage(stage); e.err != nil {
+	for i := range stages {
+		if stages[i] = e.stage(house.Stages[i]); e.err != nil {
 			e.err = fmt.Errorf("stage %d: %w", i, e.err)
 			break
 		}
@@ -291,8 +309,8 @@ func (e *encoder) house(house House) C.roofs_House {
 
 func (e *encoder) houses(houses []House) C.roofs_HouseSlice {
 	list := allocate[C.roofs_House](e, len(houses))
-	for i, house := range houses {
-		if list[i] = e.house(house); e.err != nil {
+	for i := range list {
+		if list[i] = e.house(houses[i]); e.err != nil {
 			e.err = fmt.Errorf("house %d: %w", i, e.err)
 			break
 		}
@@ -310,8 +328,8 @@ func (e *encoder) tarpaulin(kind Tarpaulin) C.roofs_Tarpaulin {
 
 func (e *encoder) scores(scores []int) C.roofs_IntList {
 	list := allocate[C.int64_t](e, len(scores))
-	for i, score := range scores {
-		list[i] = C.int64_t(score)
+	for i := range list {
+		list[i] = C.int64_t(scores[i])
 	}
 	return C.roofs_IntList{data: unsafe.SliceData(list), size: C.size_t(len(list))}
 }
@@ -332,8 +350,8 @@ func (e *encoder) week(week Week) C.roofs_Week {
 func (e *encoder) outlook(outlook Outlook) C.roofs_Outlook {
 	e.number("the forecast's length", len(outlook.RainMM), 0, MaxForecastWeeks)
 	rain := allocate[C.uint16_t](e, len(outlook.RainMM))
-	for i, mm := range outlook.RainMM {
-		rain[i] = e.short("RainMM", mm, 0)
+	for i := range rain {
+		rain[i] = e.short("RainMM", outlook.RainMM[i], 0)
 	}
 	return C.roofs_Outlook{
 		rain_mm:    C.roofs_U16List{data: unsafe.SliceData(rain), size: C.size_t(len(rain))},
