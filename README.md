@@ -221,12 +221,20 @@ These hold for every order. The first two are claimed in proved.stet, and the re
   in store or coming, once each and in the order described.
 - Asking for an order changes nothing, which the compiler enforces.
 
+These hold for every gift. The first is claimed in proved_gift.stet, and the other in roofs.stet.
+- Every turn of every later week is what it would have been without the gift, whatever the shipments,
+  rain, builders and policy.
+- Exactly what was given leaves the store and what is spare, and no house changes. So all that was
+  shipped has been taken, is in store or was given away.
+
 These hold for any call whose arguments pass Go's checks.
 - A week is refused only for the wrong number of scores. Then nothing changes, and the error gives the
   true numbers of houses and scores.
 - An order is refused only for the wrong number of scores, or because an item's needs add up to more
   than 2^63 - 1.
-- Each of the library's four calls ends, given enough memory. It can panic only in two functions that
+- A gift is refused exactly when it has more of some item than is spare. Then nothing changes, and the
+  error gives the first such item and how much of it is spare.
+- Each of the library's five calls ends, given enough memory. It can panic only in two functions that
   add to counts, `goods.add` and `Repair.weather`, whose limit is given below.
 
 ## What's only tested
@@ -239,8 +247,9 @@ These hold for any call whose arguments pass Go's checks.
   Those tests run only on Linux.
 - That `goods.add` and `Repair.weather` work for counts right up to 2^56.
 
-As a check on the claims themselves, tests/model.tests compares the reports, `Statuses` and orders of
-generated recoveries with a plain model, and tests/promises.tests runs weeks after an order.
+As a check on the claims themselves, tests/model.tests compares the reports, `Statuses`, orders and
+gifts of generated recoveries with a plain model, tests/promises.tests runs weeks after an order, and
+tests/gifts.tests runs them after gifts.
 `stet test --scripts` runs the Go tests too. The scripts in slow/ have to be run by hand: too_large.sh
 asks for an order that an `int` can't hold, and release.sh follows the build above. Each script builds
 the current source in a temporary folder, and leaves a released library as it is.

@@ -1,11 +1,11 @@
-// An order's promises are about the weeks that follow it. So each is claimed here, of a function
-// that asks for a real order and then runs real weeks. Nothing calls these functions.
+// The promises of an order or a gift are about the weeks that follow it. So each is claimed here,
+// of a function that makes a real one and then runs real weeks. Nothing calls these functions.
 
-part proved_builders, proved_enough, proved_spare, proved_week
+part proved_builders, proved_enough, proved_gift, proved_spare, proved_week
 
 import ./builders
 import ./forecast { leaks, life, times_due, water, wear }
-import ./goods { Goods, count }
+import ./goods { Goods, Lot, count }
 import ./needs { Prospect }
 import ./order { Line, Outlook }
 import ./plan { RuinDepth, Stage, needed_by }
@@ -101,7 +101,7 @@ pub fn spare_is_never_missed(take recovery: Recovery, outlook: Outlook, weeks: [
   lines = recovery.order(outlook)
   var reports = List<Report>()
   for week in weeks {
-    invariant every line in lines { line.spare <= spare_in(recovery, line.item) }
+    invariant every line in lines { line.spare <= recovery.spare_of(line.item) }
 
     reports.push(advance_past_spare(edit recovery, week))
   }

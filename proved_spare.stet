@@ -3,31 +3,27 @@
 
 part of proved
 
-spec fn spare_in(recovery: Recovery, item: Str) -> Int {
-  spare.unneeded(count(recovery.stock, item), recovery.repairs, recovery.tarpaulin, item)
-}
-
 fn advance_past_spare(edit recovery: Recovery, week: Week) -> Report {
   spec before = old recovery
   spec kind = before.tarpaulin
   claim identical(recovery.tarpaulin, kind)
   claim if succeeds {
     every item: Text {
-      was_spare = spare_in(before, item)
+      was_spare = before.spare_of(item)
       was_spare == 0
-        or (was_spare <= spare_in(recovery, item) and leaves(result, item, was_spare, kind))
+        or (was_spare <= recovery.spare_of(item) and leaves(result, item, was_spare, kind))
     }
   }
 
   outcome = advance(edit recovery, week)
   prove every item: Text {
-    if spare_in(before, item) > 0 {
+    if before.spare_of(item) > 0 {
       wanted(before.repairs, item, kind) <= most(before.repairs, item)
         and most(recovery.repairs, item) + taken(outcome.turns, item, kind)
           <= most(before.repairs, item)
     }
   } by {
-    if spare_in(before, item) > 0 {
+    if before.spare_of(item) > 0 {
       the_most_needed_falls(
         before.repairs, outcome.turns, recovery.repairs, kind, week.rain_mm, item,
       )

@@ -1,4 +1,4 @@
-// What an order's promises need to know about one week.
+// What the promises of an order or a gift need to know about one week.
 
 part of proved
 
@@ -77,6 +77,16 @@ fn advance(edit recovery: Recovery, week: Week) -> Report {
         - wanted(before.repairs, item, kind)
       surplus < 0 or leaves(result, item, surplus, kind)
     }
+  }
+
+  claim if succeeds {
+    depot = roofs.open_depot(before.stock, before.repairs, week)
+    are_served(result.turns, depot, before.repairs, recovery.repairs, week.policy.sets_aside, kind)
+  }
+
+  claim if succeeds {
+    houses = queue.queue_for(before.repairs, week.policy.scores)
+    result.turns.size == houses.size and every at, turn in result.turns { turn.house == houses[at] }
   }
 
   opening = roofs.open_depot(recovery.stock, recovery.repairs, week)

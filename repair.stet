@@ -172,7 +172,7 @@ pub spec fn Work.accounts_for(self, item: Str, needed: Int, free: Int) -> Bool {
 pub spec fn Work.is_explained(self, trade: Str, free_builders: Int) -> Bool {
   :waited(lack) = self else return free_builders > 0
   if free_builders <= 0 { return lack.builder is some(named) and named == trade }
-  lack.builder is none and any _, quantity in lack.materials { quantity > 0 }
+  lack.builder is none and any item: Text { count(lack.materials, item) > 0 }
 }
 
 // The materials that the repair needs before work can go on. A stage under way already has its own.

@@ -225,6 +225,11 @@ export fn Recovery.advance(edit self, week: Week) -> Report fails WrongScoreCoun
   }
 
   claim if succeeds {
+    houses = queue_for(before, week.policy.scores)
+    result.turns.size == houses.size and every at, turn in result.turns { turn.house == houses[at] }
+  }
+
+  claim if succeeds {
     every turn in result.turns {
       turn.house < before.size and turn.describes(before[turn.house], @repairs[turn.house])
     }

@@ -1,0 +1,169 @@
+// Why giving away changes no later turn: with or without the gift, the store has enough of each of
+// its items for all that the houses could ever need, so each turn finds all that it wants of them.
+
+part of proved
+
+// One week's reports, in an office that gave something away and in one that kept it.
+pub data Twins { giver: Report, keeper: Report }
+
+// Whatever the weeks bring, their turns after a gift are those that they would have had without it.
+pub fn a_gift_changes_no_turn(take keeper: Recovery, gift: [Lot], weeks: [Week]) -> List<Twins> {
+  claim if succeeds {
+    result.size == weeks.size
+      and every twins in result { are_the_same(twins.giver.turns, twins.keeper.turns) }
+  }
+
+  var giver = copy keeper, reports = List<Twins>()
+  giver.give_away(gift)
+  for week in weeks {
+    invariant differs_by_spare(giver, keeper)
+
+    reports.push(advance_both(edit giver, edit keeper, week))
+  }
+
+  reports
+}
+
+spec fn is_the_same(a: Turn, b: Turn) -> Bool {
+  a.house == b.house
+    and a.stage == b.stage
+    and a.finishes_stage == b.finishes_stage
+    and a.tarpaulins == b.tarpaulins
+    and (a.work is :started(_)) == (b.work is :started(_))
+    and (a.work is :continued) == (b.work is :continued)
+    and if a.work is :waited(lack) {
+      b.work is :waited(other) and lack.builder == other.builder
+    } else {
+      true
+    }
+    and every item: Text {
+      a.work.taken(item) == b.work.taken(item)
+        and a.work.lacked(item) == b.work.lacked(item)
+        and a.work.kept(item) == b.work.kept(item)
+    }
+}
+
+spec fn are_the_same(a: [Turn], b: [Turn]) -> Bool {
+  a.size == b.size and every at, turn in a { is_the_same(turn, b[at]) }
+}
+
+// True if the store has all of an item that the houses could ever need.
+spec fn is_ample(recovery: Recovery, item: Str) -> Bool {
+  count(recovery.stock, item) >= most(recovery.repairs, item)
+    and (item != recovery.tarpaulin.item or not may_need_cover(recovery.repairs))
+}
+
+spec fn differs_by_spare(giver: Recovery, keeper: Recovery) -> Bool {
+  identical(giver.repairs, keeper.repairs)
+    and identical(giver.tarpaulin, keeper.tarpaulin)
+    and every item: Text {
+      given = count(keeper.stock, item) - count(giver.stock, item)
+      given == 0 or (given > 0 and is_ample(giver, item))
+    }
+}
+
+fn advance_both(edit giver: Recovery, edit keeper: Recovery, week: Week) -> Twins {
+  proved require differs_by_spare(giver, keeper)
+  claim if succeeds { differs_by_spare(giver, keeper) }
+  claim if succeeds { are_the_same(result.giver.turns, result.keeper.turns) }
+
+  spec was = giver
+  spec kind = was.tarpaulin
+  less = roofs.open_depot(giver.stock, giver.repairs, week)
+  more = roofs.open_depot(keeper.stock, keeper.repairs, week)
+  gave = advance(edit giver, week)
+  held = advance(edit keeper, week)
+  prove every item: Text {
+    if is_ample(was, item) {
+      wanted(was.repairs, item, kind) <= most(was.repairs, item)
+        and most(giver.repairs, item) + taken(gave.turns, item, kind) <= most(was.repairs, item)
+    }
+  } by {
+    if is_ample(was, item) {
+      the_most_needed_falls(was.repairs, gave.turns, giver.repairs, kind, week.rain_mm, item)
+    }
+  }
+
+  prove if not may_need_cover(was.repairs) { not may_need_cover(giver.repairs) }
+  prove every turn in gave.turns {
+    turn.finishes_stage == (giver.repairs[turn.house].stage > was.repairs[turn.house].stage)
+  }
+
+  proof turns_agree(
+    gave.turns, less, giver.repairs, held.turns, more, keeper.repairs, was.repairs,
+    week.policy.sets_aside, kind,
+  )
+  prove every turn in gave.turns {
+    identical(giver.repairs[turn.house], keeper.repairs[turn.house])
+  }
+
+  prove every house, repair in giver.repairs { identical(repair, keeper.repairs[house]) }
+  Twins { giver: gave, keeper: held }
+}
+
+// True if these turns were served fairly from this depot, and left their houses like this.
+spec fn are_served(
+  turns: [Turn],
+  opening: Depot,
+  before: [Repair],
+  after: [Repair],
+  sets_aside: Bool,
+  kind: Tarpaulin,
+) -> Bool {
+  after.size == before.size and every at, turn in turns {
+    turn.house < before.size
+      and turn.describes(before[turn.house], after[turn.house])
+      and is_fair(turn, turns[..at], opening, before, sets_aside, kind)
+      and is_covered_fairly(turn, turns[..at], opening, before, sets_aside, kind)
+  }
+}
+
+proof fn turns_agree(
+  a: [Turn],
+  less: Depot,
+  after_a: [Repair],
+  b: [Turn],
+  more: Depot,
+  after_b: [Repair],
+  before: [Repair],
+  sets_aside: Bool,
+  kind: Tarpaulin,
+) {
+  require a.size == b.size and every at, turn in a { turn.house == b[at].house }
+  require are_served(a, less, before, after_a, sets_aside, kind)
+  require are_served(b, more, before, after_b, sets_aside, kind)
+  require every trade: Text {
+    count(less.builders, trade) == count(more.builders, trade)
+      and count(less.owed, trade) == count(more.owed, trade)
+      and count(less.owed_first, trade) == count(more.owed_first, trade)
+  }
+
+  require every item: Text {
+    count(less.stock, item) == count(more.stock, item)
+      or (count(less.stock, item) < count(more.stock, item)
+        and nobody_lacks(a, item, kind)
+        and (item != kind.item or not may_need_cover(before)))
+  }
+
+  claim are_the_same(a, b)
+  claim every item: Text {
+    taken(a, item, kind) == taken(b, item, kind) and kept(a, item, kind) == kept(b, item, kind)
+  }
+
+  claim every trade: Text {
+    queue.at_work(a, before, trade) == queue.at_work(b, before, trade)
+      and queue.under_way(a, before, trade) == queue.under_way(b, before, trade)
+      and queue.in_hand(a, before, trade) == queue.in_hand(b, before, trade)
+  }
+
+  if a.size > 0 {
+    last = a.size - 1
+    turns_agree(a[..last], less, after_a, b[..last], more, after_b, before, sets_aside, kind)
+    prove a[last].work.lacks_builder() == b[last].work.lacks_builder()
+    prove every item: Text { a[last].work.lacked(item) == b[last].work.lacked(item) }
+    prove (a[last].work is :waited(_)) == (b[last].work is :waited(_))
+    prove a[last].finishes_stage == b[last].finishes_stage
+    prove a[last].tarpaulins == b[last].tarpaulins
+    prove is_the_same(a[last], b[last])
+  }
+}
