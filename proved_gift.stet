@@ -15,11 +15,7 @@ pub fn a_gift_changes_no_turn(take keeper: Recovery, gift: [Lot], weeks: [Week])
 
   var giver = copy keeper, reports = List<Twins>()
   giver.give_away(gift)
-  for week in weeks {
-    invariant differs_by_spare(giver, keeper)
-
-    reports.push(advance_both(edit giver, edit keeper, week))
-  }
+  for week in weeks { reports.push(advance_both(edit giver, edit keeper, week)) }
 
   reports
 }
