@@ -3,13 +3,14 @@
 ## Open questions about the spec
 - With `SetAside`, should tarpaulins hold up a home whose waiting stage found them in store, and then
   lost them to its own cover? A house takes 2, its stage needs 2 more, 2 arrive and there's no builder.
-  Its turn lacks no material, so for now there's no bottleneck, though the store is 2 short. They are
-  blamed from the next week, and an order shows the shortage at once.
+  Its turn lacks no material, so for now there's no bottleneck, though the store is 2 short. Its
+  next turn lacks them, unless more arrive, and an order shows the shortage at once.
 
 ## Rules that must always hold
 1. Work on my house never starts before the earlier stages are finished, or without every material.
-2. Nothing is promised both to me and to a neighbour, and nothing that was shipped goes missing: it has
-   been taken, is in store or was given away. That goes for tarpaulins too, whether they are taken or kept.
+2. Nothing is promised both to me and to a neighbour, and nothing that was shipped goes missing: it
+   has been taken, is in store or was given away. That goes for tarpaulins too, whether they are taken
+   or kept.
 3. If I am passed over, the report says what my repair lacked, and it really was lacking.
 4. No builder is sent to two houses in one week.
 5. Rain never harms a house that is covered, by a finished roof or by sound tarpaulins, and never

@@ -1,4 +1,4 @@
-// Package cmemory lets tests measure C's memory, since a test file can't use cgo itself.
+// Package cmemory lets tests measure and ration C's memory, since a test file can't use cgo itself.
 package cmemory
 
 // #include <stdlib.h>
