@@ -1,8 +1,7 @@
-import ./plan { House }
-import ./samples { framing, house_with, sheeting, tarps }
+import ./samples { framing, house_of, sheeting, tarps }
 
 fn open_house(tarpaulins: u32, tarpaulin_age: u16?) -> Repair {
-  Repair.new(House { ..house_with([sheeting()]), tarpaulins, tarpaulin_age })
+  Repair.new(house_of([sheeting()], tarpaulins, tarpaulin_age, ruin_mm: 1000))
 }
 
 test "a forecast's rain gets in as today's tarpaulins age, unless new ones go up" {
@@ -27,7 +26,7 @@ test "a forecast adds to the water that is in, as far as ruin" {
 }
 
 test "a house with a roof takes in no rain, and needs no cover" {
-  repair = Repair.new(House { ..house_with([framing()]), tarpaulins: 2 })
+  repair = Repair.new(house_of([framing()], tarpaulins: 2))
   expect water_after(repair, tarps(), [500], each(false, true)) == 0
   expect cover_for(repair, tarps(), [500]) == 0
 }

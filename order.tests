@@ -1,31 +1,25 @@
 import ./plan { House, Stage }
-import ./roofs { Policy, Recovery, Week, WrongScoreCount }
-import ./samples { lots, screwing_down, tarps }
-
-fn stage_of(item: Str, quantity: u32) -> Stage {
-  Stage { materials: lots([(item, quantity)]), trade: "roofer", weeks: 1 }
-}
-
-fn house_of(take stages: List<Stage>) -> House { House { stages, ruin_mm: 100 } }
+import ./roofs { Recovery, WrongScoreCount }
+import ./samples { house_of, lots, one_roofer, recovery_of, screwing_down, stage_of, week_of }
 
 fn roofs_of(screws: [u32]) -> Recovery {
-  Recovery.new(screws.map(quantity => house_of([screwing_down(quantity)])), tarps())
+  recovery_of(screws.map(quantity => house_of([screwing_down(quantity)])))
 }
 
 fn three_houses() -> Recovery {
   house = house_of([
-    Stage { ..stage_of("straps", 10), is_livable: true },
+    stage_of([("straps", 10)], is_livable: true),
     screwing_down(100),
-    Stage { ..stage_of("gutters", 4), is_livable: true },
+    stage_of([("gutters", 4)], is_livable: true),
   ])
 
-  Recovery.new(List.filled(3, house), tarps())
+  recovery_of(List.filled(3, house))
 }
 
 // It takes 2 tarpaulins, and its floor grows with the rain.
 fn floored_house(take roof: Stage) -> House {
-  floor = Stage { ..stage_of("plywood", 10), extra_materials: lots([("plywood", 50)]) }
-  House { ..house_of([roof, floor]), tarpaulins: 2 }
+  floor = stage_of([("plywood", 10)], extra: [("plywood", 50)])
+  house_of([roof, floor], tarpaulins: 2)
 }
 
 // A line for an item that is needed for a return, with none in supply.
@@ -35,12 +29,8 @@ fn lacking(item: Str, quantity: Amount, homes: Size = 1) -> Line {
 
 test "each item that is needed, stored or coming has a line, whatever is set aside" {
   var recovery = three_houses()
-  _ = recovery.advance(Week {
-    shipments: lots([("screws", 150), ("gutters", 20)]),
-    builders: [],
-    policy: Policy { scores: [0, 0, 0], sets_aside: each(false, true) },
-  })
-
+  shipments: List<(Str, u32)> = [("screws", 150), ("gutters", 20)]
+  _ = recovery.advance(week_of([0, 0, 0], shipments, sets_aside: each(false, true)))
   outlook = Outlook { coming: lots([("screws", 60), ("paint", 5)]), scores: [0, 0, 0] }
   expect recovery.order(outlook) == [
     lacking("straps", 30, homes: 3),
@@ -61,7 +51,7 @@ test "the supply is counted out in order of priority, past a home that it doesn'
 }
 
 test "a forecast's rain enlarges the order, and wears out tarpaulins" {
-  recovery = Recovery.new([House { ..floored_house(screwing_down()), tarpaulin_age: 1 }], tarps())
+  recovery = recovery_of([House { ..floored_house(screwing_down()), tarpaulin_age: 1 }])
   expect recovery.order(Outlook { scores: [0] }) == [lacking("plywood", 10), lacking("screws", 100)]
 
   (weeks, is_covered, plywood, cover) =
@@ -75,16 +65,15 @@ test "a forecast's rain enlarges the order, and wears out tarpaulins" {
 }
 
 test "more is spare once the roof is on" {
-  var recovery = Recovery.new([floored_house(Stage { ..screwing_down(), weeks: 2 })], tarps())
-  week = Week { shipments: [], builders: lots([("roofer", 1)]), policy: Policy { scores: [0] } }
-  shipments = lots([("screws", 100), ("plywood", 100), ("tarps", 5)])
-  _ = recovery.advance(Week { ..week, shipments })
+  var recovery = recovery_of([floored_house(Stage { ..screwing_down(), weeks: 2 })])
+  shipments: List<(Str, u32)> = [("screws", 100), ("plywood", 100), ("tarps", 5)]
+  _ = recovery.advance(week_of([0], shipments, one_roofer()))
   expect recovery.order(Outlook { scores: [0] }) == [
     Line { item: "plywood", for_return: 10, in_store: 100, spare: 40 },
     Line { item: "tarps", in_store: 3 },
   ]
 
-  _ = recovery.advance(week)
+  _ = recovery.advance(week_of([0], builders: one_roofer()))
   expect recovery.order(Outlook { rain_mm: [500], scores: [0] }) == [
     Line { item: "plywood", for_return: 10, in_store: 100, spare: 90 },
     Line { item: "tarps", in_store: 3, spare: 3 },
@@ -92,8 +81,8 @@ test "more is spare once the roof is on" {
 }
 
 test "tarpaulins for cover are urgent, and those for a livable stage aren't" {
-  roof = Stage { ..stage_of("tarps", 1), is_livable: true, is_roof: true }
-  recovery = Recovery.new([House { ..house_of([roof]), tarpaulins: 3 }], tarps())
+  roof = stage_of([("tarps", 1)], is_livable: true, is_roof: true)
+  recovery = recovery_of([house_of([roof], tarpaulins: 3)])
   expect recovery.order(Outlook { coming: lots([("tarps", 2)]), scores: [0] })
     == [Line { item: "tarps", for_later: 1, for_cover: 3, coming: 2, buy: 2, urgent: 1, homes: 1 }]
 }

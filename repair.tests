@@ -1,4 +1,4 @@
-import ./samples { flooring, framing, goods_of, house_with, painting, sheeting, tarps }
+import ./samples { flooring, framing, goods_of, house_of, painting, sheeting, tarps }
 
 fn full_depot() -> Depot {
   Depot {
@@ -8,7 +8,7 @@ fn full_depot() -> Depot {
 }
 
 test "stages are done in order, and each takes its materials once" {
-  var repair = Repair.new(house_with([framing(), sheeting()])), depot = full_depot()
+  var repair = Repair.new(house_of([framing(), sheeting()])), depot = full_depot()
   expect repair.take_turn(edit depot) == :started(goods_of([("timber", 10)]))
   expect repair.stage == 0 and repair.weeks_left == 1
   expect repair.take_turn(edit depot) == :continued
@@ -19,7 +19,7 @@ test "stages are done in order, and each takes its materials once" {
 }
 
 test "a stage that is one screw short takes nothing" {
-  var repair = Repair.new(house_with([sheeting()])), depot = full_depot()
+  var repair = Repair.new(house_of([sheeting()])), depot = full_depot()
   depot.stock["screws"] = 199
   before = depot
   expect repair.take_turn(edit depot)
@@ -28,7 +28,7 @@ test "a stage that is one screw short takes nothing" {
 }
 
 test "a later stage doesn't start just because its materials are there" {
-  var repair = Repair.new(house_with([framing(), sheeting()])), depot = full_depot()
+  var repair = Repair.new(house_of([framing(), sheeting()])), depot = full_depot()
   depot.stock["timber"] = 0
   depot.builders["carpenter"] = 0
   expect repair.take_turn(edit depot)
@@ -36,7 +36,7 @@ test "a later stage doesn't start just because its materials are there" {
 }
 
 test "a stage under way pauses without a builder, and lacks no materials" {
-  var repair = Repair.new(house_with([framing()])), depot = full_depot()
+  var repair = Repair.new(house_of([framing()])), depot = full_depot()
   depot.builders["carpenter"] = 1
   _ = repair.take_turn(edit depot)
   expect repair.take_turn(edit depot) == :waited(Lack { materials: Goods(), builder: "carpenter" })
@@ -44,7 +44,7 @@ test "a stage under way pauses without a builder, and lacks no materials" {
 }
 
 test "a household goes home when only livable stages remain" {
-  var repair = Repair.new(house_with([painting(), sheeting(), painting()]))
+  var repair = Repair.new(house_of([painting(), sheeting(), painting()]))
   var depot = full_depot()
   _ = repair.take_turn(edit depot)
   expect repair.is_displaced()
@@ -53,7 +53,8 @@ test "a household goes home when only livable stages remain" {
 }
 
 test "rain gets in until the last roof stage is finished" {
-  var repair = Repair.new(house_with([framing(), sheeting(), flooring()])), depot = full_depot()
+  var repair = Repair.new(house_of([framing(), sheeting(), flooring()], ruin_mm: 1000))
+  var depot = full_depot()
   for _ in 0..3 {
     _ = repair.take_turn(edit depot)
     repair.weather(tarps(), 250)
@@ -64,7 +65,8 @@ test "rain gets in until the last roof stage is finished" {
 }
 
 test "a stage's size is settled when it starts" {
-  var repair = Repair.new(house_with([flooring(), sheeting()])), depot = full_depot()
+  var repair = Repair.new(house_of([flooring(), sheeting()], ruin_mm: 1000))
+  var depot = full_depot()
   depot.stock = goods_of([("boards", 30), ("joists", 3)])
   repair.weather(tarps(), 500)
   expect repair.take_turn(edit depot) is :started(_) and repair.weeks_left == 1
@@ -74,7 +76,7 @@ test "a stage's size is settled when it starts" {
 
 test "a house's water and its tarpaulins' age can reach 2^56" {
   almost = (1 << 56) - 1
-  var repair = Repair { house: house_with([sheeting()]), water_mm: almost, tarpaulin_age: almost }
+  var repair = Repair { house: house_of([sheeting()]), water_mm: almost, tarpaulin_age: almost }
   repair.weather(tarps(), 1)
   expect repair.water_mm == 1 << 56 and repair.tarpaulin_age == 1 << 56
 }

@@ -1,7 +1,8 @@
-// Shorthand for the tests' houses and supplies.
+// Shorthand for the tests' stages, houses and weeks.
 
 import ./goods { Goods, Lot }
-import ./plan { House, Stage }
+import ./plan { House, RuinDepth, Stage, Weeks }
+import ./roofs { Policy, Recovery, Week }
 import ./tarpaulin { Tarpaulin }
 
 pub fn lots(pairs: [(Str, u32)]) -> List<Lot> {
@@ -14,40 +15,66 @@ pub fn goods_of(pairs: [(Str, Size)]) -> Goods {
   goods
 }
 
-pub fn framing() -> Stage {
-  Stage { materials: lots([("timber", 10)]), trade: "carpenter", weeks: 2 }
-}
-
-pub fn sheeting() -> Stage {
+pub fn stage_of(
+  materials: [(Str, u32)] = [],
+  trade: Str = "roofer",
+  weeks: Weeks = 1,
+  is_livable: Bool = false,
+  is_roof: Bool = false,
+  extra: [(Str, u32)] = [],
+) -> Stage {
   Stage {
-    materials: lots([("sheets", 20), ("screws", 200)]),
-    trade: "roofer",
-    weeks: 1,
-    is_roof: true,
+    materials: lots(materials),
+    trade,
+    weeks,
+    is_livable,
+    is_roof,
+    extra_materials: lots(extra),
   }
 }
 
-// A roof that needs nothing but screws.
-pub fn screwing_down(screws: u32 = 100) -> Stage {
-  Stage { ..sheeting(), materials: lots([("screws", screws)]) }
-}
-
-pub fn painting() -> Stage {
-  Stage { materials: lots([("paint", 4)]), trade: "painter", weeks: 1, is_livable: true }
-}
+pub fn framing() -> Stage { stage_of([("timber", 10)], "carpenter", weeks: 2) }
+pub fn sheeting() -> Stage { stage_of([("sheets", 20), ("screws", 200)], is_roof: true) }
+pub fn screwing_down(screws: u32 = 100) -> Stage { stage_of([("screws", screws)], is_roof: true) }
+pub fn painting() -> Stage { stage_of([("paint", 4)], "painter", is_livable: true) }
 
 pub fn flooring() -> Stage {
   Stage {
-    materials: lots([("boards", 10)]),
-    trade: "carpenter",
-    weeks: 1,
-    extra_materials: lots([("boards", 40), ("joists", 6)]),
+    ..stage_of([("boards", 10)], "carpenter", extra: [("boards", 40), ("joists", 6)]),
     extra_weeks: 2,
   }
 }
 
-pub fn house_with(take stages: List<Stage>) -> House { House { stages, ruin_mm: 1000 } }
+pub fn house_of(
+  take stages: List<Stage>,
+  tarpaulins: u32 = 0,
+  tarpaulin_age: u16? = none,
+  ruin_mm: RuinDepth = 100,
+) -> House {
+  House { stages, ruin_mm, tarpaulins, tarpaulin_age }
+}
 
 pub fn tarps() -> Tarpaulin {
   Tarpaulin { item: "tarps", sound_weeks: 2, failing_weeks: 1 }
+}
+
+pub fn recovery_of(houses: [House]) -> Recovery { Recovery.new(houses, tarps()) }
+
+pub fn one_roofer() -> List<(Str, u32)> { [("roofer", 1)] }
+pub fn many_builders() -> List<(Str, u32)> { [("carpenter", 9), ("roofer", 9), ("painter", 9)] }
+
+pub fn week_of(
+  take scores: List<Int>,
+  shipments: [(Str, u32)] = [],
+  builders: [(Str, u32)] = [],
+  rain_mm: u16 = 0,
+  sets_aside: Bool = false,
+  keeps_builders: Bool = false,
+) -> Week {
+  Week {
+    shipments: lots(shipments),
+    builders: lots(builders),
+    policy: Policy { scores, sets_aside, keeps_builders },
+    rain_mm,
+  }
 }

@@ -2,43 +2,31 @@
 
 import /goods { Goods, Lot, count }
 import /order { Line, Outlook }
-import /plan { House, Stage }
 import /report { Report }
-import /roofs { NotSpare, Policy, Recovery, Week }
-import /samples { goods_of, lots, screwing_down, tarps }
+import /roofs { NotSpare, Recovery }
+import /samples { goods_of, house_of, lots, one_roofer, recovery_of, stage_of, week_of }
 import ./model { Few, SmallHouse, SmallTarp, SmallWeek }
-
-fn week_of(shipments: [(Str, u32)] = [], roofers: u32 = 0) -> Week {
-  Week {
-    shipments: lots(shipments),
-    builders: lots([("roofer", roofers)]),
-    policy: Policy { scores: [0] },
-  }
-}
 
 fn order_of(recovery: Recovery) -> List<Line> { recovery.order(Outlook { scores: [0] }) }
 
-fn one_job() -> Recovery {
-  job = Stage { ..screwing_down(), is_roof: false }
-  Recovery.new([House { stages: [job], ruin_mm: 100 }], tarps())
-}
+fn one_job() -> Recovery { recovery_of([house_of([stage_of([("screws", 100)])])]) }
 
 test "what was given away isn't called spare again" {
   var recovery = one_job()
-  _ = recovery.advance(week_of([("screws", 150)]))
+  _ = recovery.advance(week_of([0], [("screws", 150)]))
   expect recovery.give_away(lots([("screws", 51)])) fails NotSpare { item: "screws", spare: 50 }
   recovery.give_away(lots([("screws", 50)]))
   expect order_of(recovery) == [Line { item: "screws", for_return: 100, in_store: 100 }]
   expect recovery.give_away(lots([("screws", 1)])) fails NotSpare { item: "screws", spare: 0 }
 
-  second = recovery.advance(week_of(roofers: 1))
+  second = recovery.advance(week_of([0], builders: one_roofer()))
   expect second.turns[0].work is :started(_) and second.stranded.is_empty()
 }
 
 test "a gift with too much of any item is refused whole, and names the first" {
-  roof = Stage { ..screwing_down(), extra_materials: lots([("screws", 30)]) }
-  var recovery = Recovery.new([House { stages: [roof], ruin_mm: 100, tarpaulins: 2 }], tarps())
-  _ = recovery.advance(week_of([("screws", 150), ("tarps", 5), ("paint", 7)]))
+  roof = stage_of([("screws", 100)], is_roof: true, extra: [("screws", 30)])
+  var recovery = recovery_of([house_of([roof], tarpaulins: 2)])
+  _ = recovery.advance(week_of([0], [("screws", 150), ("tarps", 5), ("paint", 7)]))
   before = order_of(recovery)
   too_much = lots([("tarps", 1), ("paint", 7), ("screws", 21)])
   expect recovery.give_away(too_much) fails NotSpare { item: "screws", spare: 20 }
@@ -46,7 +34,7 @@ test "a gift with too much of any item is refused whole, and names the first" {
 
   recovery.give_away(lots([("paint", 7), ("screws", 20), ("tarps", 0)]))
   expect order_of(recovery).map(line => line.item) == ["screws", "tarps"]
-  expect recovery.advance(week_of()).stranded == goods_of([("screws", 130), ("tarps", 3)])
+  expect recovery.advance(week_of([0])).stranded == goods_of([("screws", 130), ("tarps", 3)])
 }
 
 test "before the first week, only nothing can be given away" {

@@ -1,34 +1,28 @@
 // Weeks in which the policy keeps builders on the stages that they started.
 
 import /goods { Goods }
-import /plan { House, Stage }
+import /plan { Weeks }
 import /repair { Cover, Lack, Work }
 import /report { Bottleneck, Report }
-import /roofs { Policy, Recovery, Week }
-import /samples { goods_of, lots, tarps }
+import /roofs { Recovery }
+import /samples { goods_of, house_of, one_roofer, recovery_of, stage_of, week_of }
 import ./model { Few, SmallHouse, SmallTarp, SmallWeek, Trade }
 
-fn job(weeks: plan.Weeks, trade: Str = "roofer", screws: u32 = 0) -> Stage {
-  Stage { materials: lots([("screws", screws)]), trade, weeks }
+// A house for each of these, with one roofer's stage of that many weeks.
+fn roofers_jobs(lengths: [Weeks]) -> Recovery {
+  recovery_of(lengths.map(weeks => house_of([stage_of(weeks: weeks)])))
 }
 
-fn recovery_of(jobs: [List<Stage>], tarpaulins: u32 = 0) -> Recovery {
-  Recovery.new(jobs.map(stages => House { stages, ruin_mm: 100, tarpaulins }), tarps())
-}
+fn both_trades() -> List<(Str, u32)> { [("roofer", 1), ("carpenter", 1)] }
 
-fn week_of(
-  take scores: List<Int>,
+// Runs a week that brings nothing but roofers.
+fn Recovery.work(
+  edit self,
+  scores: [Int],
   roofers: u32 = 1,
-  carpenters: u32 = 0,
-  shipments: [(Str, u32)] = [],
   keeps_builders: Bool = true,
-  sets_aside: Bool = false,
-) -> Week {
-  Week {
-    shipments: lots(shipments),
-    builders: lots([("roofer", roofers), ("carpenter", carpenters)]),
-    policy: Policy { scores, sets_aside, keeps_builders },
-  }
+) -> Report {
+  @advance(week_of(scores, builders: [("roofer", roofers)], keeps_builders: keeps_builders))
 }
 
 // Each turn in words, in the report's order.
@@ -45,51 +39,55 @@ fn told(outcome: Report) -> List<Text> {
 }
 
 test "a stage under way keeps its builder from a higher score" {
-  var recovery = recovery_of([[job(1)], [job(3)]])
-  expect told(recovery.advance(week_of([0, 1]))) == ["1 starts", "0 lacks roofer"]
-  second = recovery.advance(week_of([1, 0]))
+  var recovery = roofers_jobs([1, 3])
+  expect told(recovery.work([0, 1])) == ["1 starts", "0 lacks roofer"]
+  second = recovery.work([1, 0])
   expect told(second) == ["0 lacks roofer", "1 continues"] and second.passed_over == [0]
-  third = recovery.advance(week_of([1, 0]))
+  third = recovery.work([1, 0])
   expect told(third) == ["0 lacks roofer", "1 finishes"] and third.passed_over == [0]
-  expect told(recovery.advance(week_of([1, 0]))) == ["0 starts"]
+  expect told(recovery.work([1, 0])) == ["0 starts"]
 }
 
 test "the same stage loses its builder if the policy doesn't keep them" {
-  var recovery = recovery_of([[job(1)], [job(3)]])
-  _ = recovery.advance(week_of([0, 1], keeps_builders: false))
-  later = week_of([1, 0], keeps_builders: false)
-  expect told(recovery.advance(later)) == ["0 starts", "1 lacks roofer"]
-  expect told(recovery.advance(later)) == ["1 continues"]
-  expect told(recovery.advance(later)) == ["1 finishes"]
+  var recovery = roofers_jobs([1, 3])
+  _ = recovery.work([0, 1], keeps_builders: false)
+  expect told(recovery.work([1, 0], keeps_builders: false)) == ["0 starts", "1 lacks roofer"]
+  expect told(recovery.work([1, 0], keeps_builders: false)) == ["1 continues"]
+  expect told(recovery.work([1, 0], keeps_builders: false)) == ["1 finishes"]
 }
 
 test "the trade's other builders go by priority" {
-  var recovery = recovery_of(List.filled(3, [job(2)]))
-  expect told(recovery.advance(week_of([1, 2, 3])))[0] == "2 starts"
-  second = recovery.advance(week_of([3, 2, 1], roofers: 2))
+  var recovery = roofers_jobs([2, 2, 2])
+  expect told(recovery.work([1, 2, 3]))[0] == "2 starts"
+  second = recovery.work([3, 2, 1], roofers: 2)
   expect told(second) == ["0 starts", "1 lacks roofer", "2 finishes"] and second.passed_over == [1]
 }
 
 test "a stage under way keeps no builder of another trade" {
-  var recovery = recovery_of([[job(1, "carpenter")], [job(3)]])
-  _ = recovery.advance(week_of([0, 1]))
-  second = recovery.advance(week_of([1, 0], carpenters: 1))
+  var recovery =
+    recovery_of([house_of([stage_of(trade: "carpenter")]), house_of([stage_of(weeks: 3)])])
+  _ = recovery.work([0, 1])
+  second = recovery.advance(week_of([1, 0], builders: both_trades(), keeps_builders: true))
   expect told(second) == ["0 starts", "1 continues"] and second.passed_over == []
 }
 
 test "a builder is kept for a stage, and not for a house" {
-  var recovery = recovery_of([[job(1)], [job(2), job(1)]])
-  _ = recovery.advance(week_of([0, 1]))
-  expect told(recovery.advance(week_of([1, 0]))) == ["0 lacks roofer", "1 finishes"]
-  expect told(recovery.advance(week_of([1, 0]))) == ["0 starts", "1 lacks roofer"]
+  var recovery = recovery_of([house_of([stage_of()]), house_of([stage_of(weeks: 2), stage_of()])])
+  _ = recovery.work([0, 1])
+  expect told(recovery.work([1, 0])) == ["0 lacks roofer", "1 finishes"]
+  expect told(recovery.work([1, 0])) == ["0 starts", "1 lacks roofer"]
 }
 
 test "a house that finds no builder free is told of its materials too, and may set them aside" {
   sets_aside = each(false, true)
-  var recovery = recovery_of([[job(1, screws: 10)], [job(3)], [job(1, "carpenter", 6)]])
-  _ = recovery.advance(week_of([1, 2, 0]))
+  var recovery = recovery_of([
+    house_of([stage_of([("screws", 10)])]),
+    house_of([stage_of(weeks: 3)]),
+    house_of([stage_of([("screws", 6)], "carpenter")]),
+  ])
+  _ = recovery.work([1, 2, 0])
   second = recovery.advance(
-    week_of([2, 1, 0], carpenters: 1, shipments: [("screws", 6)], sets_aside: sets_aside)
+    week_of([2, 1, 0], [("screws", 6)], both_trades(), sets_aside: sets_aside, keeps_builders: true)
   )
   six = goods_of([("screws", 6)])
   lack = Lack { materials: goods_of([("screws", 4)]), builder: "roofer" }
@@ -108,70 +106,63 @@ test "a house that finds no builder free is told of its materials too, and may s
 }
 
 test "tarpaulins still go by priority" {
-  roofs = [1, 3].map(weeks => List.filled(1, Stage { ..job(u16(weeks)), is_roof: true }))
-  var recovery = recovery_of(roofs, tarpaulins: 2)
-  _ = recovery.advance(week_of([0, 1]))
-  second = recovery.advance(week_of([1, 0], shipments: [("tarps", 2)]))
+  roofs = [stage_of(is_roof: true), stage_of(weeks: 3, is_roof: true)]
+  var recovery = recovery_of(roofs.map(roof => house_of([roof], tarpaulins: 2)))
+  _ = recovery.work([0, 1])
+  second = recovery.advance(week_of([1, 0], [("tarps", 2)], one_roofer(), keeps_builders: true))
   expect told(second) == ["0 lacks roofer", "1 continues"]
   expect second.turns.map(turn => turn.tarpaulins) == [Cover { taken: 2 }, Cover { lacked: 2 }]
   expect second.passed_over_for_cover == []
 }
 
 test "a stage that stood idle last week gets its builder back" {
-  var recovery = recovery_of([[job(1), job(1)], [job(3)]])
-  _ = recovery.advance(week_of([0, 1]))
-  expect told(recovery.advance(week_of([1, 0], keeps_builders: false)))
-    == ["0 starts", "1 lacks roofer"]
-  expect told(recovery.advance(week_of([1, 0]))) == ["0 lacks roofer", "1 continues"]
-  expect told(recovery.advance(week_of([1, 0]))) == ["0 lacks roofer", "1 finishes"]
-  expect told(recovery.advance(week_of([1, 0]))) == ["0 starts"]
+  var recovery = recovery_of([house_of([stage_of(), stage_of()]), house_of([stage_of(weeks: 3)])])
+  _ = recovery.work([0, 1])
+  expect told(recovery.work([1, 0], keeps_builders: false)) == ["0 starts", "1 lacks roofer"]
+  expect told(recovery.work([1, 0])) == ["0 lacks roofer", "1 continues"]
+  expect told(recovery.work([1, 0])) == ["0 lacks roofer", "1 finishes"]
+  expect told(recovery.work([1, 0])) == ["0 starts"]
 }
 
 test "too few builders go to the stages under way by priority, and none starts a stage" {
-  var recovery = recovery_of([[job(1)], [job(4)], [job(4)]])
-  _ = recovery.advance(week_of([0, 1, 1], roofers: 2))
-  second = recovery.advance(week_of([3, 1, 2]))
+  var recovery = roofers_jobs([1, 4, 4])
+  _ = recovery.work([0, 1, 1], roofers: 2)
+  second = recovery.work([3, 1, 2])
   expect told(second) == ["0 lacks roofer", "2 continues", "1 lacks roofer"]
   expect second.turns[2].work == :waited(Lack { materials: Goods(), builder: "roofer" })
   expect second.passed_over == [0]
-  expect told(recovery.advance(week_of([0, 0, 0])))
-    == ["0 lacks roofer", "1 lacks roofer", "2 continues"]
-  expect told(recovery.advance(week_of([0, 0, 0], roofers: 0)))
+  expect told(recovery.work([0, 0, 0])) == ["0 lacks roofer", "1 lacks roofer", "2 continues"]
+  expect told(recovery.work([0, 0, 0], roofers: 0))
     == ["0 lacks roofer", "1 lacks roofer", "2 lacks roofer"]
-  expect told(recovery.advance(week_of([0, 0, 0])))
-    == ["0 lacks roofer", "1 continues", "2 lacks roofer"]
+  expect told(recovery.work([0, 0, 0])) == ["0 lacks roofer", "1 continues", "2 lacks roofer"]
 }
 
 test "a builder stays on a half-done stage when the scores swap" {
-  var recovery = recovery_of([[job(5)], [job(5)]])
-  _ = recovery.advance(week_of([1, 2], roofers: 2))
-  expect told(recovery.advance(week_of([1, 2]))) == ["1 continues", "0 lacks roofer"]
+  var recovery = roofers_jobs([5, 5])
+  _ = recovery.work([1, 2], roofers: 2)
+  expect told(recovery.work([1, 2])) == ["1 continues", "0 lacks roofer"]
   for week in 3..=5 {
-    outcome = recovery.advance(week_of([2, 1]))
+    outcome = recovery.work([2, 1])
     expect told(outcome) == ["0 lacks roofer", if week < 5 { "1 continues" } else { "1 finishes" }]
     expect outcome.passed_over == [0]
   }
 
-  for _ in 6..=8 {
-    expect told(recovery.advance(week_of([2, 1]))) == ["0 continues"]
-  }
+  for _ in 6..=8 { expect told(recovery.work([2, 1])) == ["0 continues"] }
 
-  expect told(recovery.advance(week_of([2, 1]))) == ["0 finishes"]
+  expect told(recovery.work([2, 1])) == ["0 finishes"]
 }
 
 test "last week's stages come first, whatever its policy, and a refused week doesn't count" {
-  var recovery = recovery_of(List.filled(3, [job(5)]))
-  _ = recovery.advance(week_of([0, 0, 0], roofers: 3, keeps_builders: false))
-  expect told(recovery.advance(week_of([1, 2, 3], keeps_builders: false)))
+  var recovery = roofers_jobs([5, 5, 5])
+  _ = recovery.work([0, 0, 0], roofers: 3, keeps_builders: false)
+  expect told(recovery.work([1, 2, 3], keeps_builders: false))
     == ["2 continues", "1 lacks roofer", "0 lacks roofer"]
-  expect told(recovery.advance(week_of([3, 2, 1], roofers: 2)))
+  expect told(recovery.work([3, 2, 1], roofers: 2))
     == ["0 continues", "1 lacks roofer", "2 continues"]
-  expect recovery.advance(week_of([], roofers: 0)) fails roofs.WrongScoreCount { .. }
-  expect told(recovery.advance(week_of([1, 3, 2])))
-    == ["1 lacks roofer", "2 continues", "0 lacks roofer"]
-  _ = recovery.advance(week_of([1, 3, 2], roofers: 0))
-  expect told(recovery.advance(week_of([1, 3, 2])))
-    == ["1 continues", "2 lacks roofer", "0 lacks roofer"]
+  expect recovery.work([], roofers: 0) fails roofs.WrongScoreCount { .. }
+  expect told(recovery.work([1, 3, 2])) == ["1 lacks roofer", "2 continues", "0 lacks roofer"]
+  _ = recovery.work([1, 3, 2], roofers: 0)
+  expect told(recovery.work([1, 3, 2])) == ["1 continues", "2 lacks roofer", "0 lacks roofer"]
 }
 
 test "a half-done stage stands idle only if every builder of its trade is on another" (
@@ -199,8 +190,8 @@ test "a stage that was worked on last week never stands idle for one that wasn't
   jobs: [(Trade, Few); 5],
   weeks: List<SmallWeek>,
 ) {
-  stages = jobs.map(((trade, more)) => job(3 + u16(more), trade.name))
-  var recovery = recovery_of(stages.map(stage => List.filled(2, stage)))
+  stages = jobs.map(((trade, more)) => stage_of(trade: trade.name, weeks: 3 + u16(more)))
+  var recovery = recovery_of(stages.map(stage => house_of([stage, stage])))
   var in_hand = List<Size>()
   for week in weeks + weeks {
     turns = recovery.advance(week.real(jobs.size)).turns
