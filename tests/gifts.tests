@@ -5,7 +5,7 @@ import /order { Line, Outlook }
 import /report { Report }
 import /roofs { NotSpare, Recovery }
 import /samples { goods_of, house_of, lots, one_roofer, recovery_of, stage_of, week_of }
-import ./model { Few, SmallHouse, SmallTarp, SmallWeek }
+import ./generated { Few, SmallHouse, SmallTarp, SmallWeek, start }
 
 fn order_of(recovery: Recovery) -> List<Line> { recovery.order(Outlook { scores: [0] }) }
 
@@ -53,7 +53,7 @@ test "giving away changes no later turn, and the books still balance" (
   tarp: SmallTarp,
   steps: List<(SmallWeek, Few)>,
 ) {
-  var keeper = Recovery.new(houses.map(house => house.real()), tarp.real())
+  var keeper = start(houses, tarp)
   var giver = copy keeper, books = Goods()
   for (small_week, thirds) in steps + steps {
     week = small_week.real(houses.size)

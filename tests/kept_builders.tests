@@ -6,7 +6,7 @@ import /repair { Cover, Lack, Work }
 import /report { Bottleneck, Report }
 import /roofs { Recovery }
 import /samples { goods_of, house_of, one_roofer, recovery_of, stage_of, week_of }
-import ./model { Few, SmallHouse, SmallTarp, SmallWeek, Trade }
+import ./generated { Few, SmallHouse, SmallTarp, SmallWeek, Trade, start }
 
 // A house for each of these, with one roofer's stage of that many weeks.
 fn roofers_jobs(lengths: [Weeks]) -> Recovery {
@@ -170,7 +170,7 @@ test "a half-done stage stands idle only if every builder of its trade is on ano
   tarp: SmallTarp,
   weeks: List<SmallWeek>,
 ) {
-  var recovery = Recovery.new(houses.map(house => house.real()), tarp.real())
+  var recovery = start(houses, tarp)
   for week in weeks + weeks {
     before = recovery.statuses()
     outcome = recovery.advance(week.real(houses.size))

@@ -1,98 +1,16 @@
 // Compares the library with a slow, plain model of README.md's week, order and gift, which calls
-// none of its code. There are few names and small numbers, so that houses often compete.
+// none of its code.
 
-import /goods { Goods, Lot }
-import /order { Line, Outlook }
-import /plan { House, Stage }
+import /goods { Goods }
+import /order { Line }
 import /report { Report }
-import /roofs { NotSpare, Policy, Recovery, Status, Week }
-import /tarpaulin { Tarpaulin }
-
-// In byte order. A stage may use tarps as a material.
-type Item = screws | sheets | tarps
-pub type Trade = mason | roofer
-pub type Few = u8 where it <= 3
-
-pub data SmallStage {
-  base: [Few; 3],
-  extra: [Few; 3],
-  trade: Trade,
-  more_weeks: Bool,
-  extra_weeks: Few,
-  is_livable: Bool,
-  is_roof: Bool,
+import /roofs { NotSpare, Status }
+import ./generated {
+  Few, Item, SmallHouse, SmallOutlook, SmallStage, SmallTarp, SmallWeek, lots_of, score_of, start,
 }
 
-pub type Depth = u8 where it >= 1
-pub type SoundWeeks = u8 where 1 <= it <= 3
-
-pub data SmallHouse { stages: List<SmallStage>, ruin_mm: Depth, tarps: Few, tarp_age: Few? }
-pub data SmallTarp { sound_weeks: SoundWeeks, failing_weeks: Few }
-
-pub data SmallWeek {
-  shipped: [Few; 3],
-  builders: [Few; 2],
-  seed: u8,
-  sets_aside: Bool,
-  keeps_builders: Bool,
-  rain_mm: u8,
-}
-
-pub data SmallOutlook { rain_mm: List<u8>, coming: [Few; 3], seed: u8, is_covered: Bool }
-
-fn lots_of(counts: [Few; 3]) -> List<Lot> {
-  Item.all.map(item => Lot { item: item.name, quantity: counts[Int(item)] })
-}
-
-fn SmallStage.real(self) -> Stage {
-  Stage {
-    materials: lots_of(@base),
-    trade: @trade.name,
-    weeks: if @more_weeks { 2 } else { 1 },
-    is_livable: @is_livable,
-    is_roof: @is_roof,
-    extra_materials: lots_of(@extra),
-    extra_weeks: @extra_weeks,
-  }
-}
-
-pub fn SmallHouse.real(self) -> House {
-  House {
-    stages: @stages.map(stage => stage.real()),
-    ruin_mm: @ruin_mm,
-    tarpaulins: @tarps,
-    tarpaulin_age: @tarp_age.map(age => u16(age)),
-  }
-}
-
-pub fn SmallTarp.real(self) -> Tarpaulin {
-  Tarpaulin { item: "tarps", sound_weeks: @sound_weeks, failing_weeks: @failing_weeks }
-}
-
-// The seed's digits in base 3, so that any five houses in a row can come in any order of scores.
-fn score_of(seed: u8, house: Int) -> Int { Int(seed) / [1, 3, 9, 27, 81][house % 5] % 3 }
-
-pub fn SmallWeek.real(self, houses: Size) -> Week {
-  Week {
-    shipments: lots_of(@shipped) + lots_of(@shipped),
-    builders: Trade.all.map(trade => Lot { item: trade.name, quantity: @builders[Int(trade)] }),
-    policy: Policy {
-      scores: List.filled_by(houses, house => score_of(@seed, house)),
-      sets_aside: @sets_aside,
-      keeps_builders: @keeps_builders,
-    },
-    rain_mm: @rain_mm,
-  }
-}
-
-pub fn SmallOutlook.real(self, houses: Size) -> Outlook {
-  Outlook {
-    rain_mm: @rain_mm.first_items(520).map(mm => u16(mm)),
-    coming: lots_of(@coming),
-    scores: List.filled_by(houses, house => score_of(@seed, house)),
-    is_covered: @is_covered,
-  }
-}
+// The model keeps a count for each item, and this is the tarps' position among them.
+const tarp_slot = Int(Item.tarps)
 
 // A week is compared as lines of text, which read well when they differ.
 fn counts(goods: Goods) -> List<Int> { Item.all.map(item => Int(goods.get(item.name) else 0)) }
@@ -177,107 +95,155 @@ fn Home.is_due_tarps(self, tarp: SmallTarp) -> Bool {
   @todo.any(stage => stage.is_roof) and tarp.torn(@age) == tarp.parts() and @tarps > 0
 }
 
+// What has happened so far in a week.
+data Diary {
+  lines: List<Text> = [],
+  // For each item, how many are set aside. They are still in the store.
+  kept: [Int; 3] = [0, 0, 0],
+  // For each trade, how many builders have been sent out.
+  busy: [Int; 2] = [0, 0],
+  // The houses whose builders were kept for them.
+  staffed: List<Int> = [],
+  // The houses that waited, and what each one needed and lacked of each item.
+  waiting: List<Int> = [],
+  needs: List<List<Int>> = [],
+  lacks: List<List<Int>> = [],
+  passed_over: List<Int> = [],
+  // The houses that lacked cover.
+  uncovered: List<Int> = [],
+  passed_over_for_cover: List<Int> = [],
+}
+
 fn Island.live(edit self, week: SmallWeek) -> List<Text> {
   for i in 0..3 { @store[i] += 2 * Int(week.shipped[i]) }
-  var lines = List<Text>(), kept = [0, 0, 0], held_up = [0, 0, 0], busy = [0, 0]
-  var waiting = List<Int>(), passed_over = List<Int>(), unmet_needs = List<List<Int>>()
-  var uncovered = List<Int>(), passed_over_for_cover = List<Int>()
-
-  // Builders who are kept are sent out before any house has its turn, first to last week's stages.
-  var staffed = List<Int>()
-  half_done = List.filled_by(@homes.size, at => at).filter(house => @homes[house].work_left > 0)
-  for house in half_done.sorted_by(at => (@idle_homes.has(at), -score_of(week.seed, at))) {
-    trade = Int(@homes[house].todo[0].trade)
-    if week.keeps_builders and busy[trade] < week.builders[trade] {
-      busy[trade] += 1
-      staffed.push(house)
-    }
-  }
-
+  var diary = Diary {}
+  if week.keeps_builders { @send_kept_builders(week, edit diary) }
   for score in reverse 0..3 {
     for house in 0..@homes.size {
-      edit home = @homes[house]
-      if score_of(week.seed, house) != score or home.todo.is_empty() { continue }
-      stage = home.todo[0]
-      var need = List<Int>(), lack = List<Int>()
-      for i in 0..3 {
-        need.push(if home.work_left > 0 { 0 } else { stage.base[i] + home.grown(stage.extra[i]) })
-        lack.push(max(need[i] + kept[i] - @store[i], 0))
-        if week.sets_aside and lack[i] > 0 { held_up[i] += 1 }
-      }
-
-      has_builder = staffed.has(house) or busy[Int(stage.trade)] < week.builders[Int(stage.trade)]
-      if has_builder and lack.sum() == 0 {
-        lines.push(
-          if home.work_left > 0 { "{house} continues" } else { "{house} starts with {need}" }
-        )
-        if home.work_left == 0 {
-          home.work_left = 1 + Int(stage.more_weeks) + home.grown(stage.extra_weeks)
-        }
-
-        for i in 0..3 { @store[i] -= need[i] }
-        if not staffed.has(house) { busy[Int(stage.trade)] += 1 }
-        passed_over = waiting
-        home.work_left -= 1
-        if home.work_left == 0 {
-          lines.push("finishes {home.done}")
-          _ = home.todo.remove(0)
-          home.done += 1
-        }
-      } else {
-        // It gets only the tarps that its own cover will leave.
-        var free = List.filled_by(3, i => @store[i] - kept[i])
-        if home.is_due_tarps(@tarp) { free[2] = max(free[2] - home.tarps, 0) }
-        keeps = List.filled_by(3, i => if week.sets_aside { min(need[i], free[i]) } else { 0 })
-        for i in 0..3 { kept[i] += keeps[i] }
-        builder = if has_builder { "nobody" } else { stage.trade.name }
-        lines.push("{house} lacks {lack} and {builder}, keeps {keeps}")
-        waiting.push(house)
-        unmet_needs.push(need)
-      }
-
-      if home.is_due_tarps(@tarp) {
-        if @store[2] - kept[2] >= home.tarps {
-          @store[2] -= home.tarps
-          home.age = 0
-          passed_over_for_cover = uncovered
-          lines.push("takes {home.tarps} tarps")
-        } else {
-          lines.push("lacks {home.tarps + kept[2] - @store[2]} tarps")
-          uncovered.push(house)
-          if week.sets_aside and kept[2] < @store[2] {
-            lines.push("keeps {@store[2] - kept[2]} tarps")
-            kept[2] = @store[2]
-          }
-        }
-      }
+      if score_of(week.seed, house) != score or @homes[house].todo.is_empty() { continue }
+      @work_or_wait(house, week, edit diary)
+      @cover(house, week, edit diary)
     }
   }
 
-  if not week.sets_aside {
-    for i in 0..3 {
-      var left = @store[i]
-      for need in unmet_needs {
-        if need[i] <= left { left -= need[i] } else { held_up[i] += 1 }
-      }
+  @idle_homes = diary.waiting
+  @rain(week.rain_mm)
+  diary.lines + @summary(diary, week.sets_aside)
+}
+
+fn Island.houses_where(self, is_wanted: fn(Home) -> Bool) -> List<Int> {
+  List.filled_by(@homes.size, house => house).filter(house => is_wanted(@homes[house]))
+}
+
+// Builders who are kept are sent out before any house has its turn, first to last week's stages.
+fn Island.send_kept_builders(self, week: SmallWeek, edit diary: Diary) {
+  under_way = @houses_where(home => home.work_left > 0)
+  for house in under_way.sorted_by(at => (@idle_homes.has(at), -score_of(week.seed, at))) {
+    trade = Int(@homes[house].todo[0].trade)
+    if diary.busy[trade] < week.builders[trade] {
+      diary.busy[trade] += 1
+      diary.staffed.push(house)
     }
   }
+}
 
-  @idle_homes = waiting
-  var displaced = List<Int>()
-  for house in 0..@homes.size {
-    edit home = @homes[house]
-    if not home.todo.all(stage => stage.is_livable) { displaced.push(house) }
+fn Island.work_or_wait(edit self, house: Int, week: SmallWeek, edit diary: Diary) {
+  edit home = @homes[house]
+  stage = home.todo[0]
+  trade = Int(stage.trade)
+  need = List.filled_by(3, i => {
+    if home.work_left > 0 { 0 } else { stage.base[i] + home.grown(stage.extra[i]) }
+  })
+
+  var free = List.filled_by(3, i => @store[i] - diary.kept[i])
+  lack = List.filled_by(3, i => max(need[i] - free[i], 0))
+  has_builder = diary.staffed.has(house) or diary.busy[trade] < week.builders[trade]
+  if has_builder and lack.sum() == 0 {
+    diary.lines.push(
+      if home.work_left > 0 { "{house} continues" } else { "{house} starts with {need}" }
+    )
+    for i in 0..3 { @store[i] -= need[i] }
+    if not diary.staffed.has(house) { diary.busy[trade] += 1 }
+    diary.passed_over = diary.waiting
+    home.work(edit diary.lines)
+    return
+  }
+
+  // It gets only the tarps that its own cover will leave.
+  if home.is_due_tarps(@tarp) { free[tarp_slot] = max(free[tarp_slot] - home.tarps, 0) }
+  keeps = List.filled_by(3, i => if week.sets_aside { min(need[i], free[i]) } else { 0 })
+  for i in 0..3 { diary.kept[i] += keeps[i] }
+  builder = if has_builder { "nobody" } else { stage.trade.name }
+  diary.lines.push("{house} lacks {lack} and {builder}, keeps {keeps}")
+  diary.waiting.push(house)
+  diary.needs.push(need)
+  diary.lacks.push(lack)
+}
+
+fn Home.work(edit self, edit lines: List<Text>) {
+  stage = @todo[0]
+  if @work_left == 0 {
+    @work_left = 1 + Int(stage.more_weeks) + @grown(stage.extra_weeks)
+  }
+
+  @work_left -= 1
+  if @work_left == 0 {
+    lines.push("finishes {@done}")
+    _ = @todo.remove(0)
+    @done += 1
+  }
+}
+
+fn Island.cover(edit self, house: Int, week: SmallWeek, edit diary: Diary) {
+  edit home = @homes[house]
+  if not home.is_due_tarps(@tarp) { return }
+  free = @store[tarp_slot] - diary.kept[tarp_slot]
+  if free >= home.tarps {
+    @store[tarp_slot] -= home.tarps
+    home.age = 0
+    diary.passed_over_for_cover = diary.uncovered
+    diary.lines.push("takes {home.tarps} tarps")
+    return
+  }
+
+  diary.lines.push("lacks {home.tarps - free} tarps")
+  diary.uncovered.push(house)
+  if week.sets_aside and free > 0 {
+    diary.lines.push("keeps {free} tarps")
+    diary.kept[tarp_slot] += free
+  }
+}
+
+fn Island.rain(edit self, rain_mm: u8) {
+  for edit home in @homes {
     if home.todo.any(stage => stage.is_roof) {
-      home.water += Int(week.rain_mm) * @tarp.torn(home.age) / @tarp.parts()
+      home.water += Int(rain_mm) * @tarp.torn(home.age) / @tarp.parts()
     }
 
     home.age += 1
   }
+}
 
-  lines.push("passed over {passed_over}")
-  lines.push("and for cover {passed_over_for_cover}")
-  lines.push("displaced {displaced}, stranded {@store}")
+// How many homes an item holds up, once the turns are over.
+fn Island.held_up(self, i: Int, diary: Diary, sets_aside: Bool) -> Int {
+  if sets_aside { return diary.lacks.count(lack => lack[i] > 0) }
+  var left = @store[i], homes = 0
+  for need in diary.needs {
+    if need[i] <= left { left -= need[i] } else { homes += 1 }
+  }
+
+  homes
+}
+
+fn Island.summary(self, diary: Diary, sets_aside: Bool) -> List<Text> {
+  displaced = @houses_where(home => not home.todo.all(stage => stage.is_livable))
+  var lines: List<Text> = [
+    "passed over {diary.passed_over}",
+    "and for cover {diary.passed_over_for_cover}",
+    "displaced {displaced}, stranded {@store}",
+  ]
+
+  held_up = List.filled_by(3, i => @held_up(i, diary, sets_aside))
   if Item.all.first_where(item => held_up[Int(item)] == held_up.max()) is some(item)
       and held_up[Int(item)] > 0 {
     lines.push("{item.name} holds up {held_up[Int(item)]}")
@@ -291,7 +257,7 @@ test "every week agrees with the model" (
   tarp: SmallTarp,
   weeks: List<SmallWeek>,
 ) {
-  var recovery = Recovery.new(houses.map(house => house.real()), tarp.real())
+  var recovery = start(houses, tarp)
   var island = Island.new(houses, tarp)
   expect recovery.statuses() == island.homes.map(home => home.status())
 
@@ -317,7 +283,8 @@ fn Home.jobs(self, i: Int) -> List<(Int, Bool)> {
 
 // The island after some weeks with no builders, and either plenty of tarps or none.
 fn Island.idle(self, rain_mm: [u8], has_tarps: Bool) -> Island {
-  var island = Island { ..self, store: [0, 0, if has_tarps { 1_000_000_000 } else { 0 }] }
+  var island = Island { ..self, store: [0, 0, 0] }
+  if has_tarps { island.store[tarp_slot] = 1_000_000_000 }
   for mm in rain_mm {
     _ = island.live(SmallWeek {
       shipped: [0, 0, 0],
@@ -335,14 +302,15 @@ fn Island.idle(self, rain_mm: [u8], has_tarps: Bool) -> Island {
 // How many tarps a home would take in some weeks, if there were plenty.
 fn Island.tarps_for(self, home: Home, weeks: Int) -> Int {
   alone = Island { ..self, homes: [home] }
-  alone.idle([], true).store[2] - alone.idle(List.filled(weeks, u8(0)), true).store[2]
+  alone.idle([], true).store[tarp_slot]
+    - alone.idle(List.filled(weeks, u8(0)), true).store[tarp_slot]
 }
 
 fn Island.spare(self, i: Int) -> Int {
   var left = @store[i]
   for home in @homes {
     is_open = home.status().is_open
-    if is_open and home.tarps > 0 and i == 2 { return 0 }
+    if is_open and home.tarps > 0 and i == tarp_slot { return 0 }
     worst = Home { ..home, water: if is_open { home.ruin_mm } else { home.water } }
     left -= worst.jobs(i).sum(((need, _)) => need)
   }
@@ -387,7 +355,7 @@ test "an order agrees with the model, before and after each week" (
   weeks: List<SmallWeek>,
   outlook: SmallOutlook,
 ) {
-  var recovery = Recovery.new(houses.map(house => house.real()), tarp.real())
+  var recovery = start(houses, tarp)
   var island = Island.new(houses, tarp)
   expect recovery.order(outlook.real(houses.size)) == island.order(outlook)
   for week in weeks {
@@ -402,7 +370,7 @@ test "a gift agrees with the model, before and after each week" (
   steps: List<([Few; 3], [Few; 3], SmallWeek)>,
   outlook: SmallOutlook,
 ) {
-  var recovery = Recovery.new(houses.map(house => house.real()), tarp.real())
+  var recovery = start(houses, tarp)
   var island = Island.new(houses, tarp)
   for (first, second, week) in steps + steps {
     gift = lots_of(first).reversed() + lots_of(second)

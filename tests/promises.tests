@@ -3,10 +3,10 @@
 import /goods { Lot, count }
 import /report { Report }
 import /roofs { Recovery, Week }
-import ./model { SmallHouse, SmallOutlook, SmallTarp, SmallWeek }
+import ./generated { SmallHouse, SmallOutlook, SmallTarp, SmallWeek, start }
 
 fn recovery_after(houses: [SmallHouse], tarp: SmallTarp, past: [SmallWeek]) -> Recovery {
-  var recovery = Recovery.new(houses.map(house => house.real()), tarp.real())
+  var recovery = start(houses, tarp)
   for week in past { _ = recovery.advance(week.real(houses.size)) }
   recovery
 }
