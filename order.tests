@@ -1,6 +1,9 @@
 import ./plan { House, Stage }
+import ./repair { Lack }
 import ./roofs { Recovery, WrongScoreCount }
-import ./samples { house_of, lots, one_roofer, recovery_of, screwing_down, stage_of, week_of }
+import ./samples {
+  goods_of, house_of, lots, one_roofer, recovery_of, screwing_down, stage_of, week_of,
+}
 
 fn roofs_of(screws: [u32]) -> Recovery {
   recovery_of(screws.map(quantity => house_of([screwing_down(quantity)])))
@@ -102,6 +105,28 @@ test "a tie goes to the first name in byte order" {
   coming = lots([("é", 1), ("z", 1), ("Z", 1), ("a", 1)])
   expect roofs_of([]).order(Outlook { coming, scores: [] }).map(line => line.item)
     == ["Z", "a", "z", "é"]
+}
+
+test "a word that is spelled in two ways is two items" {
+  (joined, apart) = ("t\u{f4}les", "to\u{302}les")
+  var recovery = recovery_of([house_of([stage_of([(joined, 20)])])])
+  expect recovery.advance(week_of([0], [(apart, 20)], one_roofer())).turns[0].work
+    == :waited(Lack { materials: goods_of([(joined, 20)]), builder: none })
+  expect recovery.order(Outlook { scores: [0] })
+    == [lacking(joined, 20), Line { item: apart, in_store: 20, spare: 20 }]
+}
+
+test "an order whose forecast ends before the roof is on may not finish the repair" {
+  floor = stage_of([("plywood", 10)], extra: [("plywood", 50)])
+  var recovery = recovery_of([house_of([stage_of(weeks: 3, is_roof: true), floor])])
+  expect recovery.order(Outlook { rain_mm: [20], scores: [0] }) == [lacking("plywood", 20)]
+
+  _ = recovery.advance(week_of([0], [("plywood", 20)], one_roofer(), rain_mm: 20))
+  week = week_of([0], builders: one_roofer(), rain_mm: 20)
+  _ = recovery.advance(week)
+  expect recovery.advance(week).turns[0].finishes_stage and recovery.statuses()[0].water_mm == 40
+  expect recovery.advance(week).turns[0].work
+    == :waited(Lack { materials: goods_of([("plywood", 10)]), builder: none })
 }
 
 test "an order with the wrong number of scores is refused" {

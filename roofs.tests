@@ -216,6 +216,20 @@ test "what is set aside is kept for one house only, and is freed when priorities
   expect recovery.advance(second).displaced == [0]
 }
 
+test "nothing is set aside for a house's later stages" {
+  var recovery = recovery_of([
+    house_of([stage_of(trade: "carpenter"), screwing_down()]),
+    house_of([screwing_down()]),
+  ])
+  builders: List<(Str, u32)> = [("carpenter", 1), ("roofer", 1)]
+  first = recovery.advance(week_of([0, 0], [("screws", 100)], builders, sets_aside: true))
+  expect first.turns[1].work == :started(goods_of([("screws", 100)])) and first.displaced == [0]
+  second = recovery.advance(week_of([0, 0], builders: builders, sets_aside: true))
+  expect second.turns.map(turn => turn.work)
+    == [:waited(Lack { materials: goods_of([("screws", 100)]), builder: none })]
+  expect first.passed_over == [] and second.passed_over == []
+}
+
 fn four_bare_houses() -> Recovery {
   recovery_of([3, 1, 1, 2].map(tarpaulins => house_of([screwing_down()], u32(tarpaulins))))
 }
@@ -340,6 +354,35 @@ test "tarpaulins that a stage lost to its house's cover are blamed from the next
   expect first.bottleneck is none and first.stranded == goods_of([("screws", 100)])
   expect recovery.advance(week_of([0], sets_aside: true)).bottleneck
     == Bottleneck { item: "tarps", homes: 1 }
+}
+
+test "a stage's loss to its house's cover is blamed at once, unless things are set aside" {
+  sets_aside = each(false, true)
+  roof = stage_of([("screws", 100), ("tarps", 2)], is_roof: true)
+  var recovery = recovery_of([house_of([roof], tarpaulins: 2)], sound_weeks: 12)
+  outcome = recovery.advance(week_of([0], [("screws", 100), ("tarps", 2)], sets_aside: sets_aside))
+  expect outcome.turns[0].tarpaulins == Cover { taken: 2 }
+  expect outcome.turns[0].work is :waited(lack)
+    and lack.materials.is_empty()
+    and lack.builder == "roofer"
+  expect outcome.stranded == goods_of([("screws", 100)])
+  if sets_aside {
+    expect outcome.bottleneck is none
+  } else {
+    expect outcome.bottleneck == Bottleneck { item: "tarps", homes: 1 }
+  }
+}
+
+test "tarpaulins that are set aside for a stage are kept from the cover of a house behind" {
+  lined = house_of([stage_of([("screws", 100), ("tarps", 2)], is_roof: true)], tarpaulins: 2)
+  var recovery = recovery_of([lined, house_of([screwing_down()], tarpaulins: 2)], sound_weeks: 12)
+  outcome = recovery.advance(week_of([0, 0], [("tarps", 5)], rain_mm: 30, sets_aside: true))
+  expect outcome.turns.map(turn => turn.tarpaulins)
+    == [Cover { taken: 2 }, Cover { lacked: 1, set_aside: 1 }]
+  expect outcome.turns[0].work is :waited(lack) and lack.set_aside == goods_of([("tarps", 2)])
+  expect recovery.statuses().map(status => status.water_mm) == [0, 30]
+  expect outcome.stranded == goods_of([("tarps", 3)]) and outcome.passed_over_for_cover == []
+  expect outcome.bottleneck == Bottleneck { item: "screws", homes: 2 }
 }
 
 test "the store holds 2^56 of an item, and one more stops the call" {

@@ -58,7 +58,9 @@ pub fn tarps() -> Tarpaulin {
   Tarpaulin { item: "tarps", sound_weeks: 2, failing_weeks: 1 }
 }
 
-pub fn recovery_of(houses: [House]) -> Recovery { Recovery.new(houses, tarps()) }
+pub fn recovery_of(houses: [House], sound_weeks: Weeks = 2) -> Recovery {
+  Recovery.new(houses, Tarpaulin { ..tarps(), sound_weeks })
+}
 
 pub fn one_roofer() -> List<(Str, u32)> { [("roofer", 1)] }
 pub fn many_builders() -> List<(Str, u32)> { [("carpenter", 9), ("roofer", 9), ("painter", 9)] }

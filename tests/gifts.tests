@@ -37,6 +37,27 @@ test "a gift with too much of any item is refused whole, and names the first" {
   expect recovery.advance(week_of([0])).stranded == goods_of([("screws", 130), ("tarps", 3)])
 }
 
+test "a gift leaves what is set aside" {
+  var recovery = one_job()
+  screws = goods_of([("screws", 100)])
+  first = recovery.advance(week_of([0], [("screws", 150)], sets_aside: true))
+  expect first.turns[0].work is :waited(lack) and lack.set_aside == screws
+  recovery.give_away(lots([("screws", 50)]))
+  second = recovery.advance(week_of([0], sets_aside: true))
+  expect second.turns[0].work == first.turns[0].work
+  expect second.stranded == screws and second.bottleneck is none
+}
+
+test "tarpaulins can be given away only once the roof is on" {
+  house = house_of([stage_of(weeks: 2, is_roof: true)], tarpaulins: 2)
+  var recovery = recovery_of([house], sound_weeks: 12)
+  _ = recovery.advance(week_of([0], [("tarps", 5)], one_roofer()))
+  expect recovery.give_away(lots([("tarps", 1)])) fails NotSpare { item: "tarps", spare: 0 }
+  _ = recovery.advance(week_of([0], builders: one_roofer()))
+  recovery.give_away(lots([("tarps", 3)]))
+  expect order_of(recovery) == []
+}
+
 test "before the first week, only nothing can be given away" {
   var recovery = one_job()
   recovery.give_away([])

@@ -165,6 +165,15 @@ test "last week's stages come first, whatever its policy, and a refused week doe
   expect told(recovery.work([1, 3, 2])) == ["1 continues", "2 lacks roofer", "0 lacks roofer"]
 }
 
+test "a stage that started last week counts as worked on" {
+  var recovery = roofers_jobs([5, 5])
+  expect told(recovery.work([1, 0], keeps_builders: false)) == ["0 starts", "1 lacks roofer"]
+  expect told(recovery.work([0, 1], keeps_builders: false)) == ["1 starts", "0 lacks roofer"]
+  third = recovery.work([1, 0])
+  expect told(third) == ["0 lacks roofer", "1 continues"] and third.passed_over == [0]
+  expect recovery.statuses().map(status => status.weeks_left) == [4, 3]
+}
+
 test "a half-done stage stands idle only if every builder of its trade is on another" (
   houses: List<SmallHouse>,
   tarp: SmallTarp,
