@@ -1,9 +1,10 @@
 // Who gets a builder in a week that keeps them, and why serving the turns in order brings that
 // about. Only claims use this module.
 
+import ./depot { Depot }
 import ./goods { count }
 import ./queue { at_work, in_hand, is_fair, under_way }
-import ./repair { Depot, Repair }
+import ./repair { Repair }
 import ./report { Turn }
 import ./tarpaulin { Tarpaulin }
 

@@ -1,4 +1,4 @@
-import ./repair { Depot }
+import ./depot { Depot }
 import ./samples { flooring, framing, goods_of, house_of, painting, sheeting, stage_of, tarps }
 
 fn needs_of(repair: Repair, rain_mm: Forecast = []) -> Needs {

@@ -4,17 +4,19 @@
 part proved_builders, proved_enough, proved_gift, proved_spare, proved_week
 
 import ./builders
+import ./depot { Depot }
 import ./forecast { leaks, life, times_due, water, wear }
 import ./goods { Goods, Lot, count }
 import ./needs { Prospect }
 import ./order { Line, Outlook }
 import ./plan { RuinDepth, Stage, needed_by }
 import ./queue { is_covered_fairly, is_fair, kept, taken }
-import ./repair { Depot, Repair }
+import ./repair { Repair }
 import ./report { Report, Turn }
-import ./roofs { Recovery, Week }
+import ./roofs { Recovery }
 import ./spare { at_most, may_need_cover }
 import ./tarpaulin { Tarpaulin }
+import ./week { Week }
 
 // An order, and the reports of the weeks after it.
 pub data Story { lines: List<Line>, reports: List<Report> }

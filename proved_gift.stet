@@ -65,8 +65,8 @@ fn advance_both(edit giver: Recovery, edit keeper: Recovery, week: Week) -> Twin
 
   spec was = giver
   spec kind = was.tarpaulin
-  less = roofs.open_depot(giver.stock, giver.repairs, week)
-  more = roofs.open_depot(keeper.stock, keeper.repairs, week)
+  less = Depot.open(giver.stock, giver.repairs, week)
+  more = Depot.open(keeper.stock, keeper.repairs, week)
   gave = advance(edit giver, week)
   held = advance(edit keeper, week)
   prove every item: Text {

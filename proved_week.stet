@@ -80,7 +80,7 @@ fn advance(edit recovery: Recovery, week: Week) -> Report {
   }
 
   claim if succeeds {
-    depot = roofs.open_depot(before.stock, before.repairs, week)
+    depot = Depot.open(before.stock, before.repairs, week)
     are_served(result.turns, depot, before.repairs, recovery.repairs, week.policy.sets_aside, kind)
   }
 
@@ -89,7 +89,7 @@ fn advance(edit recovery: Recovery, week: Week) -> Report {
     result.turns.size == houses.size and every at, turn in result.turns { turn.house == houses[at] }
   }
 
-  opening = roofs.open_depot(recovery.stock, recovery.repairs, week)
+  opening = Depot.open(recovery.stock, recovery.repairs, week)
   outcome = recovery.advance(week)
   prove every item: Text {
     taken(outcome.turns, item, kind) + kept(outcome.turns, item, kind)

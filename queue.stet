@@ -1,7 +1,8 @@
 // Puts the houses in order of priority, and gives each its turn at the depot.
 
+import ./depot { Depot }
 import ./goods { count }
-import ./repair { Depot, Repair }
+import ./repair { Repair }
 import ./report { Turn }
 import ./tarpaulin { Tarpaulin }
 

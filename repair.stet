@@ -1,22 +1,9 @@
 // One house's repair, and what happens to it when its turn comes.
 
+import ./depot { Depot }
 import ./goods { Goods, count }
 import ./plan { House, Stage }
 import ./tarpaulin { Tarpaulin }
-
-pub data Depot {
-  // What is left for the houses that haven't had their turn this week.
-  stock: Goods,
-  builders: Goods,
-  // How many builders of each trade are owed to stages under way that haven't had their turn. It
-  // may be more than there are, and is empty unless the policy keeps builders.
-  owed: Goods = Goods(),
-  // How many of those are owed to stages that were worked on last week.
-  owed_first: Goods = Goods(),
-  // What is being kept for houses that waited or lacked cover. It all goes back into stock when the
-  // week ends.
-  set_aside: Goods = Goods(),
-}
 
 // Why a repair couldn't go ahead.
 pub data Lack {
@@ -249,23 +236,6 @@ pub fn Repair.take_turn(edit self, edit depot: Depot) -> Work {
   @weeks_left -= 1
   if @weeks_left == 0 { @stage += 1 }
   if is_starting { :started(bill) } else { :continued }
-}
-
-// Keeps what there is of a bill from the houses that haven't had their turn, and returns it.
-pub fn Depot.keep(edit self, bill: Goods) -> Goods {
-  claim goods.has_no_zeros(result)
-  claim every item: Text {
-    count(result, item) == min(count(bill, item), count(old @stock, item))
-      and count(@stock, item) == count(old @stock, item) - count(result, item)
-      and count(@set_aside, item) == count(old @set_aside, item) + count(result, item)
-  }
-
-  claim identical(self, Depot { ..old self, stock: @stock, set_aside: @set_aside })
-
-  kept = goods.overlap(@stock, bill)
-  goods.remove(edit @stock, kept)
-  goods.add_all(edit @set_aside, kept)
-  kept
 }
 
 // How many tarpaulins the house is due, once this many of its stages are finished.

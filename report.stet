@@ -284,3 +284,20 @@ pub fn bottleneck(
   worst = try held_up.min_by(entry => (-entry.value, entry.key[..]))
   Bottleneck { item: worst.key, homes: worst.value }
 }
+
+pub spec fn lists_displaced(houses: [Size], repairs: [Repair]) -> Bool {
+  are_positions(houses, repairs.size) and every house, repair in repairs {
+    houses.count(listed => listed == house) == Int(not repair.is_habitable())
+  }
+}
+
+pub fn displaced(repairs: [Repair]) -> List<Size> {
+  claim lists_displaced(result, repairs)
+
+  var houses = List<Size>()
+  for house, repair in repairs {
+    if repair.is_displaced() { houses.push(house) }
+  }
+
+  houses
+}

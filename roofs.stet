@@ -2,6 +2,7 @@
 // known by their positions in the lists that the planner gave, counting from 0.
 
 import ./builders
+import ./depot { Depot }
 import ./goods { Goods, Lot, count }
 import ./needs { TooLarge }
 import ./order { Line, Outlook }
@@ -9,32 +10,11 @@ import ./plan { House }
 import ./queue {
   at_work, is_covered_fairly, is_covered_in_order, is_fair, kept, outranks, queue_for, serve, taken,
 }
-import ./repair { Depot, Repair }
+import ./repair { Repair }
 import ./report { Report }
 import ./spare
 import ./tarpaulin { Tarpaulin }
-
-pub data Policy {
-  // One score for each house. A higher score is served first, and a tie goes to the earlier house.
-  scores: List<Int>,
-  // If true, a house that waits keeps what there is of its next stage's materials from those behind
-  // it, so that a large repair can save up, and one that lacks cover keeps the free tarpaulins.
-  // If false, those behind may use them.
-  sets_aside: Bool = false,
-  // If true, builders go first to the stages that are under way, whatever their houses' scores, and
-  // only the rest can start a stage. Of those under way, last week's come first.
-  keeps_builders: Bool = false,
-}
-
-pub data Week {
-  // These arrive before any work starts.
-  shipments: List<Lot>,
-  // How many builders of each trade there are, in this week only.
-  builders: List<Lot>,
-  policy: Policy,
-  // This falls after the week's work.
-  rain_mm: u16 = 0,
-}
+import ./week { Week }
 
 pub data WrongScoreCount { houses: Size, scores: Size }
 
@@ -245,7 +225,7 @@ export fn Recovery.advance(edit self, week: Week) -> Report fails WrongScoreCoun
       is_fair(
         turn,
         result.turns[..at],
-        open_depot(old @stock, before, week),
+        Depot.open(old @stock, before, week),
         before,
         week.policy.sets_aside,
         @tarpaulin,
@@ -259,7 +239,7 @@ export fn Recovery.advance(edit self, week: Week) -> Report fails WrongScoreCoun
       is_covered_fairly(
         turn,
         result.turns[..at],
-        open_depot(old @stock, before, week),
+        Depot.open(old @stock, before, week),
         before,
         week.policy.sets_aside,
         @tarpaulin,
@@ -396,14 +376,14 @@ export fn Recovery.advance(edit self, week: Week) -> Report fails WrongScoreCoun
     report.awaited(result.turns, worst.item, before) > count(result.stranded, worst.item)
   }
 
-  claim if succeeds { lists_displaced(result.displaced, @repairs) }
+  claim if succeeds { report.lists_displaced(result.displaced, @repairs) }
 
   scores = week.policy.scores
   if scores.size != @repairs.size {
     fail WrongScoreCount { houses: @repairs.size, scores: scores.size }
   }
 
-  var depot = open_depot(@stock, @repairs, week)
+  var depot = Depot.open(@stock, @repairs, week)
   spec opening = depot
   turns = serve(
     edit @repairs,
@@ -436,8 +416,7 @@ export fn Recovery.advance(edit self, week: Week) -> Report fails WrongScoreCoun
     }
   }
 
-  goods.add_all(edit depot.stock, depot.set_aside)
-  @stock = goods.on_hand(depot.stock)
+  @stock = depot.close()
   prove every item: Text {
     report.homes_unserved(turns, item, before, count(@stock, item))
       == report.homes_unserved(turns, item, @repairs, count(@stock, item))
@@ -463,89 +442,13 @@ export fn Recovery.advance(edit self, week: Week) -> Report fails WrongScoreCoun
   }
 
   bottleneck = report.bottleneck(turns, @repairs, @stock, week.policy.sets_aside)
-  weather(edit @repairs, @tarpaulin, week.rain_mm)
+  week.rain_on(edit @repairs, @tarpaulin)
   Report {
     turns,
     passed_over: report.passed_over(turns),
     passed_over_for_cover: report.passed_over_for_cover(turns),
-    displaced: displaced(@repairs),
+    displaced: report.displaced(@repairs),
     stranded: @stock,
     bottleneck,
   }
-}
-
-// The depot as the week's work begins.
-pub fn open_depot(stock: Goods, repairs: [Repair], week: Week) -> Depot {
-  claim every item: Text {
-    count(result.stock, item) == count(stock, item) + goods.total(week.shipments, item)
-  }
-
-  claim every trade: Text {
-    count(result.builders, trade) == goods.total(week.builders, trade)
-  }
-
-  claim every trade: Text {
-    count(result.owed, trade)
-      == if week.policy.keeps_builders {
-        repairs.count(repair => repair.is_under_way(trade))
-      } else {
-        0
-      }
-  }
-
-  claim every trade: Text {
-    count(result.owed_first, trade)
-      == if week.policy.keeps_builders {
-        repairs.count(repair => repair.is_in_hand(trade))
-      } else {
-        0
-      }
-  }
-
-  claim result.set_aside.is_empty()
-
-  var depot = Depot { stock, builders: Goods() }
-  goods.add_lots(edit depot.stock, week.shipments)
-  goods.add_lots(edit depot.builders, week.builders)
-  if week.policy.keeps_builders {
-    for repair in repairs {
-      if repair.weeks_left > 0 {
-        trade = repair.house.stages[repair.stage].trade
-        goods.add(edit depot.owed, trade, 1)
-        if repair.was_worked_on { goods.add(edit depot.owed_first, trade, 1) }
-      }
-    }
-  }
-
-  depot
-}
-
-fn weather(edit repairs: [Repair], tarpaulin: Tarpaulin, rain_mm: u16) {
-  claim every house, repair in repairs {
-    before = (old repairs)[house]
-    identical(repair.house, before.house)
-      and repair.stage == before.stage
-      and repair.weeks_left == before.weeks_left
-      and repair.was_worked_on == before.was_worked_on
-      and repair.is_rained_on(before.water_mm, before.tarpaulin_age, tarpaulin, rain_mm)
-  }
-
-  for edit repair in repairs { repair.weather(tarpaulin, rain_mm) }
-}
-
-spec fn lists_displaced(houses: [Size], repairs: [Repair]) -> Bool {
-  report.are_positions(houses, repairs.size) and every house, repair in repairs {
-    houses.count(listed => listed == house) == Int(not repair.is_habitable())
-  }
-}
-
-fn displaced(repairs: [Repair]) -> List<Size> {
-  claim lists_displaced(result, repairs)
-
-  var houses = List<Size>()
-  for house, repair in repairs {
-    if repair.is_displaced() { houses.push(house) }
-  }
-
-  houses
 }

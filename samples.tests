@@ -2,8 +2,9 @@
 
 import ./goods { Goods, Lot }
 import ./plan { House, RuinDepth, Stage, Weeks }
-import ./roofs { Policy, Recovery, Week }
+import ./roofs { Recovery }
 import ./tarpaulin { Tarpaulin }
+import ./week { Policy, Week }
 
 pub fn lots(pairs: [(Str, u32)]) -> List<Lot> {
   pairs.map(((item, quantity)) => Lot { item, quantity })

@@ -1,4 +1,4 @@
-import ./repair { Depot }
+import ./depot { Depot }
 import ./samples { flooring, goods_of, house_of, painting, sheeting, tarps }
 
 fn spare_of(stock: [(Str, Size)], repairs: [Repair]) -> Goods {

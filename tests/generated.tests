@@ -4,8 +4,9 @@
 import /goods { Lot }
 import /order { Outlook }
 import /plan { House, Stage }
-import /roofs { Policy, Recovery, Week }
+import /roofs { Recovery }
 import /tarpaulin { Tarpaulin }
+import /week { Policy, Week }
 
 // In byte order. A stage may use tarps as a material.
 pub type Item = screws | sheets | tarps

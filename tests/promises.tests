@@ -2,7 +2,8 @@
 
 import /goods { Lot, count }
 import /report { Report }
-import /roofs { Recovery, Week }
+import /roofs { Recovery }
+import /week { Week }
 import ./generated { SmallHouse, SmallOutlook, SmallTarp, SmallWeek, start }
 
 fn recovery_after(houses: [SmallHouse], tarp: SmallTarp, past: [SmallWeek]) -> Recovery {
