@@ -14,6 +14,7 @@ import ./queue { is_covered_fairly, is_fair, kept, taken }
 import ./repair { Repair }
 import ./report { Report, Turn }
 import ./roofs { Recovery }
+import ./rules { is_ranked }
 import ./spare { at_most, may_need_cover }
 import ./tarpaulin { Tarpaulin }
 import ./week { Week }

@@ -85,6 +85,7 @@ fn advance_both(edit giver: Recovery, edit keeper: Recovery, week: Week) -> Twin
     turn.finishes_stage == (giver.repairs[turn.house].stage > was.repairs[turn.house].stage)
   }
 
+  proof there_is_one_order(gave.turns, held.turns, week.policy.scores)
   proof turns_agree(
     gave.turns, less, giver.repairs, held.turns, more, keeper.repairs, was.repairs,
     week.policy.sets_aside, kind,
@@ -95,6 +96,25 @@ fn advance_both(edit giver: Recovery, edit keeper: Recovery, week: Week) -> Twin
 
   prove every house, repair in giver.repairs { identical(repair, keeper.repairs[house]) }
   Twins { giver: gave, keeper: held }
+}
+
+// Turns for the same houses can be put in order of priority in only one way.
+proof fn there_is_one_order(a: [Turn], b: [Turn], scores: [Int]) {
+  require is_ranked(a, scores) and is_ranked(b, scores)
+  require every turn in a {
+    any other in b { other.house == turn.house }
+  }
+
+  require every turn in b {
+    any other in a { other.house == turn.house }
+  }
+
+  claim a.size == b.size and every at, turn in a { turn.house == b[at].house }
+
+  if a.size > 0 {
+    prove b.size > 0 and a[a.size - 1].house == b[b.size - 1].house
+    there_is_one_order(a[..a.size - 1], b[..b.size - 1], scores)
+  }
 }
 
 // True if these turns were served fairly from this depot, and left their houses like this.

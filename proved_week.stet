@@ -85,8 +85,7 @@ fn advance(edit recovery: Recovery, week: Week) -> Report {
   }
 
   claim if succeeds {
-    houses = queue.queue_for(before.repairs, week.policy.scores)
-    result.turns.size == houses.size and every at, turn in result.turns { turn.house == houses[at] }
+    rules.turns_go_by_priority(result.turns, before.repairs, week.policy.scores)
   }
 
   opening = Depot.open(recovery.stock, recovery.repairs, week)

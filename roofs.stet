@@ -8,10 +8,11 @@ import ./needs { TooLarge }
 import ./order { Line, Outlook }
 import ./plan { House }
 import ./queue {
-  at_work, is_covered_fairly, is_covered_in_order, is_fair, kept, outranks, queue_for, serve, taken,
+  at_work, is_covered_fairly, is_covered_in_order, is_fair, kept, queue_for, serve, taken,
 }
 import ./repair { Repair }
 import ./report { Report }
+import ./rules
 import ./spare
 import ./tarpaulin { Tarpaulin }
 import ./week { Week }
@@ -193,20 +194,7 @@ export fn Recovery.advance(edit self, week: Week) -> Report fails WrongScoreCoun
 
   // Each unfinished house has one turn, in order of priority, and stages advance only as it says.
   claim if succeeds {
-    every house, repair in before {
-      repair.is_finished() or any turn in result.turns { turn.house == house }
-    }
-  }
-
-  claim if succeeds {
-    every at, turn in result.turns {
-      every ahead in result.turns[..at] { outranks(week.policy.scores, ahead.house, turn.house) }
-    }
-  }
-
-  claim if succeeds {
-    houses = queue_for(before, week.policy.scores)
-    result.turns.size == houses.size and every at, turn in result.turns { turn.house == houses[at] }
+    rules.turns_go_by_priority(result.turns, before, week.policy.scores)
   }
 
   claim if succeeds {
