@@ -18,34 +18,33 @@ pub data Depot {
   set_aside: Goods = Goods(),
 }
 
+// True if the depot has the week's builders, and owes them to the stages under way if they are
+// kept.
+pub spec fn Depot.has_builders_for(self, week: Week, repairs: [Repair]) -> Bool {
+  every trade: Text {
+    count(@builders, trade) == goods.total(week.builders, trade)
+      and count(@owed, trade)
+        == if week.policy.keeps_builders {
+          repairs.count(repair => repair.is_under_way(trade))
+        } else {
+          0
+        }
+      and count(@owed_first, trade)
+        == if week.policy.keeps_builders {
+          repairs.count(repair => repair.is_in_hand(trade))
+        } else {
+          0
+        }
+  }
+}
+
 // The depot as the week's work begins.
 pub fn Depot.open(stock: Goods, repairs: [Repair], week: Week) -> Depot {
   claim every item: Text {
     count(result.stock, item) == count(stock, item) + goods.total(week.shipments, item)
   }
 
-  claim every trade: Text {
-    count(result.builders, trade) == goods.total(week.builders, trade)
-  }
-
-  claim every trade: Text {
-    count(result.owed, trade)
-      == if week.policy.keeps_builders {
-        repairs.count(repair => repair.is_under_way(trade))
-      } else {
-        0
-      }
-  }
-
-  claim every trade: Text {
-    count(result.owed_first, trade)
-      == if week.policy.keeps_builders {
-        repairs.count(repair => repair.is_in_hand(trade))
-      } else {
-        0
-      }
-  }
-
+  claim result.has_builders_for(week, repairs)
   claim result.set_aside.is_empty()
 
   var depot = Depot { stock, builders: Goods() }

@@ -1,21 +1,18 @@
 // Follows an island's damaged houses, week by week, as they are repaired. Houses and stages are
 // known by their positions in the lists that the planner gave, counting from 0.
 
-import ./builders
 import ./depot { Depot }
 import ./goods { Goods, Lot, count }
 import ./needs { TooLarge }
 import ./order { Line, Outlook }
 import ./plan { House }
-import ./queue {
-  at_work, is_covered_fairly, is_covered_in_order, is_fair, kept, queue_for, serve, taken,
-}
+import ./queue { queue_for, serve }
 import ./repair { Repair }
 import ./report { Report }
 import ./rules
 import ./spare
 import ./tarpaulin { Tarpaulin }
-import ./week { Week }
+import ./week { Policy, Week }
 
 pub data WrongScoreCount { houses: Size, scores: Size }
 
@@ -178,258 +175,62 @@ pub spec fn Recovery.spare_of(self, item: Str) -> Int {
 
 // Runs one week. A week that is refused changes nothing.
 export fn Recovery.advance(edit self, week: Week) -> Report fails WrongScoreCount {
-  spec before = old @repairs
+  spec before = old self
+  spec opening = Depot.open(before.stock, before.repairs, week)
 
   // A panic would cost the planner its recovery. These two stop only when a count passes 2^56.
   claim never panics except [goods.add, Repair.weather]
   claim terminates
 
-  claim fails == (week.policy.scores.size != before.size)
-  claim if fails { identical(self, old self) }
+  claim fails == (week.policy.scores.size != before.repairs.size)
+  claim if fails { identical(self, before) }
   claim if fails WrongScoreCount(wrong) {
-    wrong.houses == before.size and wrong.scores == week.policy.scores.size
+    wrong.houses == before.repairs.size and wrong.scores == week.policy.scores.size
   }
 
-  claim @repairs.size == before.size and identical(@tarpaulin, old @tarpaulin)
-
-  // Each unfinished house has one turn, in order of priority, and stages advance only as it says.
+  claim identical(@tarpaulin, before.tarpaulin)
   claim if succeeds {
-    rules.turns_go_by_priority(result.turns, before, week.policy.scores)
+    rules.turns_go_by_priority(result.turns, before.repairs, week.policy.scores)
   }
 
   claim if succeeds {
-    every turn in result.turns {
-      turn.house < before.size and turn.describes(before[turn.house], @repairs[turn.house])
-    }
-  }
-
-  claim every house, repair in before {
-    if repair.is_finished() { identical(@repairs[house], repair) }
-  }
-
-  // A stage starts only with all its materials, and a house that waits is told what it lacked.
-  claim if succeeds {
-    every at, turn in result.turns {
-      is_fair(
-        turn,
-        result.turns[..at],
-        Depot.open(old @stock, before, week),
-        before,
-        week.policy.sets_aside,
-        @tarpaulin,
-      )
-    }
-  }
-
-  // An open house with no tarpaulins, or worn-out ones, gets new ones if enough are left.
-  claim if succeeds {
-    every at, turn in result.turns {
-      is_covered_fairly(
-        turn,
-        result.turns[..at],
-        Depot.open(old @stock, before, week),
-        before,
-        week.policy.sets_aside,
-        @tarpaulin,
-      )
-    }
-  }
-
-  // If things are set aside, no tarpaulin goes to a house behind one that lacked cover.
-  claim if succeeds and week.policy.sets_aside { is_covered_in_order(result.turns, @tarpaulin) }
-
-  // What is set aside for a house's own stage never keeps it from cover.
-  claim if succeeds {
-    every turn in result.turns {
-      turn.tarpaulins.lacked == 0 or turn.work.kept(@tarpaulin.item) == 0
-    }
-  }
-
-  // No tarpaulin is wasted on a house that would have stayed dry without it.
-  claim if succeeds {
-    every turn in result.turns {
-      was_sound = before[turn.house].tarpaulin_age is some(age) and age < @tarpaulin.sound_weeks
-      if @repairs[turn.house].has_roof() or was_sound { turn.tarpaulins.taken == 0 }
-    }
-  }
-
-  // Nothing is promised twice, and nothing goes missing.
-  claim if succeeds {
-    every item: Text {
-      count(old @stock, item) + goods.total(week.shipments, item)
-          == taken(result.turns, item, @tarpaulin) + count(@stock, item)
-        and kept(result.turns, item, @tarpaulin)
-          <= count(@stock, item)
-          == count(result.stranded, item)
-    }
+    rules.stages_advance_as_told(result.turns, before.repairs, @repairs)
   }
 
   claim if succeeds {
-    every trade: Text {
-      at_work(result.turns, before, trade) <= goods.total(week.builders, trade)
-    }
+    rules.work_is_shared_fairly(result.turns, opening, before, week.policy.sets_aside)
   }
 
-  // If builders are kept, the stages under way have the first call on them...
-  claim if succeeds and week.policy.keeps_builders {
-    every trade: Text {
-      builders.are_kept(result.turns, before, trade, goods.total(week.builders, trade))
-    }
-  }
-
-  // ...so no half-done stage stands idle for a new one, nor last week's for one that stood idle,
-  // and no builder does while a house lacks one.
-  claim if succeeds and week.policy.keeps_builders {
-    every trade: Text {
-      builders.none_is_abandoned(result.turns, before, trade)
-        and builders.none_is_moved(result.turns, before, trade)
-        and builders.none_is_wasted(result.turns, before, trade, goods.total(week.builders, trade))
-    }
-  }
-
-  // The rain meets the tarpaulins that the turn took, or else last week's, and they age by a week.
+  claim if succeeds { rules.books_balance(result, before, week, self) }
   claim if succeeds {
-    every turn in result.turns {
-      was = before[turn.house]
-      @repairs[turn.house].is_rained_on(
-        was.water_mm,
-        turn.tarpaulin_age(was),
-        @tarpaulin,
-        week.rain_mm,
-      )
-    }
-  }
-
-  // Whatever a leak's formula, no house dries out, or takes in more rain than fell...
-  claim every house, repair in @repairs {
-    0 <= repair.water_mm - before[house].water_mm <= week.rain_mm
-  }
-
-  // ...and none gets wetter under a roof, under sound tarpaulins or under those it was just given.
-  claim every house, repair in @repairs {
-    was_sound = before[house].tarpaulin_age is some(age) and age < @tarpaulin.sound_weeks
-    if repair.has_roof() or was_sound { repair.water_mm == before[house].water_mm }
+    rules.builders_follow_the_policy(result.turns, before.repairs, week)
   }
 
   claim if succeeds {
-    every turn in result.turns {
-      if turn.tarpaulins.taken > 0 { @repairs[turn.house].water_mm == before[turn.house].water_mm }
-    }
+    rules.cover_is_shared_fairly(result.turns, opening, before, week.policy.sets_aside, self)
   }
 
   claim if succeeds {
-    goods.has_no_zeros(result.stranded) and every turn in result.turns { turn.work.has_no_zeros() }
+    rules.cover_keeps_out_rain(result.turns, before, week.rain_mm, self)
   }
 
-  claim if succeeds { report.lists_passed_over(result.passed_over, result.turns) }
+  claim if succeeds { rules.households_are_listed(result, @repairs) }
   claim if succeeds {
-    report.lists_passed_over_for_cover(result.passed_over_for_cover, result.turns)
+    rules.the_right_item_is_blamed(result, before, week.policy.sets_aside)
   }
 
-  claim if succeeds {
-    report.is_worst(
-      result.bottleneck, result.turns, before, result.stranded, week.policy.sets_aside,
-    )
-  }
-
-  // A home whose turn lacked an item is counted for it, so no item was lacked by more than are
-  // blamed.
-  claim if succeeds and not week.policy.sets_aside {
-    every at, turn in result.turns {
-      every item: Text {
-        left = report.left_after(result.turns[..at], item, before, count(result.stranded, item))
-        if turn.work.lacked(item) > 0 { turn.awaits(item, before) > left }
-      }
-    }
-  }
-
-  claim if succeeds {
-    every item: Text {
-      report.homes_lacking(result.turns, item) <= (result.bottleneck?.homes else 0)
-    }
-  }
-
-  // A shortage never goes unreported, unless things are set aside and a house's own cover made it
-  // after its stage's lack was settled...
-  claim if succeeds and result.bottleneck is none {
-    every item: Text {
-      lost = queue.lost_to_cover(result.turns, item, before, @tarpaulin)
-      report.awaited(result.turns, item, before)
-        <= count(result.stranded, item) + if week.policy.sets_aside { lost } else { 0 }
-    }
-  }
-
-  // ...and with nothing set aside, the office is never told to order what it has enough of.
-  claim if succeeds and not week.policy.sets_aside and result.bottleneck is some(worst) {
-    report.awaited(result.turns, worst.item, before) > count(result.stranded, worst.item)
-  }
-
-  claim if succeeds { report.lists_displaced(result.displaced, @repairs) }
-
-  scores = week.policy.scores
+  Policy { scores, sets_aside, .. } = week.policy
   if scores.size != @repairs.size {
     fail WrongScoreCount { houses: @repairs.size, scores: scores.size }
   }
 
   var depot = Depot.open(@stock, @repairs, week)
-  spec opening = depot
-  turns = serve(
-    edit @repairs,
-    queue_for(@repairs, scores),
-    week.policy.sets_aside,
-    @tarpaulin,
-    edit depot,
-  )
-  prove every trade: Text {
-    supplied = goods.total(week.builders, trade)
-    if week.policy.keeps_builders {
-      builders.are_kept(turns, before, trade, supplied)
-        and builders.none_is_abandoned(turns, before, trade)
-        and builders.none_is_moved(turns, before, trade)
-        and builders.none_is_wasted(turns, before, trade, supplied)
-    }
-  } by {
-    if week.policy.keeps_builders {
-      builders.each_is_counted_once(
-        turns,
-        before.map(repair => repair.is_under_way(trade)),
-        turn => before.get(turn.house) is some(repair) and repair.is_under_way(trade),
-      )
-      builders.each_is_counted_once(
-        turns,
-        before.map(repair => repair.is_in_hand(trade)),
-        turn => before.get(turn.house) is some(repair) and repair.is_in_hand(trade),
-      )
-      builders.owing_keeps_them(turns, opening, before, week.policy.sets_aside, @tarpaulin, trade)
-    }
-  }
-
+  turns = serve(edit @repairs, queue_for(@repairs, scores), sets_aside, @tarpaulin, edit depot)
   @stock = depot.close()
-  prove every item: Text {
-    report.homes_unserved(turns, item, before, count(@stock, item))
-      == report.homes_unserved(turns, item, @repairs, count(@stock, item))
-  } by {
-    report.only_needs_count(turns, item, before, @repairs, count(@stock, item))
-  }
+  bottleneck = report.bottleneck(turns, @repairs, @stock, sets_aside)
+  proof rules.fair_turns_keep_builders(turns, opening, before, week, @repairs)
+  proof rules.the_count_is_sound(turns, before.repairs, @repairs, @stock, sets_aside)
 
-  prove every item: Text {
-    (report.homes_unserved(turns, item, before, count(@stock, item)) == 0)
-      == (report.awaited(turns, item, before) <= count(@stock, item))
-  } by {
-    report.all_are_served_if_there_is_enough(turns, item, before, count(@stock, item))
-  }
-
-  prove every item: Text {
-    week.policy.sets_aside
-      or report.homes_lacking(turns, item)
-        <= report.homes_unserved(turns, item, before, count(@stock, item))
-  } by {
-    if not week.policy.sets_aside {
-      report.a_lack_is_counted(turns, item, before, count(@stock, item))
-    }
-  }
-
-  bottleneck = report.bottleneck(turns, @repairs, @stock, week.policy.sets_aside)
   week.rain_on(edit @repairs, @tarpaulin)
   Report {
     turns,
