@@ -1,9 +1,9 @@
 // Who gets a builder in a week that keeps them, and why serving the turns in order brings that
 // about. Only claims use this module.
 
-import ./depot { Depot }
+import ./depot { Depot, ahead_of }
 import ./goods { count }
-import ./queue { at_work, in_hand, is_fair, under_way }
+import ./queue { at_work, is_fair, turns_of }
 import ./repair { Repair }
 import ./report { Turn }
 import ./tarpaulin { Tarpaulin }
@@ -13,35 +13,30 @@ spec fn started(turns: [Turn], repairs: [Repair], trade: Str) -> Int {
   turns.count(turn => turn.work is :started(_) and turn.is_for(trade, repairs))
 }
 
-// How many of these turns were for a half-done stage of this trade that stood idle last week.
-spec fn paused(turns: [Turn], repairs: [Repair], trade: Str) -> Int {
-  under_way(turns, repairs, trade) - in_hand(turns, repairs, trade)
-}
-
-// True if a trade's builders went to last week's stages and then to its others under way, each in
+// True if a trade's builders went to its active stages and then to its paused ones, each in
 // order of priority, and only those that no such stage needs were free to start one.
 pub spec fn are_kept(turns: [Turn], repairs: [Repair], trade: Str, supplied: Int) -> Bool {
-  for_paused = supplied - repairs.count(repair => repair.is_in_hand(trade))
-  others = supplied - repairs.count(repair => repair.is_under_way(trade))
   every at, turn in turns {
     if turn.is_for(trade, repairs) {
-      if repairs[turn.house].is_in_hand(trade) {
-        (turn.work is :continued) == (in_hand(turns[..at], repairs, trade) < supplied)
-      } else if repairs[turn.house].weeks_left > 0 {
-        (turn.work is :continued) == (paused(turns[..at], repairs, trade) < for_paused)
+      standing = repairs[turn.house].standing
+      left =
+        supplied - ahead_of(standing, other => repairs.count(repair => repair.stands(other, trade)))
+      if standing is :unstarted {
+        turn.work.lacks_builder() == (started(turns[..at], repairs, trade) >= left)
       } else {
-        turn.work.lacks_builder() == (started(turns[..at], repairs, trade) >= others)
+        (turn.work is :continued) == (turns_of(turns[..at], repairs, standing, trade) < left)
       }
     }
   }
 }
 
-// True if no half-done stage of this trade stood idle while another was started.
+// True if no stage of this trade that was under way stood idle while another was started.
 pub spec fn none_is_abandoned(turns: [Turn], repairs: [Repair], trade: Str) -> Bool {
   every idle in turns {
     if idle.work is :waited(_)
         and repairs.get(idle.house) is some(repair)
-        and repair.is_under_way(trade) {
+        and repair.standing is not :unstarted
+        and repair.trade() == trade {
       every other in turns {
         not (other.work is :started(_) and other.is_for(trade, repairs))
       }
@@ -49,15 +44,15 @@ pub spec fn none_is_abandoned(turns: [Turn], repairs: [Repair], trade: Str) -> B
   }
 }
 
-// True if a stage of this trade that was worked on last week stood idle only for others that were.
+// True if an active stage of this trade stood idle only for other active ones.
 pub spec fn none_is_moved(turns: [Turn], repairs: [Repair], trade: Str) -> Bool {
   every idle in turns {
     if idle.work is :waited(_)
         and repairs.get(idle.house) is some(repair)
-        and repair.is_in_hand(trade) {
+        and repair.stands(:active, trade) {
       every other in turns {
         if other.work is not :waited(_) and other.is_for(trade, repairs) {
-          repairs[other.house].is_in_hand(trade)
+          repairs[other.house].standing is :active
         }
       }
     }
@@ -82,36 +77,35 @@ pub proof fn owing_keeps_them(
   trade: Str,
 ) {
   spec supplied = count(opening.builders, trade)
-  spec owed = count(opening.owed, trade)
-  spec owed_first = count(opening.owed_first, trade)
+  spec active = opening.owes(:active, trade)
+  spec paused = opening.owes(:paused, trade)
+  spec active_turns = turns_of(turns, repairs, :active, trade)
+  spec paused_turns = turns_of(turns, repairs, :paused, trade)
 
-  require owed == repairs.count(repair => repair.is_under_way(trade))
-  require owed_first == repairs.count(repair => repair.is_in_hand(trade))
-  require in_hand(turns, repairs, trade) <= owed_first
-  require paused(turns, repairs, trade) <= owed - owed_first
+  require active_turns <= active == repairs.count(repair => repair.stands(:active, trade))
+  require paused_turns <= paused == repairs.count(repair => repair.stands(:paused, trade))
   require every at, turn in turns {
     is_fair(turn, turns[..at], opening, repairs, sets_aside, kind)
   }
 
   require every turn in turns {
     turn.house < repairs.size and match turn.work {
-      :started(_) => repairs[turn.house].weeks_left == 0
-      :continued => repairs[turn.house].weeks_left > 0
-      :waited(_) => repairs[turn.house].weeks_left == 0
+      :started(_) => repairs[turn.house].standing is :unstarted
+      :continued => repairs[turn.house].standing is not :unstarted
+      :waited(_) => repairs[turn.house].standing is :unstarted
         or every item: Text { turn.work.lacked(item) == 0 }
     }
   }
 
   claim at_work(turns, repairs, trade)
     == started(turns, repairs, trade)
-      + min(in_hand(turns, repairs, trade), supplied)
-      + min(paused(turns, repairs, trade), max(supplied - owed_first, 0))
-  claim paused(turns, repairs, trade) >= 0
-  claim started(turns, repairs, trade) <= max(supplied - owed, 0)
+      + min(active_turns, supplied)
+      + min(paused_turns, max(supplied - active, 0))
+  claim started(turns, repairs, trade) <= max(supplied - active - paused, 0)
   claim are_kept(turns, repairs, trade, supplied)
   claim none_is_abandoned(turns, repairs, trade)
   claim none_is_moved(turns, repairs, trade)
-  claim if under_way(turns, repairs, trade) == owed {
+  claim if active_turns == active and paused_turns == paused {
     none_is_wasted(turns, repairs, trade, supplied)
   }
 

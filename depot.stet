@@ -1,40 +1,49 @@
 // The materials and builders that a week's turns draw on.
 
 import ./goods { Goods, count }
-import ./repair { Repair }
+import ./repair { Repair, Standing }
 import ./week { Week }
 
 pub data Depot {
   // What is left for the houses that haven't had their turn this week.
   stock: Goods,
   builders: Goods,
-  // How many builders of each trade are owed to stages under way that haven't had their turn. It
-  // may be more than there are, and is empty unless the policy keeps builders.
-  owed: Goods = Goods(),
-  // How many of those are owed to stages that were worked on last week.
-  owed_first: Goods = Goods(),
+  // For each standing, how many builders of each trade are owed to stages that haven't had their
+  // turn. That may be more than there are. Only stages under way are owed any, and only if the
+  // policy keeps builders.
+  owed: [Goods; 3] = [Goods(), Goods(), Goods()],
   // What is being kept for houses that waited or lacked cover. It all goes back into stock when the
   // week ends.
   set_aside: Goods = Goods(),
 }
 
+pub spec fn Depot.owes(self, standing: Standing, trade: Str) -> Int {
+  count(@owed[Int(standing)], trade)
+}
+
+// How many builders of a trade aren't owed to stages that come before one of this standing.
+pub spec fn Depot.free_for(self, standing: Standing, trade: Str) -> Int {
+  count(@builders, trade) - ahead_of(standing, other => @owes(other, trade))
+}
+
+// Adds up a number for each standing that comes before this one.
+pub spec fn ahead_of(standing: Standing, number: fn(Standing) -> Int) -> Int {
+  match standing {
+    :active => 0
+    :paused => number(:active)
+    :unstarted => number(:active) + number(:paused)
+  }
+}
+
 // True if the depot has the week's builders, and owes them to the stages under way if they are
 // kept.
-pub spec fn Depot.has_builders_for(self, week: Week, repairs: [Repair]) -> Bool {
+pub spec fn Depot.is_staffed_for(self, week: Week, repairs: [Repair]) -> Bool {
   every trade: Text {
-    count(@builders, trade) == goods.total(week.builders, trade)
-      and count(@owed, trade)
-        == if week.policy.keeps_builders {
-          repairs.count(repair => repair.is_under_way(trade))
-        } else {
-          0
-        }
-      and count(@owed_first, trade)
-        == if week.policy.keeps_builders {
-          repairs.count(repair => repair.is_in_hand(trade))
-        } else {
-          0
-        }
+    count(@builders, trade) == goods.total(week.builders, trade) and every standing: Standing {
+      is_owed = week.policy.keeps_builders and standing is not :unstarted
+      @owes(standing, trade)
+        == if is_owed { repairs.count(repair => repair.stands(standing, trade)) } else { 0 }
+    }
   }
 }
 
@@ -44,7 +53,7 @@ pub fn Depot.open(stock: Goods, repairs: [Repair], week: Week) -> Depot {
     count(result.stock, item) == count(stock, item) + goods.total(week.shipments, item)
   }
 
-  claim result.has_builders_for(week, repairs)
+  claim result.is_staffed_for(week, repairs)
   claim result.set_aside.is_empty()
 
   var depot = Depot { stock, builders: Goods() }
@@ -52,15 +61,34 @@ pub fn Depot.open(stock: Goods, repairs: [Repair], week: Week) -> Depot {
   goods.add_lots(edit depot.builders, week.builders)
   if week.policy.keeps_builders {
     for repair in repairs {
-      if repair.weeks_left > 0 {
-        trade = repair.house.stages[repair.stage].trade
-        goods.add(edit depot.owed, trade, 1)
-        if repair.was_worked_on { goods.add(edit depot.owed_first, trade, 1) }
-      }
+      if repair.standing is :unstarted { continue }
+      goods.add(edit depot.owed[Int(repair.standing)], repair.house.stages[repair.stage].trade, 1)
     }
   }
 
   depot
+}
+
+pub fn Depot.has_builder_for(self, standing: Standing, trade: Str) -> Bool {
+  claim result == (@free_for(standing, trade) > 0)
+
+  var free: Int = count(@builders, trade)
+  for owed in @owed[..Int(standing)] { free -= count(owed, trade) }
+  free > 0
+}
+
+// A stage is owed a builder only until its turn, whether or not it gets one.
+pub fn Depot.stop_owing(edit self, standing: Standing, trade: Str) {
+  if edit @owed[Int(standing)].get(trade) is some(owed) and owed > 0 { owed -= 1 }
+}
+
+// Sends a builder and these materials to a stage.
+pub fn Depot.send(edit self, trade: Str, materials: Goods) {
+  proved require count(@builders, trade) > 0
+  proved require every item: Text { count(materials, item) <= count(@stock, item) }
+
+  @builders[trade] = count(@builders, trade) - 1
+  goods.remove(edit @stock, materials)
 }
 
 // Keeps what there is of a bill from the houses that haven't had their turn, and returns it.

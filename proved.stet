@@ -11,7 +11,7 @@ import ./needs { Prospect }
 import ./order { Line, Outlook }
 import ./plan { RuinDepth, Stage, needed_by }
 import ./queue { is_covered_fairly, is_fair, kept, taken }
-import ./repair { Repair }
+import ./repair { Repair, Standing }
 import ./report { Report, Turn }
 import ./roofs { Recovery }
 import ./rules { is_ranked }

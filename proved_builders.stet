@@ -5,7 +5,7 @@ part of proved
 
 pub data Fortnight { first: Report, second: Report }
 
-// A half-done stage that was worked on last week stands idle only for others that were too.
+// A stage under way that was worked on last week stands idle only for others that were too.
 pub fn a_kept_builder_stays(take recovery: Recovery, first: Week, second: Week) -> Fortnight {
   spec repairs = old recovery.repairs
   claim if succeeds and second.policy.keeps_builders {
@@ -14,8 +14,8 @@ pub fn a_kept_builder_stays(take recovery: Recovery, first: Week, second: Week) 
         if idle.work is :waited(_)
             and busy.work is not :waited(_)
             and trade_of(idle, repairs) == trade_of(busy, repairs)
-            and was_left_half_done(idle.house, result.first) {
-          was_left_half_done(busy.house, result.first)
+            and is_active_after(idle.house, result.first) {
+          is_active_after(busy.house, result.first)
         }
       }
     }
@@ -25,7 +25,7 @@ pub fn a_kept_builder_stays(take recovery: Recovery, first: Week, second: Week) 
   spec between = recovery.repairs
   prove every house, repair in between {
     identical(repair.house, repairs[house].house)
-      and was_left_half_done(house, last_week) == (repair.weeks_left > 0 and repair.was_worked_on)
+      and is_active_after(house, last_week) == (repair.standing is :active)
   }
 
   this_week = recovery.advance(second)
@@ -44,7 +44,7 @@ spec fn trade_of(turn: Turn, repairs: [Repair]) -> Str {
 }
 
 // True if this house's stage was worked on in that week, and not finished.
-spec fn was_left_half_done(house: Size, outcome: Report) -> Bool {
+spec fn is_active_after(house: Size, outcome: Report) -> Bool {
   any turn in outcome.turns {
     turn.house == house and turn.work is not :waited(_) and not turn.finishes_stage
   }

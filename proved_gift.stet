@@ -150,8 +150,7 @@ proof fn turns_agree(
   require are_served(b, more, before, after_b, sets_aside, kind)
   require every trade: Text {
     count(less.builders, trade) == count(more.builders, trade)
-      and count(less.owed, trade) == count(more.owed, trade)
-      and count(less.owed_first, trade) == count(more.owed_first, trade)
+      and every standing: Standing { less.owes(standing, trade) == more.owes(standing, trade) }
   }
 
   require every item: Text {
@@ -168,8 +167,9 @@ proof fn turns_agree(
 
   claim every trade: Text {
     queue.at_work(a, before, trade) == queue.at_work(b, before, trade)
-      and queue.under_way(a, before, trade) == queue.under_way(b, before, trade)
-      and queue.in_hand(a, before, trade) == queue.in_hand(b, before, trade)
+      and every standing: Standing {
+        queue.turns_of(a, before, standing, trade) == queue.turns_of(b, before, standing, trade)
+      }
   }
 
   if a.size > 0 {

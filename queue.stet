@@ -1,8 +1,8 @@
 // Puts the houses in order of priority, and gives each its turn at the depot.
 
-import ./depot { Depot }
+import ./depot { Depot, ahead_of }
 import ./goods { count }
-import ./repair { Repair }
+import ./repair { Repair, Standing }
 import ./report { Turn }
 import ./tarpaulin { Tarpaulin }
 
@@ -58,23 +58,20 @@ pub spec fn at_work(turns: [Turn], repairs: [Repair], trade: Str) -> Int {
   )
 }
 
-// How many of these turns were for a stage of this trade that was under way as the week began.
-pub spec fn under_way(turns: [Turn], repairs: [Repair], trade: Str) -> Int {
-  turns.count(turn => repairs.get(turn.house) is some(repair) and repair.is_under_way(trade))
+// How many of these turns were for a stage of this standing and trade, as the week began.
+pub spec fn turns_of(turns: [Turn], repairs: [Repair], standing: Standing, trade: Str) -> Int {
+  turns.count(turn => repairs.get(turn.house) is some(repair) and repair.stands(standing, trade))
 }
 
-// How many of those were for a stage that was worked on last week.
-pub spec fn in_hand(turns: [Turn], repairs: [Repair], trade: Str) -> Int {
-  turns.count(turn => repairs.get(turn.house) is some(repair) and repair.is_in_hand(trade))
-}
-
-// How many builders of a trade are still owed to stages under way, after these turns.
-spec fn still_owed(opening: Depot, turns: [Turn], repairs: [Repair], trade: Str) -> Int {
-  max(count(opening.owed, trade) - under_way(turns, repairs, trade), 0)
-}
-
-spec fn still_owed_first(opening: Depot, turns: [Turn], repairs: [Repair], trade: Str) -> Int {
-  max(count(opening.owed_first, trade) - in_hand(turns, repairs, trade), 0)
+// How many builders of a trade are still owed to stages of this standing, after these turns.
+spec fn still_owed(
+  opening: Depot,
+  turns: [Turn],
+  repairs: [Repair],
+  standing: Standing,
+  trade: Str,
+) -> Int {
+  max(opening.owes(standing, trade) - turns_of(turns, repairs, standing, trade), 0)
 }
 
 // True if this is what is left of the opening depot after these turns.
@@ -94,8 +91,9 @@ spec fn is_left(
     and every trade: Text {
       count(depot.builders, trade)
           == count(opening.builders, trade) - at_work(turns, repairs, trade)
-        and count(depot.owed, trade) == still_owed(opening, turns, repairs, trade)
-        and count(depot.owed_first, trade) == still_owed_first(opening, turns, repairs, trade)
+        and every standing: Standing {
+          depot.owes(standing, trade) == still_owed(opening, turns, repairs, standing, trade)
+        }
     }
 }
 
@@ -112,10 +110,7 @@ pub spec fn is_fair(
 ) -> Bool {
   repair = repairs.get(turn.house) else return false
   trade = repair.trade()
-  owed = repair.yields(
-    still_owed(opening, earlier, repairs, trade),
-    still_owed_first(opening, earlier, repairs, trade),
-  )
+  owed = ahead_of(repair.standing, other => still_owed(opening, earlier, repairs, other, trade))
   free_builders = count(opening.builders, trade) - at_work(earlier, repairs, trade) - owed
   turn.work.is_explained(trade, free_builders) and every item: Text {
     free =

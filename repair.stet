@@ -53,18 +53,23 @@ pub spec fn Cover.accounts_for(self, due: Int, free: Int, sets_aside: Bool) -> B
   @taken == 0 and @lacked == due - free and @set_aside == if sets_aside { free } else { 0 }
 }
 
+// Where a house's earliest unfinished stage stands. One that is under way is active if it was
+// worked on last week, and otherwise it is paused. Builders who are kept go to stages in this
+// order.
+pub type Standing = active | paused | unstarted
+
 pub type Repair {
   pub readonly house: House,
   // The stages before this position are finished, and those after it haven't started.
   pub readonly stage: Size = 0,
   // The work that remains on that stage, or 0 if it hasn't started.
   pub readonly weeks_left: Size = 0,
-  // True if the house got work in its latest turn.
-  pub readonly was_worked_on: Bool = false,
+  pub readonly standing: Standing = :unstarted,
   // All the rain that has got in.
   pub readonly water_mm: Size = 0,
   pub readonly tarpaulin_age: Size?,
 } where stage + Int(weeks_left > 0) <= house.stages.size
+  claim (@standing is :unstarted) == (@weeks_left == 0)
 
 pub fn Repair.new(take house: House) -> Repair {
   is_open = house.stages.any(stage => stage.is_roof)
@@ -109,15 +114,8 @@ pub spec fn Repair.trade(self) -> Str {
   if @house.stages.get(@stage) is some(stage) { stage.trade } else { "" }
 }
 
-// True if a stage of this trade has started, and isn't finished.
-pub spec fn Repair.is_under_way(self, trade: Str) -> Bool { @weeks_left > 0 and @trade() == trade }
-
-// True if that stage was also worked on last week.
-pub spec fn Repair.is_in_hand(self, trade: Str) -> Bool { @is_under_way(trade) and @was_worked_on }
-
-// How many of the builders who are owed can't work here, since other stages come first.
-pub spec fn Repair.yields(self, owed: Int, owed_first: Int) -> Int {
-  if @weeks_left == 0 { owed } else if @was_worked_on { 0 } else { owed_first }
+pub spec fn Repair.stands(self, standing: Standing, trade: Str) -> Bool {
+  @standing == standing and @trade() == trade
 }
 
 // How many of an item have to be on hand for work to go on.
@@ -137,7 +135,7 @@ pub spec fn progresses(before: Repair, work: Work, after: Repair) -> Bool {
   }
 
   is_worked = after.weeks_left == weeks - 1 and after.stage == before.stage + Int(weeks == 1)
-  after.was_worked_on == (work is not :waited(_)) and match work {
+  (after.weeks_left == 0 or (after.standing is :paused) == (work is :waited(_))) and match work {
     :started(_) => before.weeks_left == 0 and is_worked
     :continued => before.weeks_left > 0 and is_worked
     :waited(_) => after.stage == before.stage and after.weeks_left == before.weeks_left
@@ -175,24 +173,21 @@ pub fn Repair.take_turn(edit self, edit depot: Depot) -> Work {
   require not @is_finished()
 
   spec its_trade = (old self).trade()
+  spec its_standing = old @standing
   claim progresses(old self, result, self)
   claim result.has_no_zeros()
   claim identical(self, Repair {
     ..old self,
     stage: @stage,
     weeks_left: @weeks_left,
-    was_worked_on: @was_worked_on,
+    standing: @standing,
   })
 
   claim every item: Text {
     result.accounts_for(item, (old self).needs(item), count(old depot.stock, item))
   }
 
-  claim result.is_explained(
-    its_trade,
-    count(old depot.builders, its_trade)
-      - (old self).yields(count(old depot.owed, its_trade), count(old depot.owed_first, its_trade)),
-  )
+  claim result.is_explained(its_trade, (old depot).free_for(its_standing, its_trade))
   claim every item: Text {
     count(depot.stock, item) == count(old depot.stock, item) - result.taken(item)
       and result.kept(item) == 0
@@ -205,37 +200,40 @@ pub fn Repair.take_turn(edit self, edit depot: Depot) -> Work {
   }
 
   claim every trade: Text {
-    count(depot.owed, trade)
-        == max(count(old depot.owed, trade) - Int((old self).is_under_way(trade)), 0)
-      and count(depot.owed_first, trade)
-        == max(count(old depot.owed_first, trade) - Int((old self).is_in_hand(trade)), 0)
+    every standing: Standing {
+      depot.owes(standing, trade)
+        == max((old depot).owes(standing, trade) - Int((old self).stands(standing, trade)), 0)
+    }
   }
 
-  stage = @house.stages[@stage]
+  trade = @house.stages[@stage].trade
   bill = @bill()
   short = goods.shortfall(depot.stock, bill)
+  has_builder = depot.has_builder_for(@standing, trade)
+  depot.stop_owing(@standing, trade)
+  if short.is_empty() and has_builder {
+    depot.send(trade, bill)
+    return @work(bill)
+  }
+
+  builder: Text? = if has_builder { none } else { trade }
+  if @standing is :active { @standing = :paused }
+  :waited(Lack { materials: short, builder })
+}
+
+// Does a week's work, with the materials that it was sent.
+fn Repair.work(edit self, take materials: Goods) -> Work {
+  require not @is_finished()
+
   is_starting = @weeks_left == 0
-  owed = count(depot.owed, stage.trade)
-  owed_first = count(depot.owed_first, stage.trade)
-  spoken_for = if is_starting { owed } else if @was_worked_on { 0 } else { owed_first }
-  has_builder = count(depot.builders, stage.trade) > spoken_for
-  if not is_starting {
-    if owed > 0 { depot.owed[stage.trade] = owed - 1 }
-    if @was_worked_on and owed_first > 0 { depot.owed_first[stage.trade] = owed_first - 1 }
+  if is_starting {
+    @weeks_left = @house.stages[@stage].duration(@water_mm, @house.ruin_mm)
   }
 
-  @was_worked_on = short.is_empty() and has_builder
-  if not @was_worked_on {
-    builder: Text? = if has_builder { none } else { stage.trade }
-    return :waited(Lack { materials: short, builder })
-  }
-
-  depot.builders[stage.trade] = count(depot.builders, stage.trade) - 1
-  goods.remove(edit depot.stock, bill)
-  if is_starting { @weeks_left = stage.duration(@water_mm, @house.ruin_mm) }
   @weeks_left -= 1
+  @standing = if @weeks_left > 0 { :active } else { :unstarted }
   if @weeks_left == 0 { @stage += 1 }
-  if is_starting { :started(bill) } else { :continued }
+  if is_starting { :started(materials) } else { :continued }
 }
 
 // How many tarpaulins the house is due, once this many of its stages are finished.

@@ -52,7 +52,7 @@ export fn Recovery.new(houses: [House], tarpaulin: Tarpaulin) -> Recovery {
     identical(repair.house, houses[at])
       and repair.stage == 0
       and repair.weeks_left == 0
-      and not repair.was_worked_on
+      and repair.standing is :unstarted
       and repair.water_mm == 0
   }
 

@@ -33,7 +33,7 @@ pub fn Week.rain_on(self, edit repairs: [Repair], tarpaulin: Tarpaulin) {
     identical(repair.house, before.house)
       and repair.stage == before.stage
       and repair.weeks_left == before.weeks_left
-      and repair.was_worked_on == before.was_worked_on
+      and repair.standing == before.standing
       and repair.is_rained_on(before.water_mm, before.tarpaulin_age, tarpaulin, @rain_mm)
   }
 

@@ -12,7 +12,7 @@ pub proof fn fair_turns_keep_builders(
   require turns_go_by_priority(turns, before.repairs, week.policy.scores)
   require stages_advance_as_told(turns, before.repairs, after)
   require work_is_shared_fairly(turns, opening, before, week.policy.sets_aside)
-  require opening.has_builders_for(week, before.repairs)
+  require opening.is_staffed_for(week, before.repairs)
   require every turn in turns {
     before.repairs[turn.house].weeks_left == 0 or every item: Text { turn.work.lacked(item) == 0 }
   }
@@ -24,6 +24,7 @@ pub proof fn fair_turns_keep_builders(
   claim builders_follow_the_policy(turns, before.repairs, week)
 
   repairs = before.repairs
+  prove every repair in repairs { (repair.standing is :unstarted) == (repair.weeks_left == 0) }
   prove every trade: Text {
     supplied = goods.total(week.builders, trade)
     if week.policy.keeps_builders {
@@ -36,14 +37,16 @@ pub proof fn fair_turns_keep_builders(
     if week.policy.keeps_builders {
       builders.each_is_counted_once(
         turns,
-        repairs.map(repair => repair.is_under_way(trade)),
-        turn => repairs.get(turn.house) is some(repair) and repair.is_under_way(trade),
+        repairs.map(repair => repair.stands(:paused, trade)),
+        turn => repairs.get(turn.house) is some(repair) and repair.stands(:paused, trade),
       )
       builders.each_is_counted_once(
         turns,
-        repairs.map(repair => repair.is_in_hand(trade)),
-        turn => repairs.get(turn.house) is some(repair) and repair.is_in_hand(trade),
+        repairs.map(repair => repair.stands(:active, trade)),
+        turn => repairs.get(turn.house) is some(repair) and repair.stands(:active, trade),
       )
+      prove queue.turns_of(turns, repairs, :active, trade) == opening.owes(:active, trade)
+      prove queue.turns_of(turns, repairs, :paused, trade) == opening.owes(:paused, trade)
       builders.owing_keeps_them(
         turns, opening, repairs, week.policy.sets_aside, before.tarpaulin, trade,
       )

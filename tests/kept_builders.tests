@@ -201,16 +201,16 @@ test "a stage that was worked on last week never stands idle for one that wasn't
 ) {
   stages = jobs.map(((trade, more)) => stage_of(trade: trade.name, weeks: 3 + u16(more)))
   var recovery = recovery_of(stages.map(stage => house_of([stage, stage])))
-  var in_hand = List<Size>()
+  var active = List<Size>()
   for week in weeks + weeks {
     turns = recovery.advance(week.real(jobs.size)).turns
     busy = turns.filter(turn => turn.work is not :waited(_))
-    for house in in_hand {
+    for house in active {
       if week.keeps_builders and not busy.any(turn => turn.house == house) {
-        expect busy.all(turn => jobs[turn.house].0 != jobs[house].0 or in_hand.has(turn.house))
+        expect busy.all(turn => jobs[turn.house].0 != jobs[house].0 or active.has(turn.house))
       }
     }
 
-    in_hand = busy.filter(turn => not turn.finishes_stage).map(turn => turn.house)
+    active = busy.filter(turn => not turn.finishes_stage).map(turn => turn.house)
   }
 }
