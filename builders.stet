@@ -72,7 +72,6 @@ pub proof fn owing_keeps_them(
   turns: [Turn],
   opening: Depot,
   repairs: [Repair],
-  sets_aside: Bool,
   kind: Tarpaulin,
   trade: Str,
 ) {
@@ -84,9 +83,7 @@ pub proof fn owing_keeps_them(
 
   require active_turns <= active == repairs.count(repair => repair.stands(:active, trade))
   require paused_turns <= paused == repairs.count(repair => repair.stands(:paused, trade))
-  require every at, turn in turns {
-    is_fair(turn, turns[..at], opening, repairs, sets_aside, kind)
-  }
+  require every at, turn in turns { is_fair(turn, turns[..at], opening, repairs, kind) }
 
   require every turn in turns {
     turn.house < repairs.size and match turn.work {
@@ -110,7 +107,7 @@ pub proof fn owing_keeps_them(
   }
 
   if turns.size > 0 {
-    owing_keeps_them(turns[..turns.size - 1], opening, repairs, sets_aside, kind, trade)
+    owing_keeps_them(turns[..turns.size - 1], opening, repairs, kind, trade)
   }
 }
 

@@ -12,9 +12,11 @@ pub data Depot {
   // turn. That may be more than there are. Only stages under way are owed any, and only if the
   // policy keeps builders.
   owed: [Goods; 3] = [Goods(), Goods(), Goods()],
+  // The policy's choice.
+  sets_aside: Bool = false,
   // What is being kept for houses that waited or lacked cover. It all goes back into stock when the
   // week ends.
-  set_aside: Goods = Goods(),
+  aside: Goods = Goods(),
 }
 
 pub spec fn Depot.owes(self, standing: Standing, trade: Str) -> Int {
@@ -54,9 +56,9 @@ pub fn Depot.open(stock: Goods, repairs: [Repair], week: Week) -> Depot {
   }
 
   claim result.is_staffed_for(week, repairs)
-  claim result.set_aside.is_empty()
+  claim result.sets_aside == week.policy.sets_aside and result.aside.is_empty()
 
-  var depot = Depot { stock, builders: Goods() }
+  var depot = Depot { stock, builders: Goods(), sets_aside: week.policy.sets_aside }
   goods.add_lots(edit depot.stock, week.shipments)
   goods.add_lots(edit depot.builders, week.builders)
   if week.policy.keeps_builders {
@@ -91,30 +93,53 @@ pub fn Depot.send(edit self, trade: Str, materials: Goods) {
   goods.remove(edit @stock, materials)
 }
 
-// Keeps what there is of a bill from the houses that haven't had their turn, and returns it.
-pub fn Depot.keep(edit self, bill: Goods) -> Goods {
-  claim goods.has_no_zeros(result)
-  claim every item: Text {
-    count(result, item) == min(count(bill, item), count(old @stock, item))
-      and count(@stock, item) == count(old @stock, item) - count(result, item)
-      and count(@set_aside, item) == count(old @set_aside, item) + count(result, item)
+// If the policy sets things aside, keeps what there is of an item that a house wants from the
+// houses that haven't had their turn. Returns how many it kept.
+pub fn Depot.set_aside(edit self, item: Str, wanted: Size) -> Size {
+  claim result == if @sets_aside { min(wanted, count(old @stock, item)) } else { 0 }
+  claim every name: Text {
+    kept = if name == item { result } else { 0 }
+    count(@stock, name) == count(old @stock, name) - kept
+      and count(@aside, name) == count(old @aside, name) + kept
   }
 
-  claim identical(self, Depot { ..old self, stock: @stock, set_aside: @set_aside })
+  claim identical(self, Depot { ..old self, stock: @stock, aside: @aside })
 
-  kept = goods.overlap(@stock, bill)
-  goods.remove(edit @stock, kept)
-  goods.add_all(edit @set_aside, kept)
+  if not @sets_aside { return 0 }
+  on_hand = count(@stock, item)
+  kept = min(wanted, on_hand)
+  if kept > 0 {
+    @stock[item] = on_hand - kept
+    goods.add(edit @aside, item, kept)
+  }
+
   kept
+}
+
+// The same for each item of a bill.
+pub fn Depot.set_aside_all(edit self, bill: Goods) -> Goods {
+  claim goods.has_no_zeros(result)
+  claim every item: Text {
+    kept = if @sets_aside { min(count(bill, item), count(old @stock, item)) } else { 0 }
+    count(result, item) == kept
+      and count(@stock, item) == count(old @stock, item) - kept
+      and count(@aside, item) == count(old @aside, item) + kept
+  }
+
+  claim identical(self, Depot { ..old self, stock: @stock, aside: @aside })
+
+  var found = Goods()
+  for item, wanted in bill { goods.add(edit found, item, @set_aside(item, wanted)) }
+  found
 }
 
 // What is in store once the turns are over, including what was set aside.
 pub fn Depot.close(take self) -> Goods {
   claim goods.has_no_zeros(result)
   claim every item: Text {
-    count(result, item) == count(old @stock, item) + count(old @set_aside, item)
+    count(result, item) == count(old @stock, item) + count(old @aside, item)
   }
 
-  goods.add_all(edit @stock, @set_aside)
+  goods.add_all(edit @stock, @aside)
   goods.on_hand(@stock)
 }

@@ -53,6 +53,7 @@ pub fn shortfall(stock: Goods, bill: Goods) -> Goods {
   }
 
   claim has_no_zeros(result)
+  claim result.is_empty() or any item: Text { count(result, item) > 0 }
 
   var short = Goods()
   for item, wanted in bill {
@@ -89,23 +90,6 @@ pub fn on_hand(stock: Goods) -> Goods {
   var left = copy stock
   left.retain((_, quantity) => quantity > 0)
   left
-}
-
-// Returns as much of the bill as the stock can fill.
-pub fn overlap(stock: Goods, bill: Goods) -> Goods {
-  claim every item: Text {
-    count(result, item) == min(count(bill, item), count(stock, item))
-  }
-
-  claim has_no_zeros(result)
-
-  var found = Goods()
-  for item, wanted in bill {
-    quantity = min(wanted, count(stock, item))
-    if quantity > 0 { found[item] = quantity }
-  }
-
-  found
 }
 
 pub fn add_all(edit stock: Goods, more: Goods) {

@@ -1,5 +1,7 @@
 import ./depot { Depot }
-import ./samples { flooring, framing, goods_of, house_of, painting, sheeting, stage_of, tarps }
+import ./samples {
+  flooring, framing, goods_of, house_of, painting, sheeting, stage_of, tarps, work_on,
+}
 
 fn needs_of(repair: Repair, rain_mm: Forecast = []) -> Needs {
   of_house(repair, Prospect { kind: tarps(), rain_mm, is_covered: false })
@@ -15,7 +17,7 @@ test "a livable stage is needed for the return only if one that isn't comes afte
 test "a stage under way needs nothing" {
   var repair = Repair.new(house_of([framing(), painting()]))
   var depot = Depot { stock: goods_of([("timber", 10)]), builders: goods_of([("carpenter", 1)]) }
-  expect repair.take_turn(edit depot) is :started(_)
+  expect work_on(edit repair, edit depot) is :started(_)
   expect need_for(needs_of(repair), "timber") == Need {}
   expect need_for(needs_of(repair), "paint") == Need { for_later: 4 }
 }

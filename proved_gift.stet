@@ -87,8 +87,7 @@ fn advance_both(edit giver: Recovery, edit keeper: Recovery, week: Week) -> Twin
 
   proof there_is_one_order(gave.turns, held.turns, week.policy.scores)
   proof turns_agree(
-    gave.turns, less, giver.repairs, held.turns, more, keeper.repairs, was.repairs,
-    week.policy.sets_aside, kind,
+    gave.turns, less, giver.repairs, held.turns, more, keeper.repairs, was.repairs, kind,
   )
   prove every turn in gave.turns {
     identical(giver.repairs[turn.house], keeper.repairs[turn.house])
@@ -123,14 +122,13 @@ spec fn are_served(
   opening: Depot,
   before: [Repair],
   after: [Repair],
-  sets_aside: Bool,
   kind: Tarpaulin,
 ) -> Bool {
   after.size == before.size and every at, turn in turns {
     turn.house < before.size
       and turn.describes(before[turn.house], after[turn.house])
-      and is_fair(turn, turns[..at], opening, before, sets_aside, kind)
-      and is_covered_fairly(turn, turns[..at], opening, before, sets_aside, kind)
+      and is_fair(turn, turns[..at], opening, before, kind)
+      and is_covered_fairly(turn, turns[..at], opening, before, kind)
   }
 }
 
@@ -142,12 +140,12 @@ proof fn turns_agree(
   more: Depot,
   after_b: [Repair],
   before: [Repair],
-  sets_aside: Bool,
   kind: Tarpaulin,
 ) {
   require a.size == b.size and every at, turn in a { turn.house == b[at].house }
-  require are_served(a, less, before, after_a, sets_aside, kind)
-  require are_served(b, more, before, after_b, sets_aside, kind)
+  require are_served(a, less, before, after_a, kind)
+  require are_served(b, more, before, after_b, kind)
+  require less.sets_aside == more.sets_aside
   require every trade: Text {
     count(less.builders, trade) == count(more.builders, trade)
       and every standing: Standing { less.owes(standing, trade) == more.owes(standing, trade) }
@@ -174,7 +172,7 @@ proof fn turns_agree(
 
   if a.size > 0 {
     last = a.size - 1
-    turns_agree(a[..last], less, after_a, b[..last], more, after_b, before, sets_aside, kind)
+    turns_agree(a[..last], less, after_a, b[..last], more, after_b, before, kind)
     prove a[last].work.lacks_builder() == b[last].work.lacks_builder()
     prove every item: Text { a[last].work.lacked(item) == b[last].work.lacked(item) }
     prove (a[last].work is :waited(_)) == (b[last].work is :waited(_))

@@ -81,7 +81,7 @@ fn advance(edit recovery: Recovery, week: Week) -> Report {
 
   claim if succeeds {
     depot = Depot.open(before.stock, before.repairs, week)
-    are_served(result.turns, depot, before.repairs, recovery.repairs, week.policy.sets_aside, kind)
+    are_served(result.turns, depot, before.repairs, recovery.repairs, kind)
   }
 
   claim if succeeds {
@@ -96,7 +96,7 @@ fn advance(edit recovery: Recovery, week: Week) -> Report {
       and (count(opening.stock, item) < wanted(before.repairs, item, kind)
         or nobody_lacks(outcome.turns, item, kind))
   } by {
-    enough_for_all(outcome.turns, opening, before.repairs, week.policy.sets_aside, kind, item)
+    enough_for_all(outcome.turns, opening, before.repairs, kind, item)
   }
 
   outcome
@@ -110,15 +110,14 @@ proof fn enough_for_all(
   turns: [Turn],
   opening: Depot,
   repairs: [Repair],
-  sets_aside: Bool,
   kind: Tarpaulin,
   item: Str,
 ) {
   require are_for_different_houses(turns, repairs.size)
   require every turn in turns { turn.stage == repairs[turn.house].stage }
   require every at, turn in turns {
-    is_fair(turn, turns[..at], opening, repairs, sets_aside, kind)
-      and is_covered_fairly(turn, turns[..at], opening, repairs, sets_aside, kind)
+    is_fair(turn, turns[..at], opening, repairs, kind)
+      and is_covered_fairly(turn, turns[..at], opening, repairs, kind)
   }
 
   claim taken(turns, item, kind) + kept(turns, item, kind)
@@ -127,7 +126,7 @@ proof fn enough_for_all(
   claim count(opening.stock, item) < wanted(repairs, item, kind) or nobody_lacks(turns, item, kind)
 
   if turns.size > 0 {
-    enough_for_all(turns[..turns.size - 1], opening, repairs, sets_aside, kind, item)
+    enough_for_all(turns[..turns.size - 1], opening, repairs, kind, item)
     falls_by_turns(
       repairs.map(repair => wants(repair, item, kind)),
       turns,

@@ -82,12 +82,14 @@ spec fn is_left(
   repairs: [Repair],
   tarpaulin: Tarpaulin,
 ) -> Bool {
-  (every item: Text {
-    count(depot.stock, item)
-        == count(opening.stock, item) - taken(turns, item, tarpaulin) - kept(turns, item, tarpaulin)
-      and count(depot.set_aside, item)
-        == count(opening.set_aside, item) + kept(turns, item, tarpaulin)
-  })
+  depot.sets_aside == opening.sets_aside
+    and (every item: Text {
+      count(depot.stock, item)
+          == count(opening.stock, item)
+            - taken(turns, item, tarpaulin)
+            - kept(turns, item, tarpaulin)
+        and count(depot.aside, item) == count(opening.aside, item) + kept(turns, item, tarpaulin)
+    })
     and every trade: Text {
       count(depot.builders, trade)
           == count(opening.builders, trade) - at_work(turns, repairs, trade)
@@ -98,14 +100,12 @@ spec fn is_left(
 }
 
 // True if a house went ahead exactly when the earlier turns had left all that it needed, and
-// otherwise its turn says exactly what was missing. A builder who is owed elsewhere isn't free, and
-// a stage that waits sets aside only from what its house's cover left.
+// otherwise its turn says exactly what was missing. A builder who is owed elsewhere isn't free.
 pub spec fn is_fair(
   turn: Turn,
   earlier: [Turn],
   opening: Depot,
   repairs: [Repair],
-  sets_aside: Bool,
   tarpaulin: Tarpaulin,
 ) -> Bool {
   repair = repairs.get(turn.house) else return false
@@ -115,15 +115,7 @@ pub spec fn is_fair(
   turn.work.is_explained(trade, free_builders) and every item: Text {
     free =
       count(opening.stock, item) - taken(earlier, item, tarpaulin) - kept(earlier, item, tarpaulin)
-    for_cover = if item == tarpaulin.item {
-      turn.tarpaulins.taken + turn.tarpaulins.set_aside
-    } else {
-      0
-    }
-
-    keeps = sets_aside and turn.work is :waited(_)
-    turn.work.accounts_for(item, repair.needs(item), free)
-      and turn.work.kept(item) == if keeps { min(repair.needs(item), free - for_cover) } else { 0 }
+    turn.accounts_for(item, repair.needs(item), free, opening.sets_aside, tarpaulin.item)
   }
 }
 
@@ -134,7 +126,6 @@ pub spec fn is_covered_fairly(
   earlier: [Turn],
   opening: Depot,
   repairs: [Repair],
-  sets_aside: Bool,
   tarpaulin: Tarpaulin,
 ) -> Bool {
   repair = repairs.get(turn.house) else return false
@@ -144,7 +135,7 @@ pub spec fn is_covered_fairly(
   turn.tarpaulins.accounts_for(
     repair.tarpaulins_due(turn.stage + Int(turn.finishes_stage), tarpaulin),
     left - turn.work.taken(item),
-    sets_aside,
+    opening.sets_aside,
   )
 }
 
@@ -160,7 +151,6 @@ pub spec fn is_covered_in_order(turns: [Turn], tarpaulin: Tarpaulin) -> Bool {
 pub fn serve(
   edit repairs: [Repair],
   queue: [Size],
-  sets_aside: Bool,
   tarpaulin: Tarpaulin,
   edit depot: Depot,
 ) -> List<Turn> {
@@ -184,15 +174,13 @@ pub fn serve(
 
   claim every turn in result { turn.work.has_no_zeros() }
   claim is_left(depot, opening, result, before, tarpaulin)
-  claim every at, turn in result {
-    is_fair(turn, result[..at], opening, before, sets_aside, tarpaulin)
-  }
+  claim every at, turn in result { is_fair(turn, result[..at], opening, before, tarpaulin) }
 
   claim every at, turn in result {
-    is_covered_fairly(turn, result[..at], opening, before, sets_aside, tarpaulin)
+    is_covered_fairly(turn, result[..at], opening, before, tarpaulin)
   }
 
-  claim if sets_aside { is_covered_in_order(result, tarpaulin) }
+  claim if opening.sets_aside { is_covered_in_order(result, tarpaulin) }
 
   // The stock only shrinks, so what was too little for a house at its turn is still too little.
   claim every turn in result {
@@ -202,7 +190,7 @@ pub fn serve(
   }
 
   claim every item: Text {
-    if sets_aside {
+    if opening.sets_aside {
       report.homes_lacking(result, item) > 0
         or report.awaited(result, item, before)
           <= kept(result, item, tarpaulin) + lost_to_cover(result, item, before, tarpaulin)
@@ -220,20 +208,12 @@ pub fn serve(
 
     invariant is_left(depot, opening, turns, before, tarpaulin)
     invariant every turn in turns {
-      if sets_aside and turn.tarpaulins.lacked > 0 { count(depot.stock, tarpaulin.item) == 0 }
+      if opening.sets_aside and turn.tarpaulins.lacked > 0 {
+        count(depot.stock, tarpaulin.item) == 0
+      }
     }
 
-    stage = repairs[house].stage
-    var work = repairs[house].take_turn(edit depot)
-    tarpaulins = repairs[house].cover(tarpaulin, edit depot, sets_aside)
-
-    // This comes last, since rain won't wait as the stage does.
-    if sets_aside and edit work is :waited(lack) {
-      lack.set_aside = depot.keep(repairs[house].bill())
-    }
-
-    finishes_stage = repairs[house].stage > stage
-    turns.push(Turn { house, stage, work, finishes_stage, tarpaulins })
+    turns.push(repairs[house].take_turn(house, tarpaulin, edit depot))
   }
 
   turns

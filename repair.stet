@@ -3,6 +3,7 @@
 import ./depot { Depot }
 import ./goods { Goods, count }
 import ./plan { House, Stage }
+import ./report { Turn }
 import ./tarpaulin { Tarpaulin }
 
 // Why a repair couldn't go ahead.
@@ -114,6 +115,7 @@ pub spec fn Repair.trade(self) -> Str {
   if @house.stages.get(@stage) is some(stage) { stage.trade } else { "" }
 }
 
+// True if that stage has this standing and this trade.
 pub spec fn Repair.stands(self, standing: Standing, trade: Str) -> Bool {
   @standing == standing and @trade() == trade
 }
@@ -135,7 +137,8 @@ pub spec fn progresses(before: Repair, work: Work, after: Repair) -> Bool {
   }
 
   is_worked = after.weeks_left == weeks - 1 and after.stage == before.stage + Int(weeks == 1)
-  (after.weeks_left == 0 or (after.standing is :paused) == (work is :waited(_))) and match work {
+  standing: Standing = if work is :waited(_) { :paused } else { :active }
+  (after.weeks_left == 0 or after.standing == standing) and match work {
     :started(_) => before.weeks_left == 0 and is_worked
     :continued => before.weeks_left > 0 and is_worked
     :waited(_) => after.stage == before.stage and after.weeks_left == before.weeks_left
@@ -168,57 +171,68 @@ pub fn Repair.bill(self) -> Goods {
   if @weeks_left > 0 { Goods() } else { @house.stages[@stage].bill(@water_mm, @house.ruin_mm) }
 }
 
-// Does a week's work on the earliest unfinished stage, if the depot has all that it needs.
-pub fn Repair.take_turn(edit self, edit depot: Depot) -> Work {
+// Does a week's work on the earliest unfinished stage if the depot has all that it needs, and then
+// sees to the house's cover. `house` is its position among the houses.
+pub fn Repair.take_turn(edit self, house: Size, kind: Tarpaulin, edit depot: Depot) -> Turn {
   require not @is_finished()
 
-  spec its_trade = (old self).trade()
-  spec its_standing = old @standing
-  claim progresses(old self, result, self)
-  claim result.has_no_zeros()
-  claim identical(self, Repair {
-    ..old self,
-    stage: @stage,
-    weeks_left: @weeks_left,
-    standing: @standing,
-  })
-
+  spec was = old self
+  spec found = old depot
+  claim result.house == house and result.describes(was, self)
+  claim @water_mm == was.water_mm and @tarpaulin_age == result.tarpaulin_age(was)
+  claim result.work.has_no_zeros()
+  claim result.work.is_explained(was.trade(), found.free_for(was.standing, was.trade()))
   claim every item: Text {
-    result.accounts_for(item, (old self).needs(item), count(old depot.stock, item))
+    result.accounts_for(
+      item,
+      was.needs(item),
+      count(found.stock, item),
+      found.sets_aside,
+      kind.item,
+    )
   }
 
-  claim result.is_explained(its_trade, (old depot).free_for(its_standing, its_trade))
-  claim every item: Text {
-    count(depot.stock, item) == count(old depot.stock, item) - result.taken(item)
-      and result.kept(item) == 0
+  claim result.tarpaulins.accounts_for(
+    was.tarpaulins_due(@stage, kind),
+    count(found.stock, kind.item) - result.work.taken(kind.item),
+    found.sets_aside,
+  )
+
+  claim depot.sets_aside == found.sets_aside and every item: Text {
+    kept = result.kept(item, kind.item)
+    count(depot.stock, item) == count(found.stock, item) - result.taken(item, kind.item) - kept
+      and count(depot.aside, item) == count(found.aside, item) + kept
   }
 
-  claim identical(depot.set_aside, old depot.set_aside)
   claim every trade: Text {
-    count(depot.builders, trade)
-      == count(old depot.builders, trade) - Int(result is not :waited(_) and trade == its_trade)
+    is_sent = result.work is not :waited(_) and trade == was.trade()
+    count(depot.builders, trade) == count(found.builders, trade) - Int(is_sent)
+      and every standing: Standing {
+        depot.owes(standing, trade)
+          == max(found.owes(standing, trade) - Int(was.stands(standing, trade)), 0)
+      }
   }
 
-  claim every trade: Text {
-    every standing: Standing {
-      depot.owes(standing, trade)
-        == max((old depot).owes(standing, trade) - Int((old self).stands(standing, trade)), 0)
-    }
-  }
-
-  trade = @house.stages[@stage].trade
+  stage = @stage
+  trade = @house.stages[stage].trade
   bill = @bill()
   short = goods.shortfall(depot.stock, bill)
   has_builder = depot.has_builder_for(@standing, trade)
   depot.stop_owing(@standing, trade)
   if short.is_empty() and has_builder {
     depot.send(trade, bill)
-    return @work(bill)
+    work = @work(bill)
+    tarpaulins = @cover(kind, edit depot)
+    return Turn { house, stage, work, finishes_stage: @stage > stage, tarpaulins }
   }
 
   builder: Text? = if has_builder { none } else { trade }
   if @standing is :active { @standing = :paused }
-  :waited(Lack { materials: short, builder })
+
+  // Cover comes before what is set aside for the stage, since rain won't wait as the stage does.
+  tarpaulins = @cover(kind, edit depot)
+  lack = Lack { materials: short, builder, set_aside: depot.set_aside_all(bill) }
+  Turn { house, stage, work: :waited(lack), finishes_stage: false, tarpaulins }
 }
 
 // Does a week's work, with the materials that it was sent.
@@ -251,30 +265,27 @@ pub fn Repair.wants_cover(self, kind: Tarpaulin) -> Bool {
 
 // Gives new tarpaulins to a house that wants them, if there are enough to cover all of it. The
 // household puts them up without a builder.
-pub fn Repair.cover(edit self, kind: Tarpaulin, edit depot: Depot, sets_aside: Bool) -> Cover {
+fn Repair.cover(edit self, kind: Tarpaulin, edit depot: Depot) -> Cover {
   claim identical(self, Repair { ..old self, tarpaulin_age: @tarpaulin_age })
   claim result.accounts_for(
     (old self).tarpaulins_due(@stage, kind),
     count(old depot.stock, kind.item),
-    sets_aside,
+    depot.sets_aside,
   )
   claim @tarpaulin_age == if result.taken > 0 { 0 } else { old @tarpaulin_age }
   claim every item: Text {
     (taken, kept) = if item == kind.item { (result.taken, result.set_aside) } else { (0, 0) }
     count(depot.stock, item) == count(old depot.stock, item) - taken - kept
-      and count(depot.set_aside, item) == count(old depot.set_aside, item) + kept
+      and count(depot.aside, item) == count(old depot.aside, item) + kept
   }
 
-  claim identical(depot, Depot { ..old depot, stock: depot.stock, set_aside: depot.set_aside })
+  claim identical(depot, Depot { ..old depot, stock: depot.stock, aside: depot.aside })
 
   if not @wants_cover(kind) { return Cover {} }
   on_hand = count(depot.stock, kind.item)
   if on_hand < @house.tarpaulins {
-    lacked = @house.tarpaulins - on_hand
-    if not sets_aside { return Cover { lacked } }
-    depot.stock[kind.item] = 0
-    goods.add(edit depot.set_aside, kind.item, on_hand)
-    return Cover { lacked, set_aside: on_hand }
+    set_aside = depot.set_aside(kind.item, @house.tarpaulins)
+    return Cover { lacked: @house.tarpaulins - on_hand, set_aside }
   }
 
   depot.stock[kind.item] = on_hand - @house.tarpaulins

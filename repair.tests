@@ -1,4 +1,4 @@
-import ./samples { flooring, framing, goods_of, house_of, painting, sheeting, tarps }
+import ./samples { flooring, framing, goods_of, house_of, painting, sheeting, tarps, work_on }
 
 fn full_depot() -> Depot {
   Depot {
@@ -9,10 +9,10 @@ fn full_depot() -> Depot {
 
 test "stages are done in order, and each takes its materials once" {
   var repair = Repair.new(house_of([framing(), sheeting()])), depot = full_depot()
-  expect repair.take_turn(edit depot) == :started(goods_of([("timber", 10)]))
+  expect work_on(edit repair, edit depot) == :started(goods_of([("timber", 10)]))
   expect repair.stage == 0 and repair.weeks_left == 1
-  expect repair.take_turn(edit depot) == :continued
-  expect repair.take_turn(edit depot) == :started(goods_of([("sheets", 20), ("screws", 200)]))
+  expect work_on(edit repair, edit depot) == :continued
+  expect work_on(edit repair, edit depot) == :started(goods_of([("sheets", 20), ("screws", 200)]))
   expect repair.is_finished()
   expect depot.stock == goods_of([("timber", 0), ("sheets", 0), ("screws", 0), ("paint", 4)])
   expect depot.builders == goods_of([("carpenter", 0), ("roofer", 0), ("painter", 1)])
@@ -22,7 +22,7 @@ test "a stage that is one screw short takes nothing" {
   var repair = Repair.new(house_of([sheeting()])), depot = full_depot()
   depot.stock["screws"] = 199
   before = depot
-  expect repair.take_turn(edit depot)
+  expect work_on(edit repair, edit depot)
     == :waited(Lack { materials: goods_of([("screws", 1)]), builder: none })
   expect depot == before and repair.stage == 0 and repair.weeks_left == 0
 }
@@ -31,24 +31,25 @@ test "a later stage doesn't start just because its materials are there" {
   var repair = Repair.new(house_of([framing(), sheeting()])), depot = full_depot()
   depot.stock["timber"] = 0
   depot.builders["carpenter"] = 0
-  expect repair.take_turn(edit depot)
+  expect work_on(edit repair, edit depot)
     == :waited(Lack { materials: goods_of([("timber", 10)]), builder: "carpenter" })
 }
 
 test "a stage under way pauses without a builder, and lacks no materials" {
   var repair = Repair.new(house_of([framing()])), depot = full_depot()
   depot.builders["carpenter"] = 1
-  _ = repair.take_turn(edit depot)
-  expect repair.take_turn(edit depot) == :waited(Lack { materials: Goods(), builder: "carpenter" })
+  _ = work_on(edit repair, edit depot)
+  expect work_on(edit repair, edit depot)
+    == :waited(Lack { materials: Goods(), builder: "carpenter" })
   expect repair.weeks_left == 1
 }
 
 test "a household goes home when only livable stages remain" {
   var repair = Repair.new(house_of([painting(), sheeting(), painting()]))
   var depot = full_depot()
-  _ = repair.take_turn(edit depot)
+  _ = work_on(edit repair, edit depot)
   expect repair.is_displaced()
-  _ = repair.take_turn(edit depot)
+  _ = work_on(edit repair, edit depot)
   expect not repair.is_displaced() and not repair.is_finished()
 }
 
@@ -56,7 +57,7 @@ test "rain gets in until the last roof stage is finished" {
   var repair = Repair.new(house_of([framing(), sheeting(), flooring()], ruin_mm: 1000))
   var depot = full_depot()
   for _ in 0..3 {
-    _ = repair.take_turn(edit depot)
+    _ = work_on(edit repair, edit depot)
     repair.weather(tarps(), 250)
   }
 
@@ -69,9 +70,9 @@ test "a stage's size is settled when it starts" {
   var depot = full_depot()
   depot.stock = goods_of([("boards", 30), ("joists", 3)])
   repair.weather(tarps(), 500)
-  expect repair.take_turn(edit depot) is :started(_) and repair.weeks_left == 1
+  expect work_on(edit repair, edit depot) is :started(_) and repair.weeks_left == 1
   repair.weather(tarps(), 500)
-  expect repair.take_turn(edit depot) == :continued and repair.stage == 1
+  expect work_on(edit repair, edit depot) == :continued and repair.stage == 1
 }
 
 test "a house's water and its tarpaulins' age can reach 2^56" {

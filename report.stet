@@ -16,6 +16,22 @@ pub spec fn Turn.kept(self, item: Str, tarpaulin_item: Str) -> Int {
   @work.kept(item) + if item == tarpaulin_item { @tarpaulins.set_aside } else { 0 }
 }
 
+// True if a stage that needs this many of an item, with this many free, took or lacked the right
+// number. One that waits sets aside only from what its house's cover left.
+pub spec fn Turn.accounts_for(
+  self,
+  item: Str,
+  needed: Int,
+  free: Int,
+  sets_aside: Bool,
+  tarpaulin_item: Str,
+) -> Bool {
+  for_cover = if item == tarpaulin_item { @tarpaulins.taken + @tarpaulins.set_aside } else { 0 }
+  keeps = sets_aside and @work is :waited(_)
+  @work.accounts_for(item, needed, free)
+    and @work.kept(item) == if keeps { min(needed, free - for_cover) } else { 0 }
+}
+
 // True if this turn was for a stage of this trade, given the repairs as the week began.
 pub spec fn Turn.is_for(self, trade: Str, repairs: [Repair]) -> Bool {
   repairs.get(@house) is some(repair) and repair.trade() == trade

@@ -197,9 +197,7 @@ export fn Recovery.advance(edit self, week: Week) -> Report fails WrongScoreCoun
     rules.stages_advance_as_told(result.turns, before.repairs, @repairs)
   }
 
-  claim if succeeds {
-    rules.work_is_shared_fairly(result.turns, opening, before, week.policy.sets_aside)
-  }
+  claim if succeeds { rules.work_is_shared_fairly(result.turns, opening, before) }
 
   claim if succeeds { rules.books_balance(result, before, week, self) }
   claim if succeeds {
@@ -207,7 +205,7 @@ export fn Recovery.advance(edit self, week: Week) -> Report fails WrongScoreCoun
   }
 
   claim if succeeds {
-    rules.cover_is_shared_fairly(result.turns, opening, before, week.policy.sets_aside, self)
+    rules.cover_is_shared_fairly(result.turns, opening, before, self)
   }
 
   claim if succeeds {
@@ -225,7 +223,7 @@ export fn Recovery.advance(edit self, week: Week) -> Report fails WrongScoreCoun
   }
 
   var depot = Depot.open(@stock, @repairs, week)
-  turns = serve(edit @repairs, queue_for(@repairs, scores), sets_aside, @tarpaulin, edit depot)
+  turns = serve(edit @repairs, queue_for(@repairs, scores), @tarpaulin, edit depot)
   @stock = depot.close()
   bottleneck = report.bottleneck(turns, @repairs, @stock, sets_aside)
   proof rules.fair_turns_keep_builders(turns, opening, before, week, @repairs)

@@ -41,15 +41,10 @@ pub spec fn stages_advance_as_told(turns: [Turn], before: [Repair], after: [Repa
 }
 
 // A stage starts only with all its materials, and a house that waits is told what it lacked.
-pub spec fn work_is_shared_fairly(
-  turns: [Turn],
-  opening: Depot,
-  before: Recovery,
-  sets_aside: Bool,
-) -> Bool {
+pub spec fn work_is_shared_fairly(turns: [Turn], opening: Depot, before: Recovery) -> Bool {
   every at, turn in turns {
     turn.work.has_no_zeros()
-      and is_fair(turn, turns[..at], opening, before.repairs, sets_aside, before.tarpaulin)
+      and is_fair(turn, turns[..at], opening, before.repairs, before.tarpaulin)
   }
 }
 
@@ -83,18 +78,17 @@ pub spec fn cover_is_shared_fairly(
   turns: [Turn],
   opening: Depot,
   before: Recovery,
-  sets_aside: Bool,
   after: Recovery,
 ) -> Bool {
   kind = before.tarpaulin
 
   // An open house with no tarpaulins, or worn-out ones, gets new ones if enough are left.
   goes_where_due = every at, turn in turns {
-    is_covered_fairly(turn, turns[..at], opening, before.repairs, sets_aside, kind)
+    is_covered_fairly(turn, turns[..at], opening, before.repairs, kind)
   }
 
   // If things are set aside, no tarpaulin goes to a house behind one that lacked cover.
-  goes_in_order = not sets_aside or is_covered_in_order(turns, kind)
+  goes_in_order = not opening.sets_aside or is_covered_in_order(turns, kind)
 
   // What is set aside for a house's own stage never keeps it from cover.
   comes_first = every turn in turns {

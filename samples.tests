@@ -1,7 +1,9 @@
 // Shorthand for the tests' stages, houses and weeks.
 
+import ./depot { Depot }
 import ./goods { Goods, Lot }
 import ./plan { House, RuinDepth, Stage, Weeks }
+import ./repair { Repair, Work }
 import ./roofs { Recovery }
 import ./tarpaulin { Tarpaulin }
 import ./week { Policy, Week }
@@ -57,6 +59,11 @@ pub fn house_of(
 
 pub fn tarps() -> Tarpaulin {
   Tarpaulin { item: "tarps", sound_weeks: 2, failing_weeks: 1 }
+}
+
+// What a house's stage gets from one turn.
+pub fn work_on(edit repair: Repair, edit depot: Depot) -> Work {
+  repair.take_turn(0, tarps(), edit depot).work
 }
 
 pub fn recovery_of(houses: [House], sound_weeks: Weeks = 2) -> Recovery {

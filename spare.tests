@@ -1,5 +1,5 @@
 import ./depot { Depot }
-import ./samples { flooring, goods_of, house_of, painting, sheeting, tarps }
+import ./samples { flooring, goods_of, house_of, painting, sheeting, tarps, work_on }
 
 fn spare_of(stock: [(Str, Size)], repairs: [Repair]) -> Goods {
   goods.on_hand(spare(goods_of(stock), repairs, tarps()))
@@ -17,7 +17,7 @@ test "an open house is taken as ruined, and one with a roof as it is" {
   expect spare_of([("boards", 100)], [repair]) == goods_of([("boards", 50)])
 
   var depot = Depot { stock: repair.bill(), builders: goods_of([("roofer", 1)]) }
-  expect repair.take_turn(edit depot) is :started(_)
+  expect work_on(edit repair, edit depot) is :started(_)
   expect spare_of([("boards", 100)], [repair]) == goods_of([("boards", 70)])
 }
 

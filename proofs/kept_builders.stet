@@ -11,7 +11,7 @@ pub proof fn fair_turns_keep_builders(
 ) {
   require turns_go_by_priority(turns, before.repairs, week.policy.scores)
   require stages_advance_as_told(turns, before.repairs, after)
-  require work_is_shared_fairly(turns, opening, before, week.policy.sets_aside)
+  require work_is_shared_fairly(turns, opening, before)
   require opening.is_staffed_for(week, before.repairs)
   require every turn in turns {
     before.repairs[turn.house].weeks_left == 0 or every item: Text { turn.work.lacked(item) == 0 }
@@ -47,9 +47,7 @@ pub proof fn fair_turns_keep_builders(
       )
       prove queue.turns_of(turns, repairs, :active, trade) == opening.owes(:active, trade)
       prove queue.turns_of(turns, repairs, :paused, trade) == opening.owes(:paused, trade)
-      builders.owing_keeps_them(
-        turns, opening, repairs, week.policy.sets_aside, before.tarpaulin, trade,
-      )
+      builders.owing_keeps_them(turns, opening, repairs, before.tarpaulin, trade)
     }
   }
 }
