@@ -6,6 +6,7 @@ import ./needs { Amount, Needs, Prospect, TooLarge, need_for }
 import ./queue { queue_for }
 import ./repair { Repair }
 import ./spare
+import ./tally { Tally, homes_short }
 import ./tarpaulin { Tarpaulin }
 
 pub data Outlook {
@@ -45,27 +46,15 @@ pub data Line {
   spare: Size = 0,
 }
 
-// What is left of a supply, once each of these houses that it covers has had its share deducted.
-spec fn left_after(queue: [Size], shares: [Int], supply: Int) -> Int {
-  claim result >= min(supply, 0)
-
-  last = queue.last() else return supply
-  left = left_after(queue[..queue.size - 1], shares, supply)
-  share = shares.get(last) else 0
-  if share <= left { left - share } else { left }
-}
-
-// How many of these houses a supply doesn't cover, when each is measured against what is left.
-spec fn homes_short(queue: [Size], shares: [Int], supply: Int) -> Int {
-  last = queue.last() else return 0
-  ahead = queue[..queue.size - 1]
-  homes_short(ahead, shares, supply)
-    + Int((shares.get(last) else 0) > left_after(ahead, shares, supply))
-}
-
-// Each house's share of what is needed of an item for return and cover.
-spec fn shares(repairs: [Repair], prospect: Prospect, item: Str) -> [Int] {
-  repairs.map(repair => prospect.for_return(repair, item) + prospect.for_cover(repair, item))
+// Each of these houses' share of what is needed of an item for return and cover.
+spec fn shares(queue: [Size], repairs: [Repair], prospect: Prospect, item: Str) -> [Int] {
+  queue.map(house => {
+    if repairs.get(house) is some(repair) {
+      prospect.for_return(repair, item) + prospect.for_cover(repair, item)
+    } else {
+      0
+    }
+  })
 }
 
 // True if each number but `homes` is as README.md defines it.
@@ -89,7 +78,7 @@ pub spec fn Line.is_right(
 }
 
 pub spec fn Line.counts_homes(self, queue: [Size], repairs: [Repair], prospect: Prospect) -> Bool {
-  @homes == homes_short(queue, shares(repairs, prospect, @item), @in_store + @coming)
+  @homes == homes_short(shares(queue, repairs, prospect, @item), @in_store + @coming)
 }
 
 // True if the items with a line are exactly those that are needed, in store or coming.
@@ -120,48 +109,32 @@ fn Line.is_blank(self) -> Bool {
   @for_return == 0 and @for_later == 0 and @for_cover == 0 and @in_store == 0 and @coming == 0
 }
 
-spec fn urgent_needs(houses: [Needs], item: Str) -> [Int] {
-  houses.map(house => need_for(house, item).urgent())
+spec fn urgent_needs(queue: [Size], houses: [Needs], item: Str) -> [Int] {
+  queue.map(house => if houses.get(house) is some(its) { need_for(its, item).urgent() } else { 0 })
 }
 
-// Counts, for each item on its own, the homes whose share is more than is left of the supply.
-fn count_short(houses: [Needs], queue: [Size], stock: Goods, coming: Goods) -> Goods {
+// Counts, for each item, the homes that the supply doesn't stretch to for their return and cover.
+fn count_homes(queue: [Size], houses: [Needs], stock: Goods, coming: Goods) -> Goods {
   proved require every house in queue { house < houses.size }
   claim every item: Text {
     count(result, item)
-      == homes_short(queue, urgent_needs(houses, item), count(stock, item) + count(coming, item))
+      == homes_short(urgent_needs(queue, houses, item), count(stock, item) + count(coming, item))
   }
 
-  var left = Map<Text, Amount>(), short = Goods()
+  var tally = Tally { stock, coming }
   for at, house in queue {
     invariant every item: Text {
-      supply = count(stock, item) + count(coming, item)
-      (left.get(item) else supply) == left_after(queue[..at], urgent_needs(houses, item), supply)
-        and count(short, item) == homes_short(queue[..at], urgent_needs(houses, item), supply)
+      tally.has_counted(
+        item,
+        urgent_needs(queue, houses, item)[..at],
+        count(stock, item) + count(coming, item),
+      )
     }
 
-    spec left_before = left
-    spec short_before = short
-    its_needs = houses[house]
-    for item, need in its_needs {
-      invariant every name: Text {
-        supply = count(stock, name) + count(coming, name)
-        was_left = left_before.get(name) else supply
-        share = if _rest.has(name) { 0 } else { need_for(its_needs, name).urgent() }
-        (left.get(name) else supply) == was_left - (if share > was_left { 0 } else { share })
-          and count(short, name) == count(short_before, name) + Int(share > was_left)
-      }
-
-      on_hand = left.get(item) else (count(stock, item) + count(coming, item))
-      if need.urgent() <= on_hand {
-        left[item] = on_hand - need.urgent()
-      } else {
-        goods.add(edit short, item, 1)
-      }
-    }
+    tally.count_out(houses[house], need => need.urgent())
   }
 
-  short
+  tally.short
 }
 
 // Each item that any of these names, once.
@@ -214,11 +187,11 @@ pub fn lines(repairs: [Repair], kind: Tarpaulin, stock: Goods, outlook: Outlook)
   prospect = outlook.prospect(kind)
   survey = needs.survey(repairs, prospect)
   queue = queue_for(repairs, outlook.scores)
-  short = count_short(survey.houses, queue, stock, coming)
+  short = count_homes(queue, survey.houses, stock, coming)
   spares = spare.spare(stock, repairs, kind)
 
   prove every item: Text {
-    urgent_needs(survey.houses, item) == shares(repairs, prospect, item)
+    urgent_needs(queue, survey.houses, item) == shares(queue, repairs, prospect, item)
   }
 
   items = items_in(survey.total, stock, coming)

@@ -1,5 +1,6 @@
 // Puts the houses in order of priority, and gives each its turn at the depot.
 
+import ./bottleneck
 import ./depot { Depot, ahead_of }
 import ./goods { count }
 import ./repair { Repair, Standing }
@@ -191,8 +192,8 @@ pub fn serve(
 
   claim every item: Text {
     if opening.sets_aside {
-      report.homes_lacking(result, item) > 0
-        or report.awaited(result, item, before)
+      bottleneck.homes_lacking(result, item) > 0
+        or bottleneck.awaited(result, item, before)
           <= kept(result, item, tarpaulin) + lost_to_cover(result, item, before, tarpaulin)
     } else {
       kept(result, item, tarpaulin) == 0

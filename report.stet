@@ -1,6 +1,7 @@
 // What the planner is told about a week.
 
-import ./goods { Goods, count }
+import ./bottleneck { Bottleneck }
+import ./goods { Goods }
 import ./repair { Cover, Repair, Work, progresses }
 
 // What happened when a house's turn came.
@@ -37,6 +38,11 @@ pub spec fn Turn.is_for(self, trade: Str, repairs: [Repair]) -> Bool {
   repairs.get(@house) is some(repair) and repair.trade() == trade
 }
 
+// How many of an item a house is left waiting for, given the repairs as the week began.
+pub spec fn Turn.awaits(self, item: Str, repairs: [Repair]) -> Int {
+  if @work is :waited(_) and repairs.get(@house) is some(repair) { repair.needs(item) } else { 0 }
+}
+
 // True if the turn tells the truth about a repair's stages, and nothing else happened to them.
 pub spec fn Turn.describes(self, before: Repair, after: Repair) -> Bool {
   @stage == before.stage
@@ -49,8 +55,6 @@ pub spec fn Turn.describes(self, before: Repair, after: Repair) -> Bool {
 pub spec fn Turn.tarpaulin_age(self, before: Repair) -> Size? {
   if @tarpaulins.taken > 0 { 0 } else { before.tarpaulin_age }
 }
-
-pub data Bottleneck { item: Text, homes: Size }
 
 pub data Report {
   // One turn for each house that was unfinished when the week began, highest priority first.
@@ -112,193 +116,6 @@ pub fn passed_over_for_cover(turns: [Turn]) -> List<Size> {
   }
 
   positions
-}
-
-pub spec fn homes_lacking(turns: [Turn], item: Str) -> Int {
-  turns.count(turn => turn.work.lacked(item) > 0)
-}
-
-// How many of an item a house is left waiting for, given the repairs as the week began.
-pub spec fn Turn.awaits(self, item: Str, repairs: [Repair]) -> Int {
-  if @work is :waited(_) and repairs.get(@house) is some(repair) { repair.needs(item) } else { 0 }
-}
-
-// How many of an item the houses that waited need between them.
-pub spec fn awaited(turns: [Turn], item: Str, repairs: [Repair]) -> Int {
-  turns.sum(turn => turn.awaits(item, repairs))
-}
-
-// What is left of a supply, once each of these turns that it covers has had its need deducted.
-pub spec fn left_after(turns: [Turn], item: Str, repairs: [Repair], supply: Int) -> Int {
-  claim min(supply, 0) <= result <= supply
-
-  last = turns.last() else return supply
-  left = left_after(turns[..turns.size - 1], item, repairs, supply)
-  need = last.awaits(item, repairs)
-  if need <= left { left - need } else { left }
-}
-
-// How many of these turns a supply doesn't cover, when each is measured against what is left.
-pub spec fn homes_unserved(turns: [Turn], item: Str, repairs: [Repair], supply: Int) -> Int {
-  claim result >= 0
-
-  last = turns.last() else return 0
-  earlier = turns[..turns.size - 1]
-  homes_unserved(earlier, item, repairs, supply)
-    + Int(last.awaits(item, repairs) > left_after(earlier, item, repairs, supply))
-}
-
-pub proof fn all_are_served_if_there_is_enough(
-  turns: [Turn],
-  item: Str,
-  repairs: [Repair],
-  supply: Int,
-) {
-  require supply >= 0
-
-  spec is_enough = awaited(turns, item, repairs) <= supply
-  claim (homes_unserved(turns, item, repairs, supply) == 0) == is_enough
-  claim if is_enough {
-    left_after(turns, item, repairs, supply) == supply - awaited(turns, item, repairs)
-  }
-
-  if turns.size > 0 {
-    all_are_served_if_there_is_enough(turns[..turns.size - 1], item, repairs, supply)
-  }
-}
-
-pub proof fn a_lack_is_counted(turns: [Turn], item: Str, repairs: [Repair], supply: Int) {
-  require every turn in turns {
-    if turn.work.lacked(item) > 0 { turn.awaits(item, repairs) > supply }
-  }
-
-  claim homes_lacking(turns, item) <= homes_unserved(turns, item, repairs, supply)
-
-  if turns.size > 0 {
-    a_lack_is_counted(turns[..turns.size - 1], item, repairs, supply)
-  }
-}
-
-// The count is the same for any repairs in which the waiting houses have the same needs.
-pub proof fn only_needs_count(
-  turns: [Turn],
-  item: Str,
-  before: [Repair],
-  after: [Repair],
-  supply: Int,
-) {
-  require every turn in turns { turn.awaits(item, before) == turn.awaits(item, after) }
-  claim left_after(turns, item, before, supply) == left_after(turns, item, after, supply)
-  claim homes_unserved(turns, item, before, supply) == homes_unserved(turns, item, after, supply)
-
-  if turns.size > 0 {
-    only_needs_count(turns[..turns.size - 1], item, before, after, supply)
-  }
-}
-
-pub spec fn homes_held_up(
-  turns: [Turn],
-  item: Str,
-  repairs: [Repair],
-  stranded: Goods,
-  sets_aside: Bool,
-) -> Int {
-  if sets_aside { return homes_lacking(turns, item) }
-  homes_unserved(turns, item, repairs, count(stranded, item))
-}
-
-pub spec fn is_worst(
-  blamed: Bottleneck?,
-  turns: [Turn],
-  repairs: [Repair],
-  stranded: Goods,
-  sets_aside: Bool,
-) -> Bool {
-  worst = blamed else return every item: Text {
-    homes_held_up(turns, item, repairs, stranded, sets_aside) == 0
-  }
-
-  0 < worst.homes == homes_held_up(turns, worst.item, repairs, stranded, sets_aside)
-    and every item: Text {
-      homes = homes_held_up(turns, item, repairs, stranded, sets_aside)
-      homes < worst.homes or (homes == worst.homes and worst.item <= item)
-    }
-}
-
-// Counts the homes that lacked each item.
-fn count_lacking(turns: [Turn]) -> Goods {
-  claim every item: Text { count(result, item) == homes_lacking(turns, item) }
-
-  var held_up = Goods()
-  for turn in turns {
-    :waited(lack) = turn.work else continue
-    for item, quantity in lack.materials {
-      if quantity > 0 { goods.add(edit held_up, item, 1) }
-    }
-  }
-
-  held_up
-}
-
-// Counts, for each item on its own, the waiting homes that what is stranded can't serve together.
-// Their turns can't show this, since each was measured against the same items.
-fn count_unserved(turns: [Turn], repairs: [Repair], stranded: Goods) -> Goods {
-  proved require can_bill(turns, repairs)
-  claim every item: Text {
-    count(result, item) == homes_unserved(turns, item, repairs, count(stranded, item))
-  }
-
-  var left = copy stranded, held_up = Goods()
-  for at, turn in turns {
-    invariant every item: Text {
-      count(left, item) == left_after(turns[..at], item, repairs, count(stranded, item))
-        and count(held_up, item)
-          == homes_unserved(turns[..at], item, repairs, count(stranded, item))
-    }
-
-    if turn.work is not :waited(_) { continue }
-    spec left_before = left
-    spec held_up_before = held_up
-    bill = repairs[turn.house].bill()
-    for item, need in bill {
-      invariant every name: Text {
-        counted = if _rest.has(name) { 0 } else { count(bill, name) }
-        is_short = counted > count(left_before, name)
-        count(left, name) == count(left_before, name) - (if is_short { 0 } else { counted })
-          and count(held_up, name) == count(held_up_before, name) + Int(is_short)
-      }
-
-      on_hand = count(left, item)
-      if need <= on_hand { left[item] = on_hand - need } else { goods.add(edit held_up, item, 1) }
-    }
-  }
-
-  held_up
-}
-
-// True if each house that waited is one of these, and has a stage left to need something for.
-spec fn can_bill(turns: [Turn], repairs: [Repair]) -> Bool {
-  every turn in turns {
-    if turn.work is :waited(_) {
-      turn.house < repairs.size and not repairs[turn.house].is_finished()
-    }
-  }
-}
-
-// The repairs have to be as the turns left them, since the week's rain makes their bills grow.
-pub fn bottleneck(
-  turns: [Turn],
-  repairs: [Repair],
-  stranded: Goods,
-  sets_aside: Bool,
-) -> Bottleneck? {
-  proved require can_bill(turns, repairs)
-  claim is_worst(result, turns, repairs, stranded, sets_aside)
-
-  homes = if sets_aside { count_lacking(turns) } else { count_unserved(turns, repairs, stranded) }
-  held_up = goods.on_hand(homes).entry_list()
-  worst = try held_up.min_by(entry => (-entry.value, entry.key[..]))
-  Bottleneck { item: worst.key, homes: worst.value }
 }
 
 pub spec fn lists_displaced(houses: [Size], repairs: [Repair]) -> Bool {

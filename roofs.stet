@@ -1,6 +1,7 @@
 // Follows an island's damaged houses, week by week, as they are repaired. Houses and stages are
 // known by their positions in the lists that the planner gave, counting from 0.
 
+import ./bottleneck
 import ./depot { Depot }
 import ./goods { Goods, Lot, count }
 import ./needs { TooLarge }
@@ -225,7 +226,7 @@ export fn Recovery.advance(edit self, week: Week) -> Report fails WrongScoreCoun
   var depot = Depot.open(@stock, @repairs, week)
   turns = serve(edit @repairs, queue_for(@repairs, scores), @tarpaulin, edit depot)
   @stock = depot.close()
-  bottleneck = report.bottleneck(turns, @repairs, @stock, sets_aside)
+  worst = bottleneck.find(turns, @repairs, @stock, sets_aside)
   proof rules.fair_turns_keep_builders(turns, opening, before, week, @repairs)
   proof rules.the_count_is_sound(turns, before.repairs, @repairs, @stock, sets_aside)
 
@@ -236,6 +237,6 @@ export fn Recovery.advance(edit self, week: Week) -> Report fails WrongScoreCoun
     passed_over_for_cover: report.passed_over_for_cover(turns),
     displaced: report.displaced(@repairs),
     stranded: @stock,
-    bottleneck,
+    bottleneck: worst,
   }
 }

@@ -1,8 +1,8 @@
 import sim
 import tasks
+import ./bottleneck { Bottleneck }
 import ./plan { Stage }
 import ./repair { Cover, Lack }
-import ./report { Bottleneck }
 import ./samples {
   flooring, framing, goods_of, house_of, many_builders, one_roofer, painting, recovery_of,
   screwing_down, sheeting, stage_of, week_of,

@@ -3,6 +3,7 @@
 
 part proofs/bottleneck, proofs/kept_builders
 
+import ./bottleneck
 import ./builders
 import ./depot { Depot }
 import ./goods { Goods, count }
@@ -10,6 +11,7 @@ import ./queue { at_work, is_covered_fairly, is_covered_in_order, is_fair, kept,
 import ./repair { Repair }
 import ./report { Report, Turn }
 import ./roofs { Recovery }
+import ./tally
 import ./week { Week }
 
 // Each unfinished house has one turn, in order of priority, and no other house has any.
@@ -144,31 +146,31 @@ pub spec fn households_are_listed(outcome: Report, after: [Repair]) -> Bool {
 
 pub spec fn the_right_item_is_blamed(outcome: Report, before: Recovery, sets_aside: Bool) -> Bool {
   (turns, repairs, stranded) = (outcome.turns, before.repairs, outcome.stranded)
-  is_the_worst = report.is_worst(outcome.bottleneck, turns, repairs, stranded, sets_aside)
+  is_the_worst = bottleneck.is_worst(outcome.bottleneck, turns, repairs, stranded, sets_aside)
 
   // A home whose turn lacked an item is counted for it...
   counts_each_lack = sets_aside or every at, turn in turns {
     every item: Text {
-      left = report.left_after(turns[..at], item, repairs, count(stranded, item))
+      left = tally.left_after(bottleneck.shares(turns, item, repairs)[..at], count(stranded, item))
       if turn.work.lacked(item) > 0 { turn.awaits(item, repairs) > left }
     }
   }
 
   // ...so no item was lacked by more homes than are blamed.
   outnumbers_each_lack = every item: Text {
-    report.homes_lacking(turns, item) <= (outcome.bottleneck?.homes else 0)
+    bottleneck.homes_lacking(turns, item) <= (outcome.bottleneck?.homes else 0)
   }
 
   // A shortage never goes unreported, unless things are set aside and a house's own cover made it
   // after its stage's lack was settled...
   misses_no_shortage = outcome.bottleneck is not none or every item: Text {
     lost = if sets_aside { queue.lost_to_cover(turns, item, repairs, before.tarpaulin) } else { 0 }
-    report.awaited(turns, item, repairs) <= count(stranded, item) + lost
+    bottleneck.awaited(turns, item, repairs) <= count(stranded, item) + lost
   }
 
   // ...and with nothing set aside, the office is never told to order what it has enough of.
   is_a_shortage = if not sets_aside and outcome.bottleneck is some(worst) {
-    report.awaited(turns, worst.item, repairs) > count(stranded, worst.item)
+    bottleneck.awaited(turns, worst.item, repairs) > count(stranded, worst.item)
   } else {
     true
   }

@@ -20,15 +20,40 @@ pub proof fn the_count_is_sound(
   }
 
   claim every item: Text {
-    homes = report.homes_unserved(turns, item, before, count(stranded, item))
-    homes == report.homes_unserved(turns, item, served, count(stranded, item))
-      and (homes == 0) == (report.awaited(turns, item, before) <= count(stranded, item))
-      and (sets_aside or report.homes_lacking(turns, item) <= homes)
+    shares = bottleneck.shares(turns, item, before)
+    homes = tally.homes_short(shares, count(stranded, item))
+    shares == bottleneck.shares(turns, item, served)
+      and (homes == 0) == (bottleneck.awaited(turns, item, before) <= count(stranded, item))
+      and (sets_aside or bottleneck.homes_lacking(turns, item) <= homes)
   } by {
-    report.only_needs_count(turns, item, before, served, count(stranded, item))
-    report.all_are_served_if_there_is_enough(turns, item, before, count(stranded, item))
+    all_are_served_if_there_is_enough(bottleneck.shares(turns, item, before), count(stranded, item))
     if not sets_aside {
-      report.a_lack_is_counted(turns, item, before, count(stranded, item))
+      a_lack_is_counted(turns, item, before, count(stranded, item))
     }
+  }
+}
+
+proof fn all_are_served_if_there_is_enough(shares: [Int], supply: Int) {
+  require supply >= 0 and every share in shares { share >= 0 }
+
+  spec is_enough = shares.sum() <= supply
+  claim (tally.homes_short(shares, supply) == 0) == is_enough
+  claim if is_enough { tally.left_after(shares, supply) == supply - shares.sum() }
+
+  if shares.size > 0 {
+    all_are_served_if_there_is_enough(shares[..shares.size - 1], supply)
+  }
+}
+
+proof fn a_lack_is_counted(turns: [Turn], item: Str, repairs: [Repair], supply: Int) {
+  require every turn in turns {
+    if turn.work.lacked(item) > 0 { turn.awaits(item, repairs) > supply }
+  }
+
+  claim bottleneck.homes_lacking(turns, item)
+    <= tally.homes_short(bottleneck.shares(turns, item, repairs), supply)
+
+  if turns.size > 0 {
+    a_lack_is_counted(turns[..turns.size - 1], item, repairs, supply)
   }
 }

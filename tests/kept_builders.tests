@@ -1,9 +1,10 @@
 // Weeks in which the policy keeps builders on the stages that they started.
 
+import /bottleneck { Bottleneck }
 import /goods { Goods }
 import /plan { Weeks }
 import /repair { Cover, Lack, Work }
-import /report { Bottleneck, Report }
+import /report { Report }
 import /roofs { Recovery }
 import /samples { goods_of, house_of, one_roofer, recovery_of, stage_of, week_of }
 import ./generated { Few, SmallHouse, SmallTarp, SmallWeek, Trade, start }
