@@ -45,9 +45,13 @@ pub spec fn kept(turns: [Turn], item: Str, tarpaulin: Tarpaulin) -> Int {
   turns.sum(turn => turn.kept(item, tarpaulin.item))
 }
 
-// The most of an item that the waiting stages can have lost to their own houses' cover.
+// How many tarpaulins the waiting stages found in store, and then couldn't set aside because their
+// own houses took them for cover. It is 0 for any other item.
 pub spec fn lost_to_cover(turns: [Turn], item: Str, repairs: [Repair], kind: Tarpaulin) -> Int {
-  turns.sum(turn => min(turn.awaits(item, repairs), turn.taken(item, kind.item)))
+  turns.sum(turn => {
+    found = turn.awaits(item, repairs) - turn.work.lacked(item)
+    if item == kind.item { min(found - turn.work.kept(item), turn.tarpaulins.taken) } else { 0 }
+  })
 }
 
 // How many builders of a trade worked in these turns, given the repairs as the week began.
