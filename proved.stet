@@ -1,9 +1,9 @@
-// The promises of an order or a gift are about the weeks that follow it. So each is claimed here,
-// of a function that makes a real one and then runs real weeks. Nothing calls these functions.
+// The promises that take more than one call to state: those of an order, a gift and a kept builder.
+// Each is claimed here, of a function that makes the real calls. Nothing calls these functions. The
+// parts in proofs/ hold only the steps of their proofs.
 
-part proved_builders, proved_enough, proved_gift, proved_spare, proved_week
+part proofs/gift, proofs/one_week, proofs/order, proofs/spare
 
-import ./builders
 import ./depot { Depot }
 import ./forecast { leaks, life, times_due, water, wear }
 import ./goods { Goods, Lot, count }
@@ -14,7 +14,7 @@ import ./queue { is_covered_fairly, is_fair, kept, taken }
 import ./repair { Repair, Standing }
 import ./report { Report, Turn }
 import ./roofs { Recovery }
-import ./rules { is_ranked }
+import ./rules { are_for_different_houses, is_ranked }
 import ./spare { at_most, may_need_cover }
 import ./tarpaulin { Tarpaulin }
 import ./week { Week }
@@ -116,4 +116,91 @@ pub fn spare_is_never_missed(take recovery: Recovery, outlook: Outlook, weeks: [
 spec fn leaves(outcome: Report, item: Str, quantity: Int, kind: Tarpaulin) -> Bool {
   nobody_lacks(outcome.turns, item, kind)
     and count(outcome.stranded, item) - kept(outcome.turns, item, kind) >= quantity
+}
+
+// One week's reports, in an office that gave something away and in one that kept it.
+pub data Twins { giver: Report, keeper: Report }
+
+// Whatever the weeks bring, their turns after a gift are those that they would have had without it.
+pub fn a_gift_changes_no_turn(take keeper: Recovery, gift: [Lot], weeks: [Week]) -> List<Twins> {
+  claim if succeeds {
+    result.size == weeks.size
+      and every twins in result { are_the_same(twins.giver.turns, twins.keeper.turns) }
+  }
+
+  var giver = copy keeper, reports = List<Twins>()
+  giver.give_away(gift)
+  for week in weeks { reports.push(advance_both(edit giver, edit keeper, week)) }
+
+  reports
+}
+
+spec fn is_the_same(a: Turn, b: Turn) -> Bool {
+  a.house == b.house
+    and a.stage == b.stage
+    and a.finishes_stage == b.finishes_stage
+    and a.tarpaulins == b.tarpaulins
+    and (a.work is :started(_)) == (b.work is :started(_))
+    and (a.work is :continued) == (b.work is :continued)
+    and if a.work is :waited(lack) {
+      b.work is :waited(other) and lack.builder == other.builder
+    } else {
+      true
+    }
+    and every item: Text {
+      a.work.taken(item) == b.work.taken(item)
+        and a.work.lacked(item) == b.work.lacked(item)
+        and a.work.kept(item) == b.work.kept(item)
+    }
+}
+
+spec fn are_the_same(a: [Turn], b: [Turn]) -> Bool {
+  a.size == b.size and every at, turn in a { is_the_same(turn, b[at]) }
+}
+
+pub data Fortnight { first: Report, second: Report }
+
+// A stage under way that was worked on last week stands idle only for others that were too.
+pub fn a_kept_builder_stays(take recovery: Recovery, first: Week, second: Week) -> Fortnight {
+  spec repairs = old recovery.repairs
+  claim if succeeds and second.policy.keeps_builders {
+    every idle in result.second.turns {
+      every busy in result.second.turns {
+        if idle.work is :waited(_)
+            and busy.work is not :waited(_)
+            and trade_of(idle, repairs) == trade_of(busy, repairs)
+            and is_active_after(idle.house, result.first) {
+          is_active_after(busy.house, result.first)
+        }
+      }
+    }
+  }
+
+  last_week = recovery.advance(first)
+  spec between = recovery.repairs
+  prove every house, repair in between {
+    identical(repair.house, repairs[house].house)
+      and is_active_after(house, last_week) == (repair.standing is :active)
+  }
+
+  this_week = recovery.advance(second)
+  prove every turn in this_week.turns { trade_of(turn, repairs) == between[turn.house].trade() }
+  prove every turn in this_week.turns {
+    trade = between[turn.house].house.stages[turn.stage].trade
+    not second.policy.keeps_builders or rules.none_is_moved(this_week.turns, between, trade)
+  }
+
+  Fortnight { first: last_week, second: this_week }
+}
+
+spec fn trade_of(turn: Turn, repairs: [Repair]) -> Str {
+  repair = repairs.get(turn.house) else return ""
+  if repair.house.stages.get(turn.stage) is some(stage) { stage.trade } else { "" }
+}
+
+// True if this house's stage was worked on in that week, and not finished.
+spec fn is_active_after(house: Size, outcome: Report) -> Bool {
+  any turn in outcome.turns {
+    turn.house == house and turn.work is not :waited(_) and not turn.finishes_stage
+  }
 }

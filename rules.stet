@@ -4,14 +4,16 @@
 part proofs/bottleneck, proofs/kept_builders
 
 import ./bottleneck
-import ./builders
-import ./depot { Depot }
+import ./depot { Depot, ahead_of }
 import ./goods { Goods, count }
-import ./queue { at_work, is_covered_fairly, is_covered_in_order, is_fair, kept, outranks, taken }
+import ./queue {
+  at_work, is_covered_fairly, is_covered_in_order, is_fair, kept, outranks, taken, turns_of,
+}
 import ./repair { Repair }
 import ./report { Report, Turn }
 import ./roofs { Recovery }
 import ./tally
+import ./tarpaulin { Tarpaulin }
 import ./week { Week }
 
 // Each unfinished house has one turn, in order of priority, and no other house has any.
@@ -28,6 +30,13 @@ pub spec fn turns_go_by_priority(turns: [Turn], repairs: [Repair], scores: [Int]
 pub spec fn is_ranked(turns: [Turn], scores: [Int]) -> Bool {
   every at, turn in turns {
     every ahead in turns[..at] { outranks(scores, ahead.house, turn.house) }
+  }
+}
+
+// True if each turn is for one of this many houses, and no two are for the same.
+pub spec fn are_for_different_houses(turns: [Turn], houses: Int) -> Bool {
+  every i in 0..turns.size {
+    turns[i].house < houses and every j in 0..i { turns[j].house != turns[i].house }
   }
 }
 
@@ -68,12 +77,72 @@ pub spec fn builders_follow_the_policy(turns: [Turn], repairs: [Repair], week: W
     supplied = goods.total(week.builders, trade)
     at_work(turns, repairs, trade) <= supplied
       and if week.policy.keeps_builders {
-        builders.are_kept(turns, repairs, trade, supplied)
-          and builders.none_is_abandoned(turns, repairs, trade)
-          and builders.none_is_moved(turns, repairs, trade)
-          and builders.none_is_wasted(turns, repairs, trade, supplied)
+        are_kept(turns, repairs, trade, supplied)
+          and none_is_abandoned(turns, repairs, trade)
+          and none_is_moved(turns, repairs, trade)
+          and none_is_wasted(turns, repairs, trade, supplied)
       }
   }
+}
+
+// True if a trade's builders went to its active stages and then to its paused ones, each in
+// order of priority, and only those that no such stage needs were free to start one.
+spec fn are_kept(turns: [Turn], repairs: [Repair], trade: Str, supplied: Int) -> Bool {
+  every at, turn in turns {
+    if turn.is_for(trade, repairs) {
+      standing = repairs[turn.house].standing
+      left =
+        supplied - ahead_of(standing, other => repairs.count(repair => repair.stands(other, trade)))
+      if standing is :unstarted {
+        turn.work.lacks_builder() == (started(turns[..at], repairs, trade) >= left)
+      } else {
+        (turn.work is :continued) == (turns_of(turns[..at], repairs, standing, trade) < left)
+      }
+    }
+  }
+}
+
+// True if no stage of this trade that was under way stood idle while another was started.
+spec fn none_is_abandoned(turns: [Turn], repairs: [Repair], trade: Str) -> Bool {
+  every idle in turns {
+    if idle.work is :waited(_)
+        and repairs.get(idle.house) is some(repair)
+        and repair.standing is not :unstarted
+        and repair.trade() == trade {
+      every other in turns {
+        not (other.work is :started(_) and other.is_for(trade, repairs))
+      }
+    }
+  }
+}
+
+// True if an active stage of this trade stood idle only for other active ones.
+pub spec fn none_is_moved(turns: [Turn], repairs: [Repair], trade: Str) -> Bool {
+  every idle in turns {
+    if idle.work is :waited(_)
+        and repairs.get(idle.house) is some(repair)
+        and repair.stands(:active, trade) {
+      every other in turns {
+        if other.work is not :waited(_) and other.is_for(trade, repairs) {
+          repairs[other.house].standing is :active
+        }
+      }
+    }
+  }
+}
+
+// True if a house was told that it lacked this trade only when all its builders worked.
+spec fn none_is_wasted(turns: [Turn], repairs: [Repair], trade: Str, supplied: Int) -> Bool {
+  every turn in turns {
+    if turn.work.lacks_builder() and turn.is_for(trade, repairs) {
+      at_work(turns, repairs, trade) == supplied
+    }
+  }
+}
+
+// How many stages of a trade were started in these turns, given the repairs as the week began.
+spec fn started(turns: [Turn], repairs: [Repair], trade: Str) -> Int {
+  turns.count(turn => turn.work is :started(_) and turn.is_for(trade, repairs))
 }
 
 pub spec fn cover_is_shared_fairly(

@@ -3,46 +3,6 @@
 
 part of proved
 
-// One week's reports, in an office that gave something away and in one that kept it.
-pub data Twins { giver: Report, keeper: Report }
-
-// Whatever the weeks bring, their turns after a gift are those that they would have had without it.
-pub fn a_gift_changes_no_turn(take keeper: Recovery, gift: [Lot], weeks: [Week]) -> List<Twins> {
-  claim if succeeds {
-    result.size == weeks.size
-      and every twins in result { are_the_same(twins.giver.turns, twins.keeper.turns) }
-  }
-
-  var giver = copy keeper, reports = List<Twins>()
-  giver.give_away(gift)
-  for week in weeks { reports.push(advance_both(edit giver, edit keeper, week)) }
-
-  reports
-}
-
-spec fn is_the_same(a: Turn, b: Turn) -> Bool {
-  a.house == b.house
-    and a.stage == b.stage
-    and a.finishes_stage == b.finishes_stage
-    and a.tarpaulins == b.tarpaulins
-    and (a.work is :started(_)) == (b.work is :started(_))
-    and (a.work is :continued) == (b.work is :continued)
-    and if a.work is :waited(lack) {
-      b.work is :waited(other) and lack.builder == other.builder
-    } else {
-      true
-    }
-    and every item: Text {
-      a.work.taken(item) == b.work.taken(item)
-        and a.work.lacked(item) == b.work.lacked(item)
-        and a.work.kept(item) == b.work.kept(item)
-    }
-}
-
-spec fn are_the_same(a: [Turn], b: [Turn]) -> Bool {
-  a.size == b.size and every at, turn in a { is_the_same(turn, b[at]) }
-}
-
 // True if the store has all of an item that the houses could ever need.
 spec fn is_ample(recovery: Recovery, item: Str) -> Bool {
   count(recovery.stock, item) >= most(recovery.repairs, item)
@@ -67,8 +27,8 @@ fn advance_both(edit giver: Recovery, edit keeper: Recovery, week: Week) -> Twin
   spec kind = was.tarpaulin
   less = Depot.open(giver.stock, giver.repairs, week)
   more = Depot.open(keeper.stock, keeper.repairs, week)
-  gave = advance(edit giver, week)
-  held = advance(edit keeper, week)
+  gave = run_week(edit giver, week)
+  held = run_week(edit keeper, week)
   prove every item: Text {
     if is_ample(was, item) {
       wanted(was.repairs, item, kind) <= most(was.repairs, item)
@@ -113,22 +73,6 @@ proof fn there_is_one_order(a: [Turn], b: [Turn], scores: [Int]) {
   if a.size > 0 {
     prove b.size > 0 and a[a.size - 1].house == b[b.size - 1].house
     there_is_one_order(a[..a.size - 1], b[..b.size - 1], scores)
-  }
-}
-
-// True if these turns were served fairly from this depot, and left their houses like this.
-spec fn are_served(
-  turns: [Turn],
-  opening: Depot,
-  before: [Repair],
-  after: [Repair],
-  kind: Tarpaulin,
-) -> Bool {
-  after.size == before.size and every at, turn in turns {
-    turn.house < before.size
-      and turn.describes(before[turn.house], after[turn.house])
-      and is_fair(turn, turns[..at], opening, before, kind)
-      and is_covered_fairly(turn, turns[..at], opening, before, kind)
   }
 }
 

@@ -45,7 +45,7 @@ fn advance_through(edit prospect: Prospect, edit recovery: Recovery, week: Week)
     }
   }
 
-  outcome = advance(edit recovery, week)
+  outcome = run_week(edit recovery, week)
   prospect.rain_mm = copy prospect.rain_mm[min(1, prospect.rain_mm.size)..]
   prove every item: Text {
     wanted(before.repairs, item, kind) <= now.total(before.repairs, item)

@@ -28,12 +28,6 @@ spec fn is_a_turn(
     and every item: Text { turn.work.taken(item) <= before.needs(item) }
 }
 
-spec fn are_for_different_houses(turns: [Turn], houses: Int) -> Bool {
-  every i in 0..turns.size {
-    turns[i].house < houses and every j in 0..i { turns[j].house != turns[i].house }
-  }
-}
-
 spec fn is_a_week(
   before: [Repair],
   turns: [Turn],
@@ -52,8 +46,24 @@ spec fn is_a_week(
     }
 }
 
-// The real `advance`, with its claims in the form that the promises use.
-fn advance(edit recovery: Recovery, week: Week) -> Report {
+// True if these turns were served fairly from this depot, and left their houses like this.
+spec fn are_served(
+  turns: [Turn],
+  opening: Depot,
+  before: [Repair],
+  after: [Repair],
+  kind: Tarpaulin,
+) -> Bool {
+  after.size == before.size and every at, turn in turns {
+    turn.house < before.size
+      and turn.describes(before[turn.house], after[turn.house])
+      and is_fair(turn, turns[..at], opening, before, kind)
+      and is_covered_fairly(turn, turns[..at], opening, before, kind)
+  }
+}
+
+// Calls `Recovery.advance`, and restates its claims in the form that the promises use.
+fn run_week(edit recovery: Recovery, week: Week) -> Report {
   spec before = old recovery
   spec kind = before.tarpaulin
   claim identical(recovery.tarpaulin, kind)

@@ -15,7 +15,7 @@ fn advance_past_spare(edit recovery: Recovery, week: Week) -> Report {
     }
   }
 
-  outcome = advance(edit recovery, week)
+  outcome = run_week(edit recovery, week)
   prove every item: Text {
     if before.spare_of(item) > 0 {
       wanted(before.repairs, item, kind) <= most(before.repairs, item)
