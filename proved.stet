@@ -106,7 +106,7 @@ pub fn spare_is_never_missed(take recovery: Recovery, outlook: Outlook, weeks: [
   for week in weeks {
     invariant every line in lines { line.spare <= recovery.spare_of(line.item) }
 
-    reports.push(advance_past_spare(edit recovery, week))
+    reports.push(run_week(edit recovery, week))
   }
 
   Story { lines, reports }

@@ -3,12 +3,6 @@
 
 part of proved
 
-// True if the store has all of an item that the houses could ever need.
-spec fn is_ample(recovery: Recovery, item: Str) -> Bool {
-  count(recovery.stock, item) >= most(recovery.repairs, item)
-    and (item != recovery.tarpaulin.item or not may_need_cover(recovery.repairs))
-}
-
 spec fn differs_by_spare(giver: Recovery, keeper: Recovery) -> Bool {
   identical(giver.repairs, keeper.repairs)
     and identical(giver.tarpaulin, keeper.tarpaulin)
@@ -29,18 +23,6 @@ fn advance_both(edit giver: Recovery, edit keeper: Recovery, week: Week) -> Twin
   more = Depot.open(keeper.stock, keeper.repairs, week)
   gave = run_week(edit giver, week)
   held = run_week(edit keeper, week)
-  prove every item: Text {
-    if is_ample(was, item) {
-      wanted(was.repairs, item, kind) <= most(was.repairs, item)
-        and most(giver.repairs, item) + taken(gave.turns, item, kind) <= most(was.repairs, item)
-    }
-  } by {
-    if is_ample(was, item) {
-      the_most_needed_falls(was.repairs, gave.turns, giver.repairs, kind, week.rain_mm, item)
-    }
-  }
-
-  prove if not may_need_cover(was.repairs) { not may_need_cover(giver.repairs) }
   prove every turn in gave.turns {
     turn.finishes_stage == (giver.repairs[turn.house].stage > was.repairs[turn.house].stage)
   }

@@ -89,6 +89,17 @@ fn run_week(edit recovery: Recovery, week: Week) -> Report {
     }
   }
 
+  // An item that the store has in plenty stays that way, and nobody touches its excess.
+  claim if succeeds {
+    every item: Text {
+      if is_ample(before, item) {
+        is_ample(recovery, item)
+          and excess(recovery, item) >= excess(before, item)
+          and leaves(result, item, excess(before, item), kind)
+      }
+    }
+  }
+
   claim if succeeds {
     depot = Depot.open(before.stock, before.repairs, week)
     are_served(result.turns, depot, before.repairs, recovery.repairs, kind)
@@ -109,6 +120,22 @@ fn run_week(edit recovery: Recovery, week: Week) -> Report {
     enough_for_all(outcome.turns, opening, before.repairs, kind, item)
   }
 
+  prove is_a_week(before.repairs, outcome.turns, recovery.repairs, kind, week.rain_mm)
+  prove every item: Text {
+    if is_ample(before, item) {
+      wanted(before.repairs, item, kind) <= most(before.repairs, item)
+        and most(recovery.repairs, item) + taken(outcome.turns, item, kind)
+          <= most(before.repairs, item)
+    }
+  } by {
+    if is_ample(before, item) {
+      the_most_needed_falls(
+        before.repairs, outcome.turns, recovery.repairs, kind, week.rain_mm, item,
+      )
+    }
+  }
+
+  prove if not may_need_cover(before.repairs) { not may_need_cover(recovery.repairs) }
   outcome
 }
 

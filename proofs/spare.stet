@@ -3,34 +3,15 @@
 
 part of proved
 
-fn advance_past_spare(edit recovery: Recovery, week: Week) -> Report {
-  spec before = old recovery
-  spec kind = before.tarpaulin
-  claim identical(recovery.tarpaulin, kind)
-  claim if succeeds {
-    every item: Text {
-      was_spare = before.spare_of(item)
-      was_spare == 0
-        or (was_spare <= recovery.spare_of(item) and leaves(result, item, was_spare, kind))
-    }
-  }
+// True if the store has all of an item that the houses could ever need.
+spec fn is_ample(recovery: Recovery, item: Str) -> Bool {
+  excess(recovery, item) >= 0
+    and (item != recovery.tarpaulin.item or not may_need_cover(recovery.repairs))
+}
 
-  outcome = run_week(edit recovery, week)
-  prove every item: Text {
-    if before.spare_of(item) > 0 {
-      wanted(before.repairs, item, kind) <= most(before.repairs, item)
-        and most(recovery.repairs, item) + taken(outcome.turns, item, kind)
-          <= most(before.repairs, item)
-    }
-  } by {
-    if before.spare_of(item) > 0 {
-      the_most_needed_falls(
-        before.repairs, outcome.turns, recovery.repairs, kind, week.rain_mm, item,
-      )
-    }
-  }
-
-  outcome
+// How much more of an item the store has than that.
+spec fn excess(recovery: Recovery, item: Str) -> Int {
+  count(recovery.stock, item) - most(recovery.repairs, item)
 }
 
 spec fn most(repairs: [Repair], item: Str) -> Int { repairs.sum(repair => at_most(repair, item)) }
