@@ -7,12 +7,6 @@ import (
 	"testing"
 )
 
-var oneScore = Policy{Scores: []int{0}}
-
-func orderOf(recovery *Recovery) []Line {
-	return must(recovery.Order(Outlook{Scores: oneScore.Scores}))
-}
-
 func TestWhatWasGivenAwayIsNotSpareAgain(t *testing.T) {
 	recovery := start(t, houseWith(stageOf("screws", 100, false, false)))
 	must(recovery.Advance(Week{Shipments: Goods{"screws": 150}, Policy: oneScore}))

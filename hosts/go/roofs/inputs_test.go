@@ -1,7 +1,6 @@
 package roofs
 
 import (
-	"errors"
 	"fmt"
 	"math"
 	"testing"
@@ -33,15 +32,6 @@ func (in inputs) run() error {
 	defer recovery.Close()
 	_, err = recovery.Advance(in.week)
 	return err
-}
-
-// A bad value that reached the library would be an error too, but one that loses the recovery.
-func expectRefusal(t *testing.T, err error, words string) {
-	t.Helper()
-	expectError(t, err, words)
-	if errors.Is(err, ErrClosed) {
-		t.Errorf("the library stopped: %v", err)
-	}
 }
 
 func TestEachNumberIsAcceptedOnlyInItsRange(t *testing.T) {
@@ -104,6 +94,17 @@ func TestEachNameHasToBeText(t *testing.T) {
 func TestNamesComeBackExactly(t *testing.T) {
 	shipments := Goods{"nails": 1, "Nails": 2, " nails": 3, "nails\x00long": 4, "釘": 5}
 	expect(t, must(start(t).Advance(Week{Shipments: shipments})).Stranded, shipments)
+}
+
+func TestAWordSpelledInTwoWaysIsTwoItems(t *testing.T) {
+	const joined, apart = "t\u00f4les", "to\u0302les"
+	recovery := start(t, houseWith(stageOf(joined, 20, false, false)))
+	week := Week{Shipments: Goods{apart: 20}, Builders: Goods{"roofer": 1}, Policy: oneScore}
+	expect(t, must(recovery.Advance(week)).Turns[0].Lack, &Lack{Materials: Goods{joined: 20}})
+	expect(t, orderOf(recovery), []Line{
+		{Item: joined, ForReturn: 20, Buy: 20, Urgent: 20, Homes: 1},
+		{Item: apart, InStore: 20, Spare: 20},
+	})
 }
 
 func TestTooManyScoresAreRefused(t *testing.T) {

@@ -10,34 +10,11 @@ import (
 	"recovery/internal/cmemory"
 )
 
-// Nothing is ever built on this island, so each of its reports is as large as the last.
-var (
-	stuckHouses = slices.Repeat([]House{houseWith(sheeting)}, 1000)
-	stuckWeek   = Week{Shipments: Goods{"screws": 1}, Policy: Policy{Scores: make([]int, 1000)}}
-)
-
 // stop leaves the recovery's heap no room to grow, and makes a call that needs some.
 func stop(recovery *Recovery, call func(*Recovery) error) error {
 	recovery.heap.limit = 1
 	return call(recovery)
 }
-
-func advance(recovery *Recovery) error {
-	_, err := recovery.Advance(stuckWeek)
-	return err
-}
-
-func statuses(recovery *Recovery) error {
-	_, err := recovery.Statuses()
-	return err
-}
-
-func order(recovery *Recovery) error {
-	_, err := recovery.Order(Outlook{RainMM: []int{40}, Coming: stuckWeek.Shipments, Scores: stuckWeek.Policy.Scores})
-	return err
-}
-
-func giveAway(recovery *Recovery) error { return recovery.GiveAway(Goods{"screws": 0}) }
 
 func TestACallThatStopsClosesItsRecoveryAlone(t *testing.T) {
 	for _, call := range []func(*Recovery) error{advance, statuses, order} {
@@ -65,17 +42,25 @@ func TestAReportOutlivesItsRecovery(t *testing.T) {
 	}
 }
 
-func TestTheLibrarysHeapDoesNotGrowWithTheWeeks(t *testing.T) {
-	recovery := start(t, stuckHouses...)
-	sizeAfter := func(weeks int) int {
-		for range weeks {
-			expect(t, advance(recovery), nil)
-			expect(t, statuses(recovery), nil)
+// expectSteadyHeap lets the recovery's heap settle, and then expects many more rounds not to grow it.
+func expectSteadyHeap(t *testing.T, recovery *Recovery, round func()) {
+	t.Helper()
+	sizeAfter := func(rounds int) int {
+		for range rounds {
+			round()
 		}
 		return int(recovery.heap.size)
 	}
 	settled := sizeAfter(3)
 	expect(t, sizeAfter(50), settled)
+}
+
+func TestTheLibrarysHeapDoesNotGrowWithTheWeeks(t *testing.T) {
+	recovery := start(t, stuckHouses...)
+	expectSteadyHeap(t, recovery, func() {
+		expect(t, advance(recovery), nil)
+		expect(t, statuses(recovery), nil)
+	})
 }
 
 // The lines are many, so that a list that wasn't freed would soon outgrow the heap.
@@ -84,27 +69,17 @@ func TestTheLibrarysHeapDoesNotGrowWithTheOrders(t *testing.T) {
 	for i := range 1000 {
 		coming[strconv.Itoa(i)] = 1
 	}
-	sizeAfter := func(orders int) int {
-		for range orders {
-			must(recovery.Order(Outlook{Coming: coming}))
-		}
-		return int(recovery.heap.size)
-	}
-	settled := sizeAfter(3)
-	expect(t, sizeAfter(50), settled)
+	expectSteadyHeap(t, recovery, func() {
+		must(recovery.Order(Outlook{Coming: coming}))
+	})
 }
 
 // The name is long, so that a refusal that wasn't freed would soon outgrow the heap.
 func TestTheLibrarysHeapDoesNotGrowWithRefusedGifts(t *testing.T) {
 	recovery, gift := start(t), Goods{strings.Repeat("nails", 10_000): 1}
-	sizeAfter := func(gifts int) int {
-		for range gifts {
-			expectRefusal(t, recovery.GiveAway(gift), "with 0 spare")
-		}
-		return int(recovery.heap.size)
-	}
-	settled := sizeAfter(3)
-	expect(t, sizeAfter(50), settled)
+	expectSteadyHeap(t, recovery, func() {
+		expectRefusal(t, recovery.GiveAway(gift), "with 0 spare")
+	})
 }
 
 func TestARecoveryLeavesNothingInCsMemory(t *testing.T) {

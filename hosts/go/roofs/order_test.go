@@ -7,12 +7,6 @@ import (
 	"testing"
 )
 
-func stageOf(item string, quantity int, livable, roof bool) Stage {
-	return Stage{Materials: Goods{item: quantity}, Trade: "roofer", Weeks: 1, Livable: livable, Roof: roof}
-}
-
-func roofOf(screws int) House { return houseWith(stageOf("screws", screws, false, true)) }
-
 // Each of these has straps to fit before its roof, and gutters after.
 func threeHouses(t *testing.T, setAside bool) *Recovery {
 	house := houseWith(stageOf("straps", 10, true, false), stageOf("screws", 100, false, true),
@@ -65,14 +59,6 @@ func TestAnOrderMayBeEmptyOrLargerThanAShipment(t *testing.T) {
 	expect(t, must(start(t).Order(Outlook{})), []Line{})
 	recovery := start(t, slices.Repeat([]House{roofOf(math.MaxUint32)}, 3)...)
 	expect(t, must(recovery.Order(Outlook{Scores: []int{0, 0, 0}}))[0].Buy, 12_884_901_885)
-}
-
-// Each house wears out the most tarpaulins that it can, in each week of the longest forecast.
-func mostCover(t *testing.T, houses int) (*Recovery, Outlook) {
-	house := House{Stages: []Stage{{Trade: "roofer", Weeks: 1, Roof: true}}, RuinMM: 1, Tarpaulins: math.MaxUint32}
-	recovery := must(New(slices.Repeat([]House{house}, houses), Tarpaulin{Item: "tarps", SoundWeeks: 1}))
-	t.Cleanup(recovery.Close)
-	return recovery, Outlook{RainMM: make([]int, 520), Scores: make([]int, houses)}
 }
 
 func TestAnOrderMayBeLargerThanTheStoreCouldHold(t *testing.T) {

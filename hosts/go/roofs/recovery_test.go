@@ -3,47 +3,10 @@ package roofs
 import (
 	"errors"
 	"math"
-	"reflect"
 	"slices"
-	"strings"
 	"sync"
 	"testing"
 )
-
-var (
-	framing  = Stage{Materials: Goods{"timber": 10}, Trade: "carpenter", Weeks: 2}
-	sheeting = Stage{Materials: Goods{"tôles": 20, "screws": 200}, Trade: "roofer", Weeks: 1, Roof: true}
-	tarps    = Tarpaulin{Item: "tarps", SoundWeeks: 2, FailingWeeks: 3}
-)
-
-func houseWith(stages ...Stage) House { return House{Stages: stages, RuinMM: 1000} }
-
-func must[T any](value T, err error) T {
-	if err != nil {
-		panic(err)
-	}
-	return value
-}
-
-func start(t *testing.T, houses ...House) *Recovery {
-	recovery := must(New(houses, tarps))
-	t.Cleanup(recovery.Close)
-	return recovery
-}
-
-func expect[T any](t *testing.T, got, want T) {
-	t.Helper()
-	if !reflect.DeepEqual(got, want) {
-		t.Errorf("got  %+v\nwant %+v", got, want)
-	}
-}
-
-func expectError(t *testing.T, err error, words string) {
-	t.Helper()
-	if err == nil || !strings.Contains(err.Error(), words) {
-		t.Errorf("got the error %v, want one with %q", err, words)
-	}
-}
 
 func TestAReportCrossesIntoGo(t *testing.T) {
 	painting := Stage{Trade: "painter", Weeks: 1, Livable: true}
