@@ -66,28 +66,10 @@ func New(houses []House, tarpaulin Tarpaulin) (*Recovery, error) {
 // Advance runs one week. A week that is refused changes nothing.
 func (r *Recovery) Advance(week Week) (Report, error) {
 	var in encoder
-	defer in.free()
 	input := in.week(week)
-	if in.err != nil {
-		return Report{}, fmt.Errorf("roofs: %w", in.err)
-	}
-
-	r.mutex.Lock()
-	defer r.mutex.Unlock()
-	var result C.roofs_ReportOrWrongScoreCount
-	err := r.call(func() C.roofs_TryStatus {
-		return C.roofs_try_Recovery_advance(r.heap, r.state, &input, &result)
+	return ask(r, &in, r.takeReport, func(result *C.roofs_ReportOrWrongScoreCount) C.roofs_TryStatus {
+		return C.roofs_try_Recovery_advance(r.heap, r.state, &input, result)
 	})
-	if err != nil {
-		return Report{}, err
-	}
-	if result.kind != C.roofs_ReportOrWrongScoreCount_ok {
-		return Report{}, decodeWrongScoreCount((*C.roofs_WrongScoreCount)(unsafe.Pointer(&result.anon0)))
-	}
-
-	output := (*C.roofs_Report)(unsafe.Pointer(&result.anon0))
-	report := decodeReport(output)
-	return report, r.call(func() C.roofs_TryStatus { return C.roofs_try_drop_Report(r.heap, output) })
 }
 
 // Statuses returns where each house stands, for a map or for next week's scores.
@@ -113,63 +95,21 @@ func (r *Recovery) Statuses() ([]Status, error) {
 // changes nothing.
 func (r *Recovery) Order(outlook Outlook) ([]Line, error) {
 	var in encoder
-	defer in.free()
 	input := in.outlook(outlook)
-	if in.err != nil {
-		return nil, fmt.Errorf("roofs: %w", in.err)
-	}
-
-	r.mutex.Lock()
-	defer r.mutex.Unlock()
-	var result C.roofs_LineListOrTooLargeOrWrongScoreCount
-	err := r.call(func() C.roofs_TryStatus {
-		return C.roofs_try_Recovery_order(r.heap, r.state, &input, &result)
+	return ask(r, &in, r.takeLines, func(result *C.roofs_LineListOrTooLargeOrWrongScoreCount) C.roofs_TryStatus {
+		return C.roofs_try_Recovery_order(r.heap, r.state, &input, result)
 	})
-	if err != nil {
-		return nil, err
-	}
-	if result.kind != C.roofs_LineListOrTooLargeOrWrongScoreCount_ok {
-		return nil, r.refusal((*C.roofs_TooLargeOrWrongScoreCount)(unsafe.Pointer(&result.anon0)))
-	}
-
-	list := (*C.roofs_LineList)(unsafe.Pointer(&result.anon0))
-	lines := decodeList(list.data, list.size, decodeLine)
-	return lines, r.call(func() C.roofs_TryStatus { return C.roofs_try_drop_LineList(r.heap, list) })
-}
-
-// refusal says why the library refused an order, and frees what it said.
-func (r *Recovery) refusal(why *C.roofs_TooLargeOrWrongScoreCount) error {
-	if why.kind == C.roofs_TooLargeOrWrongScoreCount_WrongScoreCount {
-		return decodeWrongScoreCount((*C.roofs_WrongScoreCount)(unsafe.Pointer(&why.anon0)))
-	}
-	large := (*C.roofs_TooLarge)(unsafe.Pointer(&why.anon0))
-	err := fmt.Errorf("roofs: the need for %s is too large to count", decodeText(large.item))
-	return errors.Join(err, r.call(func() C.roofs_TryStatus { return C.roofs_try_drop_TooLarge(r.heap, large) }))
 }
 
 // GiveAway takes goods out of the store at once. No quantity may be more than an order's Spare for
 // that item. Otherwise nothing changes, and the error names the first such item in byte order.
 func (r *Recovery) GiveAway(goods Goods) error {
 	var in encoder
-	defer in.free()
 	lots := in.lots("a gift", goods)
-	if in.err != nil {
-		return fmt.Errorf("roofs: %w", in.err)
-	}
-
-	r.mutex.Lock()
-	defer r.mutex.Unlock()
-	var result C.roofs_NothingOrNotSpare
-	err := r.call(func() C.roofs_TryStatus {
-		return C.roofs_try_Recovery_give_away(r.heap, r.state, C.roofs_LotSlice{data: lots.data, size: lots.size}, &result)
+	_, err := ask(r, &in, r.takeNothing, func(result *C.roofs_NothingOrNotSpare) C.roofs_TryStatus {
+		return C.roofs_try_Recovery_give_away(r.heap, r.state, C.roofs_LotSlice{data: lots.data, size: lots.size}, result)
 	})
-	if err != nil || result.kind == C.roofs_NothingOrNotSpare_ok {
-		return err
-	}
-
-	first := (*C.roofs_NotSpare)(unsafe.Pointer(&result.anon0))
-	err = fmt.Errorf("roofs: can't give away that much of %s, with %d spare", decodeText(first.item), first.spare)
-	return errors.Join(err, r.call(func() C.roofs_TryStatus { return C.roofs_try_drop_NotSpare(r.heap, first) }))
+	return err
 }
 
 // Close frees the recovery. It may be called more than once, and earlier reports stay valid.
@@ -187,6 +127,25 @@ func (r *Recovery) free() {
 	}
 }
 
+// ask calls an export with the arguments that were copied into in, unless those were refused, and
+// then frees them. It holds the lock until take has dealt with the export's result.
+func ask[Result, Answer any](r *Recovery, in *encoder, take func(*Result) (Answer, error),
+	export func(*Result) C.roofs_TryStatus) (Answer, error) {
+	defer in.free()
+	var none Answer
+	if in.err != nil {
+		return none, fmt.Errorf("roofs: %w", in.err)
+	}
+
+	r.mutex.Lock()
+	defer r.mutex.Unlock()
+	var result Result
+	if err := r.call(func() C.roofs_TryStatus { return export(&result) }); err != nil {
+		return none, err
+	}
+	return take(&result)
+}
+
 // call makes one call of the library. One that stops loses the heap, so it closes the recovery.
 func (r *Recovery) call(export func() C.roofs_TryStatus) error {
 	if r.heap == nil {
@@ -201,6 +160,44 @@ func (r *Recovery) call(export func() C.roofs_TryStatus) error {
 	}
 	defer r.free()
 	return fmt.Errorf("%w: %s", ErrClosed, C.GoString(C.roofs_stopped()))
+}
+
+// Each take method turns one export's result into Go's answer or error, and frees the library's copy.
+
+func (r *Recovery) takeReport(result *C.roofs_ReportOrWrongScoreCount) (Report, error) {
+	held := unsafe.Pointer(&result.anon0)
+	if result.kind != C.roofs_ReportOrWrongScoreCount_ok {
+		return Report{}, decodeWrongScoreCount((*C.roofs_WrongScoreCount)(held))
+	}
+	output := (*C.roofs_Report)(held)
+	report := decodeReport(output)
+	return report, r.call(func() C.roofs_TryStatus { return C.roofs_try_drop_Report(r.heap, output) })
+}
+
+func (r *Recovery) takeLines(result *C.roofs_LineListOrTooLargeOrWrongScoreCount) ([]Line, error) {
+	held := unsafe.Pointer(&result.anon0)
+	if result.kind == C.roofs_LineListOrTooLargeOrWrongScoreCount_ok {
+		list := (*C.roofs_LineList)(held)
+		lines := decodeList(list.data, list.size, decodeLine)
+		return lines, r.call(func() C.roofs_TryStatus { return C.roofs_try_drop_LineList(r.heap, list) })
+	}
+
+	why := (*C.roofs_TooLargeOrWrongScoreCount)(held)
+	if why.kind == C.roofs_TooLargeOrWrongScoreCount_WrongScoreCount {
+		return nil, decodeWrongScoreCount((*C.roofs_WrongScoreCount)(unsafe.Pointer(&why.anon0)))
+	}
+	large := (*C.roofs_TooLarge)(unsafe.Pointer(&why.anon0))
+	err := fmt.Errorf("roofs: the need for %s is too large to count", decodeText(large.item))
+	return nil, errors.Join(err, r.call(func() C.roofs_TryStatus { return C.roofs_try_drop_TooLarge(r.heap, large) }))
+}
+
+func (r *Recovery) takeNothing(result *C.roofs_NothingOrNotSpare) (none struct{}, err error) {
+	if result.kind == C.roofs_NothingOrNotSpare_ok {
+		return none, nil
+	}
+	first := (*C.roofs_NotSpare)(unsafe.Pointer(&result.anon0))
+	err = fmt.Errorf("roofs: can't give away that much of %s, with %d spare", decodeText(first.item), first.spare)
+	return none, errors.Join(err, r.call(func() C.roofs_TryStatus { return C.roofs_try_drop_NotSpare(r.heap, first) }))
 }
 
 // encoder copies a call's arguments into C's memory. The library would stop on a value outside its
