@@ -75,7 +75,10 @@ pub fn Depot.has_builder_for(self, standing: Standing, trade: Str) -> Bool {
   claim result == (@free_for(standing, trade) > 0)
 
   var free: Int = count(@builders, trade)
-  for owed in @owed[..Int(standing)] { free -= count(owed, trade) }
+  for owed in @owed[..Int(standing)] {
+    if free > 0 { free -= count(owed, trade) }
+  }
+
   free > 0
 }
 
@@ -129,6 +132,7 @@ pub fn Depot.set_aside_all(edit self, bill: Goods) -> Goods {
   claim identical(self, Depot { ..old self, stock: @stock, aside: @aside })
 
   var found = Goods()
+  if not @sets_aside { return found }
   for item, wanted in bill { goods.add(edit found, item, @set_aside(item, wanted)) }
   found
 }
