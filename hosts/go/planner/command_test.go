@@ -111,7 +111,7 @@ type scenario struct {
 func (s scenario) story(t *testing.T) string {
 	var out strings.Builder
 	island := inventIsland(s.houses)
-	err := island.run(s.weeks, s.policy, func(number int, week roofs.Week, report roofs.Report) error {
+	err := island.live(s.weeks, s.policy, func(number int, week roofs.Week, report roofs.Report) error {
 		return island.print(&out, number, week, report)
 	})
 	if err != nil {

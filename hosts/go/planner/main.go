@@ -9,7 +9,6 @@ import (
 	"maps"
 	"os"
 	"slices"
-	"strconv"
 	"strings"
 
 	"recovery/roofs"
@@ -19,70 +18,42 @@ func main() { os.Exit(command(os.Args[1:], os.Stdout, os.Stderr)) }
 
 // command runs the planner, and returns its exit code.
 func command(args []string, stdout, stderr io.Writer) int {
-	flags := flag.NewFlagSet("planner", flag.ContinueOnError)
-	flags.SetOutput(stderr)
-	houses, weeks := count(200), count(30)
-	flags.Var(&houses, "houses", "the `number` of damaged houses to invent")
-	flags.Var(&weeks, "weeks", "the `number` of weeks to run")
-	var policy roofs.Policy
-	flags.BoolVar(&policy.SetAside, "set-aside", false, "keep materials and tarpaulins for households that wait")
-	flags.BoolVar(&policy.KeepBuilders, "keep-builders", false, "let builders finish the stage that they started")
-	var forecast *count // Nil unless an order is asked for.
-	flags.Func("order", "end with an order, for a forecast of this `number` of weeks", func(text string) error {
-		forecast = new(count)
-		if forecast.Set(text) != nil || *forecast > roofs.MaxForecastWeeks {
-			return fmt.Errorf("it has to be from 0 to %d", roofs.MaxForecastWeeks)
-		}
-		return nil
-	})
-	if err := flags.Parse(args); err == flag.ErrHelp {
+	asked, err := parseOptions(args, stderr)
+	if err == flag.ErrHelp {
 		return 0
 	} else if err != nil {
 		return 2
 	}
-	if flags.NArg() > 0 {
-		fmt.Fprintf(stderr, "%q isn't an option\n", flags.Arg(0))
-		flags.Usage()
-		return 2
-	}
-
-	island := inventIsland(int(houses))
-	var after []func(*roofs.Recovery) error
-	if forecast != nil {
-		after = append(after, func(recovery *roofs.Recovery) error {
-			return island.order(stdout, recovery, int(weeks), int(*forecast))
-		})
-	}
-	err := island.run(int(weeks), policy, func(number int, week roofs.Week, report roofs.Report) error {
-		return island.print(stdout, number, week, report)
-	}, after...)
-	if err != nil {
+	if err := asked.carryOut(stdout); err != nil {
 		fmt.Fprintln(stderr, err)
 		return 1
 	}
 	return 0
 }
 
-// count is an option that fits an int, and isn't negative.
-type count int
-
-func (c *count) String() string { return strconv.Itoa(int(*c)) }
-
-func (c *count) Set(text string) error {
-	n, err := strconv.ParseUint(text, 0, strconv.IntSize-1)
-	*c = count(n)
-	return err
-}
-
-// run shows each week, and then passes the recovery to each of after. It fills in the policy's scores.
-func (i island) run(weeks int, policy roofs.Policy, show func(int, roofs.Week, roofs.Report) error,
-	after ...func(*roofs.Recovery) error) error {
-	recovery, err := roofs.New(i.houses, tarpaulin)
+// carryOut invents an island, prints its weeks, and ends with an order if one was asked for.
+func (o options) carryOut(to io.Writer) error {
+	island := inventIsland(int(o.houses))
+	recovery, err := island.start()
 	if err != nil {
 		return err
 	}
 	defer recovery.Close()
 
+	err = island.run(recovery, int(o.weeks), o.policy, func(number int, week roofs.Week, report roofs.Report) error {
+		return island.print(to, number, week, report)
+	})
+	if err != nil || o.forecast == nil {
+		return err
+	}
+	return island.order(to, recovery, int(o.weeks), int(*o.forecast))
+}
+
+func (i island) start() (*roofs.Recovery, error) { return roofs.New(i.houses, tarpaulin) }
+
+// run advances the recovery, and shows each week. It fills in the policy's scores.
+func (i island) run(recovery *roofs.Recovery, weeks int, policy roofs.Policy,
+	show func(int, roofs.Week, roofs.Report) error) error {
 	for number := 1; number <= weeks; number++ {
 		statuses, err := recovery.Statuses()
 		if err != nil {
@@ -96,11 +67,6 @@ func (i island) run(weeks int, policy roofs.Policy, show func(int, roofs.Week, r
 			return err
 		}
 		if err := show(number, week, report); err != nil {
-			return err
-		}
-	}
-	for _, step := range after {
-		if err := step(recovery); err != nil {
 			return err
 		}
 	}

@@ -9,6 +9,16 @@ import (
 	"recovery/roofs"
 )
 
+// live runs a new recovery of the island.
+func (i island) live(weeks int, policy roofs.Policy, show func(int, roofs.Week, roofs.Report) error) error {
+	recovery, err := i.start()
+	if err != nil {
+		return err
+	}
+	defer recovery.Close()
+	return i.run(recovery, weeks, policy, show)
+}
+
 func TestAWeekIsPrinted(t *testing.T) {
 	lack := &roofs.Lack{Materials: roofs.Goods{"screws": 90}, Builder: "roofer"}
 	house := roofs.House{Name: "1 Bellevue", Stages: stagesFor(2, true)}
@@ -50,7 +60,7 @@ func TestThePolicyReachesTheLibrary(t *testing.T) {
 		house := roofs.House{RuinMM: 900, Stages: stagesFor(2, false)}
 		island := island{houses: []roofs.House{house, house}, frail: []bool{false, true}}
 		var turns []roofs.Turn
-		err := island.run(1, roofs.Policy{SetAside: setAside}, func(_ int, _ roofs.Week, report roofs.Report) error {
+		err := island.live(1, roofs.Policy{SetAside: setAside}, func(_ int, _ roofs.Week, report roofs.Report) error {
 			turns = report.Turns
 			return nil
 		})
@@ -67,7 +77,7 @@ func TestKeptBuildersLeaveNoStageHalfDone(t *testing.T) {
 	for keep, want := range map[bool]int{false: 8, true: 0} {
 		halfDone, left := map[int]bool{}, map[int]bool{}
 		policy := roofs.Policy{KeepBuilders: keep}
-		err := inventIsland(200).run(52, policy, func(_ int, _ roofs.Week, report roofs.Report) error {
+		err := inventIsland(200).live(52, policy, func(_ int, _ roofs.Week, report roofs.Report) error {
 			for _, turn := range report.Turns {
 				if turn.Work != roofs.Waited {
 					halfDone[turn.House] = !turn.FinishesStage
@@ -90,7 +100,7 @@ func TestTheBooksBalanceOnALargeIsland(t *testing.T) {
 	} {
 		island := inventIsland(5000)
 		store, finished, displaced := roofs.Goods{}, make([]int, len(island.houses)), 0
-		err := island.run(104, policy, func(number int, week roofs.Week, report roofs.Report) error {
+		err := island.live(104, policy, func(number int, week roofs.Week, report roofs.Report) error {
 			for item, quantity := range week.Shipments {
 				store[item] += quantity
 			}
