@@ -31,8 +31,8 @@
   lacks only a builder sets materials aside too, but no builder is set aside for a stage that hasn't
   started. `TarpaulinsSetAside` is what was kept for a house's cover, and `Lack.SetAside` is what was
   kept for its stage. Both count as stranded.
-- `PassedOverForCover` has a turn that lacked cover whether or not it got work. The planner prints how
-  many there are, in a week that has any.
+- Those passed over are listed in order of priority. A house can be passed over for cover even if it
+  got work, and the planner prints how many were, in a week that has any.
 - Without `SetAside`, the bottleneck counts each item on its own. Begin with what is stranded of it,
   and go through the houses that waited, in order of priority. Each needs what its stage needed at its
   turn, before the week's rain, and a stage under way needs nothing. If what is left covers the need,

@@ -7,7 +7,6 @@ import (
 	"recovery/roofs"
 )
 
-// README.md shows this example.
 func Example() {
 	house := roofs.House{RuinMM: 900, Stages: []roofs.Stage{
 		{Materials: roofs.Goods{"sheets": 20, "screws": 200}, Trade: "roofer", Weeks: 1, Roof: true},
@@ -32,7 +31,6 @@ func Example() {
 	// Output: [0] map[sheets:480] {screws 1}
 }
 
-// README.md shows this example too.
 func ExampleRecovery_Order() {
 	house := roofs.House{RuinMM: 900, Tarpaulins: 2, Stages: []roofs.Stage{
 		{Materials: roofs.Goods{"sheets": 20, "screws": 200}, Trade: "roofer", Weeks: 1, Roof: true},
