@@ -138,7 +138,7 @@ test "too few builders go to the stages under way by priority, and none starts a
   expect told(recovery.work([0, 0, 0])) == ["0 lacks roofer", "1 continues", "2 lacks roofer"]
 }
 
-test "a builder stays on a half-done stage when the scores swap" {
+test "a builder stays on an active stage when the scores swap" {
   var recovery = roofers_jobs([5, 5])
   _ = recovery.work([1, 2], roofers: 2)
   expect told(recovery.work([1, 2])) == ["1 continues", "0 lacks roofer"]
@@ -175,7 +175,7 @@ test "a stage that started last week counts as worked on" {
   expect recovery.statuses().map(status => status.weeks_left) == [4, 3]
 }
 
-test "a half-done stage stands idle only if every builder of its trade is on another" (
+test "a stage under way stands idle only if every builder of its trade is on another" (
   houses: List<SmallHouse>,
   tarp: SmallTarp,
   weeks: List<SmallWeek>,
