@@ -184,7 +184,6 @@ pub fn a_kept_builder_stays(take recovery: Recovery, first: Week, second: Week) 
   }
 
   this_week = recovery.advance(second)
-  prove every turn in this_week.turns { trade_of(turn, repairs) == between[turn.house].trade() }
   prove every turn in this_week.turns {
     trade = between[turn.house].house.stages[turn.stage].trade
     not second.policy.keeps_builders or rules.none_is_moved(this_week.turns, between, trade)

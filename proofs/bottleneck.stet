@@ -27,9 +27,6 @@ pub proof fn the_count_is_sound(
       and (sets_aside or bottleneck.homes_lacking(turns, item) <= homes)
   } by {
     all_are_served_if_there_is_enough(bottleneck.shares(turns, item, before), count(stranded, item))
-    if not sets_aside {
-      a_lack_is_counted(turns, item, before, count(stranded, item))
-    }
   }
 }
 
@@ -42,18 +39,5 @@ proof fn all_are_served_if_there_is_enough(shares: [Int], supply: Int) {
 
   if shares.size > 0 {
     all_are_served_if_there_is_enough(shares[..shares.size - 1], supply)
-  }
-}
-
-proof fn a_lack_is_counted(turns: [Turn], item: Str, repairs: [Repair], supply: Int) {
-  require every turn in turns {
-    if turn.work.lacked(item) > 0 { turn.awaits(item, repairs) > supply }
-  }
-
-  claim bottleneck.homes_lacking(turns, item)
-    <= tally.homes_short(bottleneck.shares(turns, item, repairs), supply)
-
-  if turns.size > 0 {
-    a_lack_is_counted(turns[..turns.size - 1], item, repairs, supply)
   }
 }

@@ -52,10 +52,7 @@ proof fn there_is_one_order(a: [Turn], b: [Turn], scores: [Int]) {
 
   claim a.size == b.size and every at, turn in a { turn.house == b[at].house }
 
-  if a.size > 0 {
-    prove b.size > 0 and a[a.size - 1].house == b[b.size - 1].house
-    there_is_one_order(a[..a.size - 1], b[..b.size - 1], scores)
-  }
+  if a.size > 0 { there_is_one_order(a[..a.size - 1], b[..b.size - 1], scores) }
 }
 
 proof fn turns_agree(
