@@ -205,6 +205,7 @@ pub fn serve(
   }
 
   var turns = List<Turn>()
+  turns.reserve(queue.size)
   for done, house in queue {
     invariant turns.size == done and every at, turn in turns { turn.house == queue[at] }
     invariant every other, repair in repairs {
